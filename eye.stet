@@ -1,0 +1,1 @@
+// A simulated observer for testing eye-tracking software.
