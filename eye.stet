@@ -2,18 +2,32 @@
 // for each sample.
 
 import ./model/body { Body }
+import ./model/delay { Delay }
 import ./model/sample { Sample }
+import ./model/scene { BadScene, Scene }
 import ./model/settings { Settings }
 
-pub type Observer { body: Body }
+// The body is only ever given scenes that have come out of `unseen`, so no part of it can respond
+// early.
+pub type Observer { pub readonly unseen: Delay<Scene>, pub readonly body: Body }
 
-// Makes an observer who is looking straight ahead.
-export fn Observer.new(settings: Settings) -> Observer { Observer { body: Body(settings) } }
+// Makes an observer who is looking straight ahead at a blank display.
+export fn Observer.new(settings: Settings) -> Observer {
+  blank = Scene { targets: [], luminance: settings.adapted_luminance }
+  Observer {
+    unseen: Delay(settings.ticks(settings.reaction_delay_ms), blank),
+    body: Body(settings),
+  }
+}
 
-// Returns the next sample.
-export fn Observer.tick(edit self) -> Sample uses nothing {
-  // **Range.**
-  claim @body.settings.range.has(result.gaze)
+// Takes what's on the display now, and returns the sample for the same moment. The scene is copied.
+export fn Observer.tick(edit self, scene: Scene) -> Sample fails BadScene uses nothing {
+  // A tick that's refused changes nothing.
+  claim if fails { identical(self, old self) }
 
-  @body.step()
+  // Gaze stays within the eye's range.
+  claim if succeeds { @body.settings.range.has(result.gaze) }
+
+  scene.check()
+  @body.step(@unseen.pass(scene))
 }

@@ -2,7 +2,9 @@
 
 import ./drift { Drift }
 import ./geometry { Point, zero }
+import ./pupil { Pupil }
 import ./sample { Sample }
+import ./scene { Scene }
 import ./settings { Settings }
 
 pub type Body {
@@ -11,19 +13,24 @@ pub type Body {
   pub readonly now: Size = 0,
   pub readonly gaze: Point = zero,
   drift: Drift,
+  pupil: Pupil,
 }
   // **Range.**
   claim @settings.range.has(@gaze)
 
-pub fn Body.new(settings: Settings) -> Body { Body { settings, drift: Drift(settings) } }
+pub fn Body.new(settings: Settings) -> Body {
+  Body { settings, drift: Drift(settings), pupil: Pupil(settings) }
+}
 
-pub fn Body.step(edit self) -> Sample {
+// Lives through one tick. `seen` is the scene from one reaction delay ago.
+pub fn Body.step(edit self, seen: Scene) -> Sample {
   claim identical(@settings, old @settings)
   claim identical(result.gaze, @gaze)
 
   @gaze = @settings.range.nearest(@gaze.plus(@drift.step(@settings)))
+  pupil_mm = @pupil.step(seen.luminance, @settings)
   seconds = F64(@now) / F64(@settings.ticks_per_second)
-  sample = Sample { tick: @now, seconds, gaze: @gaze, movement: :drift }
+  sample = Sample { tick: @now, seconds, gaze: @gaze, pupil_mm, movement: :drift }
   @now += 1
   sample
 }

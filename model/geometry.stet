@@ -8,6 +8,7 @@ pub const zero = Point { x: 0.0, y: 0.0 }
 
 pub fn Point.plus(self, other: Point) -> Point { Point { x: @x + other.x, y: @y + other.y } }
 pub fn Point.times(self, factor: F64) -> Point { Point { x: @x * factor, y: @y * factor } }
+pub fn Point.is_finite(self) -> Bool { @x.is_finite() and @y.is_finite() }
 
 pub type RangeLimit = F64 where 0.0 <= it <= 90.0
 

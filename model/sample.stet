@@ -12,5 +12,7 @@ pub data Sample {
   seconds: F64,
   // Where the eye really points.
   gaze: Point,
+  // The pupil's real diameter.
+  pupil_mm: F64,
   movement: Movement,
 }

@@ -3,6 +3,8 @@
 import ./geometry { Range }
 
 pub type TickRate = Int where 1 <= it <= 10_000
+pub type Milliseconds = Int where 1 <= it <= 10_000
+pub type Luminance = F64 where 0.0 <= it and it.is_finite()
 pub type DriftSpeed = F64 where 0.0 <= it <= 10.0
 
 // The defaults describe a healthy adult at a 1,000 Hz video tracker.
@@ -11,14 +13,29 @@ pub data Settings {
   seed: u64,
   // Each tick gives one sample, so this is the tracker's rate.
   ticks_per_second: TickRate = 1000,
+  // Nothing about the eye responds to a change sooner than this. Like the other times, it's rounded
+  // up to whole ticks.
+  reaction_delay_ms: Milliseconds = 80,
   // How far the eye can turn.
   range: Range = Range { horizontal: 45.0, vertical: 35.0 },
   // The mean speed of drift, in degrees per second.
   drift_speed: DriftSpeed = 0.5,
+  // How much longer than the reaction delay the pupil takes to respond.
+  pupil_lag_ms: Milliseconds = 170,
+  // What the observer was looking at before the first tick, in candelas per square meter.
+  adapted_luminance: Luminance = 50.0,
 }
 
 // Returns the settings of a healthy adult at a 1,000 Hz video tracker. Start from these.
 export fn Settings.typical(seed: u64) -> Settings { Settings { seed } }
+
+// Returns the fewest ticks that last at least this long.
+pub fn Settings.ticks(self, ms: Milliseconds) -> Size {
+  claim (result - 1) * 1000 < ms * @ticks_per_second <= result * 1000
+  claim 1 <= result <= 100_000
+
+  (ms * @ticks_per_second).ceil_div(1000)
+}
 
 pub fn Settings.tick_seconds(self) -> F64 { 1.0 / F64(@ticks_per_second) }
 

@@ -3,11 +3,20 @@
 import /eye { Observer }
 import /model/geometry { Point }
 import /model/sample { Sample }
+import /model/scene { Scene }
 import /model/settings { Settings }
 
-pub fn run(settings: Settings, ticks: Size) -> List<Sample> {
+// The luminance that a typical observer is adapted to.
+pub const gray = 50.0
+
+// Runs a new observer, and asks `scene_at` what's on the display at each tick.
+pub fn run_scenes(settings: Settings, ticks: Size, scene_at: fn(Int) -> Scene) -> List<Sample> {
   var observer = Observer(settings)
-  List.filled_by(ticks, _ => observer.tick())
+  List.filled_by(ticks, tick => observer.tick(scene_at(tick)))
+}
+
+pub fn run_blank(settings: Settings, ticks: Size) -> List<Sample> {
+  run_scenes(settings, ticks, _ => Scene { targets: [], luminance: gray })
 }
 
 pub fn distance(a: Point, b: Point) -> F64 { (a.x - b.x).hypot(a.y - b.y) }

@@ -1,4 +1,5 @@
 // Checks what only a C caller can see: how values cross the boundary, and how calls are refused.
+#include <math.h>
 #include <stdio.h>
 #include <stdlib.h>
 #include <string.h>
@@ -17,8 +18,9 @@ static void samples_arrive(void) {
   eye_Observer observer;
   eye_Observer_new(&settings, &observer);
   for (int tick = 0; tick < 100; tick++) {
-    eye_Sample sample = eye_Observer_tick(&observer);
-    EXPECT(sample.tick == tick && sample.movement == eye_Movement_drift);
+    eye_SampleOrBadScene result = eye_Observer_tick(&observer, &(eye_Scene){.luminance = 50});
+    EXPECT(result.kind == eye_SampleOrBadScene_ok);
+    EXPECT(result.ok.tick == tick && result.ok.movement == eye_Movement_drift);
   }
   eye_drop_Observer(&observer);
 }
@@ -31,7 +33,25 @@ static void bad_settings_are_refused(void) {
   EXPECT(strstr(eye_stopped(), "TickRate"));
 }
 
+static void bad_scenes_are_refused(void) {
+  eye_Settings settings = eye_Settings_typical(1);
+  eye_Observer observer;
+  eye_Observer_new(&settings, &observer);
+  eye_Target targets[] = {{.id = 1, .priority = 1}, {.id = 2, .position = {NAN, 0}, .priority = 1}};
+  eye_Scene scene = {.targets = {.data = targets, .size = 2}, .luminance = 50};
+
+  eye_SampleOrBadScene result = eye_Observer_tick(&observer, &scene);
+  EXPECT(result.kind == eye_SampleOrBadScene_failed);
+  EXPECT(result.failed.kind == eye_BadScene_bad_position && result.failed.bad_position == 1);
+
+  targets[1].position.x = 5;
+  result = eye_Observer_tick(&observer, &scene);
+  EXPECT(result.kind == eye_SampleOrBadScene_ok && result.ok.tick == 0);
+  eye_drop_Observer(&observer);
+}
+
 int main(void) {
   samples_arrive();
   bad_settings_are_refused();
+  bad_scenes_are_refused();
 }
