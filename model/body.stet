@@ -34,3 +34,10 @@ pub fn Body.step(edit self, seen: Scene) -> Sample {
   @now += 1
   sample
 }
+
+// Returns what `step` would leave and return. It's for claims, which can't edit a value.
+pub fn Body.after(self, seen: Scene) -> (Body, Sample) {
+  var body = copy self
+  sample = body.step(seen)
+  (body, sample)
+}

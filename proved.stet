@@ -1,0 +1,37 @@
+// Rules that take more than one call to state.
+
+import ./eye { Observer }
+import ./model/sample { Sample }
+import ./model/scene { Scene }
+
+// The eye never responds to a change before its reaction delay has passed. Take an observer with
+// any past, and show it two different futures. Every sample that's taken less than a reaction delay
+// after they part is the same in both, down to the last bit.
+pub fn show_two_futures(observer: Observer, scenes: [(Scene, Scene)]) -> List<(Sample, Sample)> {
+  spec settings = observer.body.settings
+
+  claim if succeeds {
+    result.size == scenes.size and every tick, pair in result {
+      if tick * 1000 < settings.reaction_delay_ms * settings.ticks_per_second {
+        identical(pair.0, pair.1)
+      }
+    }
+  }
+
+  spec delay = observer.unseen.items().size
+  var one = copy observer, other = copy observer, samples = List<(Sample, Sample)>()
+  for tick, pair in scenes {
+    invariant samples.size == tick
+    invariant one.unseen.items().size == delay and other.unseen.items().size == delay
+    invariant if tick <= delay { identical(one.body, other.body) }
+    invariant every i in 0..delay - tick {
+      identical(one.unseen.items()[i], other.unseen.items()[i])
+    }
+
+    invariant every i in 0..min(tick, delay) { identical(samples[i].0, samples[i].1) }
+
+    samples.push((one.tick(pair.0), other.tick(pair.1)))
+  }
+
+  samples
+}
