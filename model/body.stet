@@ -29,7 +29,7 @@ pub fn Body.step(edit self, seen: Scene) -> Sample {
 
   @gaze = @settings.range.nearest(@gaze.plus(@drift.step(@settings)))
   pupil_mm = @pupil.step(seen.luminance, @settings)
-  seconds = F64(@now) / F64(@settings.ticks_per_second)
+  seconds = @settings.seconds(@now)
   sample = Sample { tick: @now, seconds, gaze: @gaze, pupil_mm, movement: :drift }
   @now += 1
   sample

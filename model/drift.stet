@@ -20,5 +20,5 @@ pub fn Drift.step(edit self, settings: Settings) -> Point {
   kept = 1.0 - settings.approach(persistence_seconds)
   push = scatter(edit @rng, deviation * (1.0 - kept * kept).sqrt())
   @velocity = @velocity.times(kept).plus(push)
-  @velocity.times(settings.tick_seconds())
+  @velocity.times(settings.seconds(1))
 }

@@ -7,7 +7,9 @@ pub data Point { x: F64, y: F64 }
 pub const zero = Point { x: 0.0, y: 0.0 }
 
 pub fn Point.plus(self, other: Point) -> Point { Point { x: @x + other.x, y: @y + other.y } }
+pub fn Point.minus(self, other: Point) -> Point { Point { x: @x - other.x, y: @y - other.y } }
 pub fn Point.times(self, factor: F64) -> Point { Point { x: @x * factor, y: @y * factor } }
+pub fn Point.length(self) -> F64 { (@x * @x + @y * @y).sqrt() }
 pub fn Point.is_finite(self) -> Bool { @x.is_finite() and @y.is_finite() }
 
 pub type RangeLimit = F64 where 0.0 <= it <= 90.0

@@ -37,9 +37,9 @@ pub fn Settings.ticks(self, ms: Milliseconds) -> Size {
   (ms * @ticks_per_second).ceil_div(1000)
 }
 
-pub fn Settings.tick_seconds(self) -> F64 { 1.0 / F64(@ticks_per_second) }
+pub fn Settings.seconds(self, ticks: Int) -> F64 { F64(ticks) / F64(@ticks_per_second) }
 
 // Returns how much of the way to its goal a quantity with this time constant goes in one tick.
 pub fn Settings.approach(self, time_constant_seconds: F64) -> F64 {
-  1.0 - (-@tick_seconds() / time_constant_seconds).exp()
+  1.0 - (-@seconds(1) / time_constant_seconds).exp()
 }

@@ -1,0 +1,44 @@
+const typical = Settings { seed: 1 }
+
+// Returns the track after each tick of a target whose x is given for each tick.
+fn watch(ticks: Size, x_at: fn(Int) -> F64) -> List<Track> {
+  var track = Track(Point { x: x_at(0), y: 0.0 })
+  List.filled_by(ticks, tick => {
+    track.see(Point { x: x_at(tick), y: 0.0 }, typical)
+    track
+  })
+}
+
+// Returns the time of the frame that a display with this rate shows at a tick.
+fn frame_seconds(tick: Int, frame_rate: Int) -> F64 {
+  F64(tick * frame_rate / 1000) / F64(frame_rate)
+}
+
+test "steady motion is measured and predicted, whatever the display's rate" {
+  frame_rate = each(30, 60, 144, 1000)
+  tracks = watch(500, tick => 20.0 * frame_seconds(tick, frame_rate))
+  for tick in 150..500 {
+    expect tracks[tick].velocity.x.is_near(20.0, 1.0)
+    expect tracks[tick].predict(0.1, typical).x.is_near(20.0 * (F64(tick) / 1000.0 + 0.18), 0.2)
+  }
+}
+
+test "one step or two isn't motion" {
+  gap = each(1, 17, 40, 200)
+  tracks = watch(500, tick => if tick < 100 { 0.0 } else if tick < 100 + gap { 1.0 } else { 2.0 })
+  expect tracks.all(track => not track.is_moving())
+}
+
+test "a step in the middle of a ramp leaves the velocity alone" {
+  tracks = watch(400, tick => 10.0 * frame_seconds(tick, 60) + if tick < 200 { 0.0 } else { 1.0 })
+  expect tracks[100..].all(track => track.velocity.x.is_near(10.0, 0.5))
+}
+
+test "a target that stops is at rest 50 ms later" {
+  tracks = watch(300, tick => F64(min(tick, 200)) / 100.0)
+  expect tracks.find_last_where(track => track.is_moving()) == 249
+}
+
+test "motion that's too fast to follow has no velocity" {
+  expect watch(100, tick => F64(tick) * 0.2).all(track => not track.is_moving())
+}
