@@ -16,6 +16,8 @@ pub data Settings {
   // Nothing about the eye responds to a change sooner than this. Like the other times, it's rounded
   // up to whole ticks.
   reaction_delay_ms: Milliseconds = 80,
+  // The median time that it takes to build an urge to look, at a priority of 1 and with no rival.
+  urge_rise_ms: Milliseconds = 50,
   // How far the eye can turn.
   range: Range = Range { horizontal: 45.0, vertical: 35.0 },
   // The mean speed of drift, in degrees per second.

@@ -1,0 +1,139 @@
+// The competing urges to look. Each visible target builds an urge, and the first to reach 1 wins.
+
+import random { Rng }
+import ./geometry { Point }
+import ./noise { Source }
+import ./scene { Target }
+import ./settings { Settings }
+import ./track { Track }
+
+// Gaze that's this many degrees from a still target is close enough.
+const close_enough = 0.5
+
+// A moving target may be further off, by as far as it goes in this time.
+const tolerated_lag_seconds = 0.05
+
+// Looking at a target takes up to this share off its pull, which lets its rivals have a turn.
+const most_boredom = 0.7
+const boredom_seconds = 0.4
+const recovery_seconds = 2.0
+
+// A full urge slows its rivals by this share.
+const inhibition = 0.5
+
+// The standard deviation of the logarithm of an urge's speed. It gives latencies their long tail.
+const eagerness_spread = 0.35
+
+type Candidate {
+  track: Track,
+  priority: F64,
+  // Multiplies the speed of the urge. It's drawn again for each contest.
+  eagerness: F64,
+  urge: F64 = 0.0,
+  boredom: F64 = 0.0,
+  is_visible: Bool = true,
+}
+
+fn Candidate.pull(self) -> F64 { @priority * (1.0 - @boredom) }
+
+fn Candidate.is_looked_at(self, gaze: Point, settings: Settings) -> Bool {
+  tolerance = close_enough + @track.velocity.length() * tolerated_lag_seconds
+  @track.predict(0.0, settings).minus(gaze).length() <= tolerance
+}
+
+pub type Attention {
+  rng: Rng,
+  candidates: Map<Int, Candidate> = Map(),
+  // The id of the target that the observer last chose, for as long as it stays visible.
+  pub readonly focus: Int? = none,
+}
+
+pub fn Attention.new(settings: Settings) -> Attention {
+  Attention { rng: Source.urges.stream(settings.seed) }
+}
+
+// Takes in the targets that are seen on this tick, and forgets any others.
+pub fn Attention.see(edit self, targets: [Target], settings: Settings) {
+  for _, edit candidate in @candidates { candidate.is_visible = false }
+
+  for target in targets {
+    if target.priority == 0.0 { continue }
+
+    // A target that's out of range draws the eye to the edge.
+    position = settings.range.nearest(target.position)
+    if edit @candidates.get(target.id) is some(candidate) {
+      candidate.track.see(position, settings)
+      (candidate.priority, candidate.is_visible) = (target.priority, true)
+    } else {
+      eagerness = draw_eagerness(edit @rng)
+      @candidates[target.id] = Candidate {
+        track: Track(position),
+        priority: target.priority,
+        eagerness,
+      }
+    }
+  }
+
+  @candidates.retain((_, candidate) => candidate.is_visible)
+  if @focus is some(id) and not @candidates.has(id) { @focus = none }
+}
+
+// Builds the urges for one tick.
+pub fn Attention.compete(edit self, gaze: Point, settings: Settings) {
+  // A rival only gains while it pulls harder than the focus does. So the eye leaves sooner if what
+  // it was looking at has gone.
+  var hold = 0.0
+  if @focus is some(id) { hold = @candidate(id).pull() }
+
+  (strongest, runner_up) = @two_strongest_urges()
+  rise = settings.seconds(1) / (F64(settings.urge_rise_ms) / 1000.0)
+  tiring = settings.approach(boredom_seconds)
+  recovering = settings.approach(recovery_seconds)
+
+  for id, edit candidate in @candidates {
+    rival = if candidate.urge == strongest { runner_up } else { strongest }
+    speed = rise * candidate.eagerness * (1.0 - inhibition * min(rival, 1.0))
+
+    if id == @focus {
+      is_content = candidate.is_looked_at(gaze, settings)
+      candidate.urge = if is_content { 0.0 } else { candidate.urge + speed * candidate.priority }
+      candidate.boredom += (most_boredom - candidate.boredom) * tiring
+    } else {
+      candidate.urge = max(candidate.urge + speed * (candidate.pull() - hold), 0.0)
+      candidate.boredom -= candidate.boredom * recovering
+    }
+  }
+}
+
+// Returns the target with the strongest urge, if that's full.
+pub fn Attention.winner(self) -> Int? {
+  var winner: Int? = none, strongest = 0.0
+  for id, candidate in @candidates {
+    if candidate.urge > strongest { (winner, strongest) = (id, candidate.urge) }
+  }
+
+  if strongest >= 1.0 { winner } else { none }
+}
+
+// Makes a target the focus, unless it has gone, and starts a new contest.
+pub fn Attention.attend(edit self, id: Int) {
+  @focus = if @candidates.has(id) { id } else { none }
+  for _, edit candidate in @candidates {
+    (candidate.urge, candidate.eagerness) = (0.0, draw_eagerness(edit @rng))
+  }
+}
+
+fn Attention.candidate(self, id: Int) -> read Candidate {
+  @candidates.get(id) else panic("the focus, a winner and a plan's target are all visible")
+}
+
+fn Attention.two_strongest_urges(self) -> (F64, F64) {
+  var first = 0.0, second = 0.0
+  for _, candidate in @candidates {
+    (first, second) = (max(first, candidate.urge), max(second, min(first, candidate.urge)))
+  }
+
+  (first, second)
+}
+
+fn draw_eagerness(edit rng: Rng) -> F64 { (eagerness_spread * rng.normal()).exp() }

@@ -1,0 +1,69 @@
+import ./geometry { zero }
+
+fn dot(id: Int, x: F64, priority: F64 = 1.0) -> Target {
+  Target { id, position: Point { x, y: 0.0 }, priority }
+}
+
+data Win { id: Int, tick: Int }
+
+// Shows the targets to an eye that looks straight ahead, until one wins or a second has passed.
+fn Attention.contest(edit self, targets: [Target]) -> Win? {
+  typical = Settings { seed: 0 }
+  for tick in 0..1000 {
+    @see(targets, typical)
+    @compete(zero, typical)
+    if @winner() is some(id) { return Win { id, tick } }
+  }
+
+  none
+}
+
+// Returns the outcome of a contest for each of 200 observers.
+fn contests(targets: [Target]) -> List<Win> {
+  List.filled_by(200, seed => {
+    var attention = Attention(Settings { seed: u64(seed) })
+    attention.contest(targets) else panic("nothing won")
+  })
+}
+
+fn mean_ticks(wins: [Win]) -> F64 { F64(wins.sum(win => win.tick)) / F64(wins.size) }
+
+test "a lone target wins in about the rise time, and later at a lower priority" {
+  expect mean_ticks(contests([dot(1, 10.0)])).is_near(52.0, 5.0)
+  expect mean_ticks(contests([dot(1, 10.0, 0.5)])).is_near(105.0, 10.0)
+}
+
+test "equal targets win equally often, and a stronger one usually wins" {
+  expect 80 <= contests([dot(1, -10.0), dot(2, 10.0)]).count(win => win.id == 2) <= 120
+  expect 170 <= contests([dot(1, -10.0, 0.5), dot(2, 10.0)]).count(win => win.id == 2) < 200
+}
+
+test "a rival slows the winner down" {
+  alone = mean_ticks(contests([dot(1, 10.0)]))
+  expect mean_ticks(contests([dot(1, 10.0), dot(2, -10.0, 0.3)])) > alone + 2.0
+}
+
+test "a target with no priority never wins" {
+  var attention = Attention(Settings { seed: 1 })
+  expect attention.contest([dot(1, 10.0, 0.0)]) is none
+}
+
+test "the focus holds the eye against a weak rival, until it goes" {
+  var attention = Attention(Settings { seed: 1 })
+  expect attention.contest([dot(1, 0.0)])?.id == 1
+  attention.attend(1)
+  for _ in 0..5 {
+    expect attention.contest([dot(1, 0.0), dot(2, 10.0, 0.25)]) is none
+  }
+
+  expect attention.contest([dot(2, 10.0, 0.25)])?.id == 2
+  expect attention.focus is none
+}
+
+test "the focus builds an urge of its own once it's off the line of sight" {
+  var attention = Attention(Settings { seed: 1 })
+  _ = attention.contest([dot(1, 0.0)])
+  attention.attend(1)
+  expect attention.contest([dot(1, 0.45)]) is none
+  expect attention.contest([dot(1, 0.55)])?.id == 1
+}
