@@ -1,8 +1,10 @@
 // The competing urges to look. Each visible target builds an urge, and the first to reach 1 wins.
 
 import random { Rng }
-import ./geometry { Point }
+import ./geometry { Point, zero }
+import ./jump { Goal, flight_seconds }
 import ./noise { Source }
+import ./sample { Reason }
 import ./scene { Target }
 import ./settings { Settings }
 import ./track { Track }
@@ -15,8 +17,8 @@ const tolerated_lag_seconds = 0.05
 
 // Looking at a target takes up to this share off its pull, which lets its rivals have a turn.
 const most_boredom = 0.7
-const boredom_seconds = 0.4
-const recovery_seconds = 2.0
+const boredom_seconds = 0.2
+const recovery_seconds = 0.8
 
 // A full urge slows its rivals by this share.
 const inhibition = 0.5
@@ -46,6 +48,8 @@ pub type Attention {
   candidates: Map<Int, Candidate> = Map(),
   // The id of the target that the observer last chose, for as long as it stays visible.
   pub readonly focus: Int? = none,
+  // Where the focus was taken to be when it was chosen.
+  focus_position: Point = zero,
 }
 
 pub fn Attention.new(settings: Settings) -> Attention {
@@ -116,11 +120,43 @@ pub fn Attention.winner(self) -> Int? {
 }
 
 // Makes a target the focus, unless it has gone, and starts a new contest.
-pub fn Attention.attend(edit self, id: Int) {
+pub fn Attention.attend(edit self, id: Int, position: Point) {
+  @focus_position = position
   @focus = if @candidates.has(id) { id } else { none }
   for _, edit candidate in @candidates {
     (candidate.urge, candidate.eagerness) = (0.0, draw_eagerness(edit @rng))
   }
+}
+
+pub fn Attention.can_see(self, id: Int) -> Bool { @candidates.has(id) }
+
+pub fn Attention.is_looking_at(self, id: Int, gaze: Point, settings: Settings) -> Bool {
+  @candidate(id).is_looked_at(gaze, settings)
+}
+
+// Returns the goal for a jump to a visible target. The aim leads a moving target, by the time until
+// the jump starts and the time that it takes.
+pub fn Attention.goal(
+  self,
+  id: Int,
+  gaze: Point,
+  seconds_to_start: F64,
+  settings: Settings,
+) -> Goal {
+  track = @candidate(id).track
+  flight = flight_seconds(gaze, track.predict(0.0, settings))
+  aim = track.predict(seconds_to_start + flight, settings)
+  reason: Reason = if id != @focus {
+    :new_target
+  } else if track.is_moving() {
+    :catch_up
+  } else if aim.minus(@focus_position).length() > close_enough {
+    :target_moved
+  } else {
+    :correction
+  }
+
+  Goal { target: id, reason, aim }
 }
 
 fn Attention.candidate(self, id: Int) -> read Candidate {

@@ -1,5 +1,3 @@
-import ./geometry { zero }
-
 fn dot(id: Int, x: F64, priority: F64 = 1.0) -> Target {
   Target { id, position: Point { x, y: 0.0 }, priority }
 }
@@ -51,7 +49,7 @@ test "a target with no priority never wins" {
 test "the focus holds the eye against a weak rival, until it goes" {
   var attention = Attention(Settings { seed: 1 })
   expect attention.contest([dot(1, 0.0)])?.id == 1
-  attention.attend(1)
+  attention.attend(1, zero)
   for _ in 0..5 {
     expect attention.contest([dot(1, 0.0), dot(2, 10.0, 0.25)]) is none
   }
@@ -63,7 +61,7 @@ test "the focus holds the eye against a weak rival, until it goes" {
 test "the focus builds an urge of its own once it's off the line of sight" {
   var attention = Attention(Settings { seed: 1 })
   _ = attention.contest([dot(1, 0.0)])
-  attention.attend(1)
+  attention.attend(1, zero)
   expect attention.contest([dot(1, 0.45)]) is none
   expect attention.contest([dot(1, 0.55)])?.id == 1
 }

@@ -1,25 +1,44 @@
 // The eye, and the parts of the brain that move it.
 
+import random { Rng }
+import ./attention { Attention }
 import ./drift { Drift }
 import ./geometry { Point, zero }
+import ./jump { Flight, Jump, Plan }
+import ./noise { Source }
 import ./pupil { Pupil }
-import ./sample { Sample }
+import ./sample { Planning, Reason, Sample }
 import ./scene { Scene }
 import ./settings { Settings }
+
+// The observer does one of these at a time.
+pub type Activity = free | planning(Plan) | committed(Jump) | jumping(Flight)
+
+// Where one tick takes the eye, and why. The two are always chosen together.
+data Motion { to: Point, reason: Reason, target: Int? }
 
 pub type Body {
   pub readonly settings: Settings,
   // The number of the next tick.
   pub readonly now: Size = 0,
   pub readonly gaze: Point = zero,
+  pub readonly activity: Activity = :free,
+  attention: Attention,
+  landing_rng: Rng,
   drift: Drift,
   pupil: Pupil,
 }
-  // **Range.**
+  // Gaze stays within the eye's range.
   claim @settings.range.has(@gaze)
 
 pub fn Body.new(settings: Settings) -> Body {
-  Body { settings, drift: Drift(settings), pupil: Pupil(settings) }
+  Body {
+    settings,
+    attention: Attention(settings),
+    landing_rng: Source.landing.stream(settings.seed),
+    drift: Drift(settings),
+    pupil: Pupil(settings),
+  }
 }
 
 // Lives through one tick. `seen` is the scene from one reaction delay ago.
@@ -27,10 +46,22 @@ pub fn Body.step(edit self, seen: Scene) -> Sample {
   claim identical(@settings, old @settings)
   claim identical(result.gaze, @gaze)
 
-  @gaze = @settings.range.nearest(@gaze.plus(@drift.step(@settings)))
-  pupil_mm = @pupil.step(seen.luminance, @settings)
-  seconds = @settings.seconds(@now)
-  sample = Sample { tick: @now, seconds, gaze: @gaze, pupil_mm, movement: :drift }
+  @attention.see(seen.targets, @settings)
+  planning = @decide()
+  motion = @move()
+  @gaze = @settings.range.nearest(motion.to)
+
+  sample = Sample {
+    tick: @now,
+    seconds: @settings.seconds(@now),
+    gaze: @gaze,
+    pupil_mm: @pupil.step(seen.luminance, @settings),
+    movement: motion.reason.movement,
+    reason: motion.reason,
+    target: motion.target,
+    planning,
+  }
+
   @now += 1
   sample
 }
@@ -40,4 +71,61 @@ pub fn Body.after(self, seen: Scene) -> (Body, Sample) {
   var body = copy self
   sample = body.step(seen)
   (body, sample)
+}
+
+// Sets the activity for this tick.
+fn Body.decide(edit self) -> Planning {
+  match @activity {
+    :free => @choose()
+    :planning(plan) => if @now >= plan.commits_at {
+      @activity = :committed(plan.commit(@gaze, edit @landing_rng, @settings))
+    } else {
+      @reconsider(plan)
+    }
+    :committed(jump) => if @now >= jump.starts_at {
+      @attention.attend(jump.goal.target, jump.goal.aim)
+      @activity = :jumping(jump.launch(@gaze, @settings))
+    }
+    :jumping(flight) => if @now > flight.lands_at { @activity = :free }
+  }
+
+  match @activity {
+    :planning(_) => :cancelable
+    :committed(_) => :committed
+    :free | :jumping(_) => :no_plan
+  }
+}
+
+// Acts on an urge, if one is full.
+fn Body.choose(edit self) {
+  @attention.compete(@gaze, @settings)
+  target = @attention.winner() else return
+  if @attention.is_looking_at(target, @gaze, @settings) {
+    @attention.attend(target, @gaze)
+  } else {
+    @plan(target, @now + @settings.ticks(@settings.cancelable_ms))
+  }
+}
+
+// Until its commitment point, a plan follows its target.
+fn Body.reconsider(edit self, plan: Plan) {
+  if @attention.can_see(plan.goal.target) { @plan(plan.goal.target, plan.commits_at) }
+}
+
+fn Body.plan(edit self, target: Int, commits_at: Int) {
+  ticks_to_start = commits_at - @now + @settings.ticks(@settings.committed_ms)
+  goal = @attention.goal(target, @gaze, @settings.seconds(ticks_to_start), @settings)
+  @activity = :planning(Plan { goal, commits_at })
+}
+
+// Lets one thing, and only one, move the eye.
+fn Body.move(edit self) -> Motion {
+  if @activity is :jumping(flight) {
+    goal = flight.jump.goal
+    return Motion { to: flight.position(@now, @settings), reason: goal.reason, target: goal.target }
+  }
+
+  target = @attention.focus
+  reason: Reason = if target is none { :idle } else { :fixating }
+  Motion { to: @gaze.plus(@drift.step(@settings)), reason, target }
 }

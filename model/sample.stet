@@ -3,7 +3,26 @@
 import ./geometry { Point }
 
 // What really moved the eye since the sample before.
-pub type Movement = drift
+pub type Movement = drift | jump
+
+// Why the eye moved as it did. Each reason belongs to one kind of movement.
+pub table Reason | movement: Movement {
+  // No target has been chosen.
+  idle           | :drift
+  // The observer is holding gaze on the chosen target.
+  fixating       | :drift
+  // The urge for a different target won.
+  new_target     | :jump
+  // The chosen target is somewhere else now.
+  target_moved   | :jump
+  // The chosen target stayed put, but the eye landed or drifted off it.
+  correction     | :jump
+  // The chosen target is moving, and got away from the eye.
+  catch_up       | :jump
+}
+
+// How far the next jump has got. It's `no_plan` again once the jump has started.
+pub type Planning = no_plan | cancelable | committed
 
 pub data Sample {
   // The first sample is tick 0.
@@ -15,4 +34,8 @@ pub data Sample {
   // The pupil's real diameter.
   pupil_mm: F64,
   movement: Movement,
+  reason: Reason,
+  // The id of the target that the movement is for, if any.
+  target: Int?,
+  planning: Planning,
 }

@@ -5,6 +5,8 @@ import ./geometry { Range }
 pub type TickRate = Int where 1 <= it <= 10_000
 pub type Milliseconds = Int where 1 <= it <= 10_000
 pub type Luminance = F64 where 0.0 <= it and it.is_finite()
+pub type Gain = F64 where 0.0 <= it <= 2.0
+pub type Share = F64 where 0.0 <= it <= 1.0
 pub type DriftSpeed = F64 where 0.0 <= it <= 10.0
 
 // The defaults describe a healthy adult at a 1,000 Hz video tracker.
@@ -18,6 +20,14 @@ pub data Settings {
   reaction_delay_ms: Milliseconds = 80,
   // The median time that it takes to build an urge to look, at a priority of 1 and with no rival.
   urge_rise_ms: Milliseconds = 50,
+  // From a full urge to the commitment point. Until then, a jump can be re-aimed or canceled.
+  cancelable_ms: Milliseconds = 40,
+  // From the commitment point to the start of the jump.
+  committed_ms: Milliseconds = 30,
+  // How much of the way to its target a jump goes, on average.
+  jump_gain: Gain = 0.95,
+  // The standard deviation of a landing on each axis, as a share of the distance to the target.
+  jump_scatter: Share = 0.03,
   // How far the eye can turn.
   range: Range = Range { horizontal: 45.0, vertical: 35.0 },
   // The mean speed of drift, in degrees per second.

@@ -2,8 +2,8 @@
 
 import /eye { Observer }
 import /model/geometry { Point }
-import /model/sample { Sample }
-import /model/scene { Scene }
+import /model/sample { Reason, Sample }
+import /model/scene { Scene, Target }
 import /model/settings { Settings }
 
 // The luminance that a typical observer is adapted to.
@@ -15,8 +15,44 @@ pub fn run_scenes(settings: Settings, ticks: Size, scene_at: fn(Int) -> Scene) -
   List.filled_by(ticks, tick => observer.tick(scene_at(tick)))
 }
 
+pub fn run(settings: Settings, ticks: Size, targets_at: fn(Int) -> List<Target>) -> List<Sample> {
+  run_scenes(settings, ticks, tick => Scene { targets: targets_at(tick), luminance: gray })
+}
+
 pub fn run_blank(settings: Settings, ticks: Size) -> List<Sample> {
   run_scenes(settings, ticks, _ => Scene { targets: [], luminance: gray })
+}
+
+pub fn dot(id: Int, x: F64, y: F64 = 0.0, priority: F64 = 1.0) -> Target {
+  Target { id, position: Point { x, y }, priority }
+}
+
+// A run of samples that are labeled as a jump.
+pub data SeenJump { start: Int, ticks: Int, to: Point, reason: Reason, target: Int? }
+
+pub fn jumps(samples: [Sample]) -> List<SeenJump> {
+  var found = List<SeenJump>()
+  for run in samples.chunks_by(sample => sample.movement) {
+    first = run[0]
+    if first.movement != :jump { continue }
+
+    to = run[run.size - 1].gaze
+    found.push(SeenJump {
+      start: first.tick,
+      ticks: run.size,
+      to,
+      reason: first.reason,
+      target: first.target,
+    })
+  }
+
+  found
+}
+
+pub fn only_jump(samples: [Sample]) -> SeenJump {
+  found = jumps(samples)
+  [jump] = found else panic("expected one jump, and got {found}")
+  jump
 }
 
 pub fn distance(a: Point, b: Point) -> F64 { (a.x - b.x).hypot(a.y - b.y) }

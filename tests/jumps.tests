@@ -1,0 +1,110 @@
+import /model/geometry { Point, Range }
+import /model/sample { Sample }
+import /model/settings { Settings }
+import ./lab { distance, dot, jumps, mean, only_jump, run, speeds }
+
+// Shows a dot straight ahead, and at tick 500 another at `x` in its place.
+fn step_trial(settings: Settings, x: F64, ticks: Size = 1300) -> List<Sample> {
+  run(settings, ticks, tick => if tick < 500 { [dot(1, 0.0)] } else { [dot(2, x)] })
+}
+
+// An observer whose only movements are perfect jumps.
+fn exact(seed: u64) -> Settings {
+  Settings { seed, jump_gain: 1.0, jump_scatter: 0.0, drift_speed: 0.0 }
+}
+
+test "a dot at the center of gaze is fixated without a jump" {
+  samples = run(exact(1), 500, _ => [dot(7, 0.2)])
+  expect jumps(samples).is_empty()
+  expect samples[0].reason == :idle and samples[0].target is none
+  expect samples[499].reason == :fixating and samples[499].target == 7
+}
+
+test "a jump is planned, committed to and made, and each stage takes its time" {
+  samples = step_trial(exact(1), 10.0)
+  jump = only_jump(samples)
+  expect jump.reason == :new_target and jump.target == 2
+  expect samples[jump.start - 71].planning == :no_plan
+  expect samples[jump.start - 70..jump.start - 30].all(sample => sample.planning == :cancelable)
+  expect samples[jump.start - 30..jump.start].all(sample => sample.planning == :committed)
+  expect jump.to == Point { x: 10.0, y: 0.0 }
+  expect samples[1299].reason == :fixating and samples[1299].target == 2
+}
+
+test "a jump's duration and peak speed follow the main sequence" {
+  (size, ms, peak) =
+    each((2.0, 26, 148.0), (9.0, 41, 414.0), (19.0, 63, 567.0), (-41.0, 112, 691.0))
+  samples = step_trial(exact(1), size)
+  expect only_jump(samples).ticks == ms
+  expect speeds(samples).max() is some(fastest) and fastest.is_near(peak, 2.0)
+}
+
+test "latencies are about 200 ms, with a long tail, at any tick rate" {
+  rate = each(250, 1000)
+  latencies = List
+    .filled_by(100, seed => {
+      samples =
+        run(Settings { ..exact(u64(seed)), ticks_per_second: rate }, rate / 2, _ => [dot(1, 8.0)])
+      samples[jumps(samples)[0].start].seconds
+    })
+    .sorted()
+
+  expect mean(latencies).is_near(0.205, 0.01)
+  expect latencies[0] > 0.15
+  expect latencies[99] - latencies[50] > latencies[50] - latencies[0]
+}
+
+test "a jump comes later if the fixation dot stays on" {
+  var gone = 0, stays = 0
+  for seed in 0..20 {
+    gone += jumps(step_trial(exact(u64(seed)), 10.0, 1000))[0].start
+    overlap = run(exact(u64(seed)), 1000, tick => {
+      if tick < 500 { [dot(1, 0.0)] } else { [dot(1, 0.0), dot(2, 10.0)] }
+    })
+
+    stays += jumps(overlap)[0].start
+  }
+
+  expect 15 <= (stays - gone) / 20 <= 60
+}
+
+test "a jump that falls short is followed by a correction" {
+  samples = step_trial(Settings { ..exact(1), jump_gain: 0.9 }, 20.0)
+  [first, second] = jumps(samples) else panic("expected two jumps")
+  expect first.to.x == 18.0 and second.reason == :correction and second.to.x.is_near(19.8, 1e-9)
+}
+
+test "landings scatter in proportion to the distance" {
+  errors = List.filled_by(100, seed => {
+    samples = run(Settings { ..exact(u64(seed)), jump_scatter: 0.05 }, 450, _ => [dot(1, 10.0)])
+    jumps(samples)[0].to.y.powi(2)
+  })
+
+  expect mean(errors).sqrt().is_near(0.5, 0.1)
+}
+
+test "a jump to a target that moved gives that as its reason" {
+  samples = run(exact(1), 1000, tick => [dot(1, if tick < 500 { 0.0 } else { 5.0 })])
+  jump = only_jump(samples)
+  expect jump.reason == :target_moved and jump.target == 1
+}
+
+test "a target out of range draws one jump to the edge" {
+  settings = Settings {
+    ..exact(1),
+    range: Range { horizontal: 20.0, vertical: 10.0 },
+    jump_gain: 1.2,
+  }
+
+  samples = step_trial(settings, each(21.0, F64.max_value()))
+  expect only_jump(samples).to.x == 20.0
+}
+
+test "the eye looks around equal targets a few times a second, and visits them all" {
+  targets = [dot(1, -10.0), dot(2, 10.0), dot(3, 0.0, 8.0), dot(4, 0.0, -8.0)]
+  made = jumps(run(Settings { seed: 1, ticks_per_second: 250 }, 2500, _ => copy targets[..]))
+  expect 18 <= made.count(jump => jump.reason == :new_target) <= 40
+  for target in targets {
+    expect made.any(jump => jump.target == target.id and distance(jump.to, target.position) < 1.0)
+  }
+}
