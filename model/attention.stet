@@ -128,6 +128,17 @@ pub fn Attention.attend(edit self, id: Int, position: Point) {
   }
 }
 
+// Empties the urge for a visible target, and leaves the others to carry on.
+pub fn Attention.give_up(edit self, id: Int) {
+  edit candidate = @candidates.get(id) else panic("only a visible target is outbid")
+  candidate.urge = 0.0
+}
+
+pub fn Attention.is_outbid(self, id: Int) -> Bool {
+  priority = @candidate(id).priority
+  @candidates.any((_, rival) => rival.urge >= 1.0 and rival.priority > priority)
+}
+
 pub fn Attention.can_see(self, id: Int) -> Bool { @candidates.has(id) }
 
 pub fn Attention.is_looking_at(self, id: Int, gaze: Point, settings: Settings) -> Bool {

@@ -7,7 +7,7 @@ import ./geometry { Point, zero }
 import ./jump { Flight, Jump, Plan }
 import ./noise { Source }
 import ./pupil { Pupil }
-import ./sample { Planning, Reason, Sample }
+import ./sample { Cancellation, Planning, Reason, Sample }
 import ./scene { Scene }
 import ./settings { Settings }
 
@@ -79,8 +79,9 @@ fn Body.decide(edit self) -> Planning {
     :free => @choose()
     :planning(plan) => if @now >= plan.commits_at {
       @activity = :committed(plan.commit(@gaze, edit @landing_rng, @settings))
-    } else {
-      @reconsider(plan)
+    } else if @reconsider(plan) is some(cancellation) {
+      @activity = :free
+      return :canceled(cancellation)
     }
     :committed(jump) => if @now >= jump.starts_at {
       @attention.attend(jump.goal.target, jump.goal.aim)
@@ -107,9 +108,24 @@ fn Body.choose(edit self) {
   }
 }
 
-// Until its commitment point, a plan follows its target.
-fn Body.reconsider(edit self, plan: Plan) {
-  if @attention.can_see(plan.goal.target) { @plan(plan.goal.target, plan.commits_at) }
+// Re-aims a plan that hasn't reached its commitment point, or says why it has to be canceled.
+fn Body.reconsider(edit self, plan: Plan) -> Cancellation? {
+  target = plan.goal.target
+  if not @attention.can_see(target) { return :target_gone }
+
+  if @attention.is_looking_at(target, @gaze, @settings) {
+    @attention.attend(target, @gaze)
+    return :not_needed
+  }
+
+  @attention.compete(@gaze, @settings)
+  if @attention.is_outbid(target) {
+    @attention.give_up(target)
+    return :outbid
+  }
+
+  @plan(target, plan.commits_at)
+  none
 }
 
 fn Body.plan(edit self, target: Int, commits_at: Int) {

@@ -21,8 +21,18 @@ pub table Reason | movement: Movement {
   catch_up       | :jump
 }
 
-// How far the next jump has got. It's `no_plan` again once the jump has started.
-pub type Planning = no_plan | cancelable | committed
+// Why a planned jump was given up.
+pub type Cancellation =
+  // Its target disappeared, or that target's priority fell to 0.
+  | target_gone
+  // Its target came to the line of sight.
+  | not_needed
+  // The urge for a target with a higher priority became full.
+  | outbid
+
+// How far the next jump has got. It's `canceled` for one sample, and `no_plan` again once the jump
+// has started.
+pub type Planning = no_plan | cancelable | canceled(Cancellation) | committed
 
 pub data Sample {
   // The first sample is tick 0.

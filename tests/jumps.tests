@@ -1,16 +1,11 @@
 import /model/geometry { Point, Range }
 import /model/sample { Sample }
 import /model/settings { Settings }
-import ./lab { distance, dot, jumps, mean, only_jump, run, speeds }
+import ./lab { distance, dot, exact, jumps, mean, only_jump, run, speeds }
 
 // Shows a dot straight ahead, and at tick 500 another at `x` in its place.
 fn step_trial(settings: Settings, x: F64, ticks: Size = 1300) -> List<Sample> {
   run(settings, ticks, tick => if tick < 500 { [dot(1, 0.0)] } else { [dot(2, x)] })
-}
-
-// An observer whose only movements are perfect jumps.
-fn exact(seed: u64) -> Settings {
-  Settings { seed, jump_gain: 1.0, jump_scatter: 0.0, drift_speed: 0.0 }
 }
 
 test "a dot at the center of gaze is fixated without a jump" {
