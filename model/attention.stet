@@ -139,6 +139,10 @@ pub fn Attention.is_outbid(self, id: Int) -> Bool {
   @candidates.any((_, rival) => rival.urge >= 1.0 and rival.priority > priority)
 }
 
+pub fn Attention.focus_velocity(self) -> Point {
+  if @focus is some(id) { @candidate(id).track.velocity } else { zero }
+}
+
 pub fn Attention.can_see(self, id: Int) -> Bool { @candidates.has(id) }
 
 pub fn Attention.is_looking_at(self, id: Int, gaze: Point, settings: Settings) -> Bool {

@@ -7,6 +7,7 @@ import ./geometry { Point, zero }
 import ./jump { Flight, Jump, Plan }
 import ./noise { Source }
 import ./pupil { Pupil }
+import ./pursuit { Pursuit }
 import ./sample { Cancellation, Planning, Reason, Sample }
 import ./scene { Scene }
 import ./settings { Settings }
@@ -25,6 +26,7 @@ pub type Body {
   pub readonly activity: Activity = :free,
   attention: Attention,
   landing_rng: Rng,
+  pursuit: Pursuit = Pursuit(),
   drift: Drift,
   pupil: Pupil,
 }
@@ -136,12 +138,20 @@ fn Body.plan(edit self, target: Int, commits_at: Int) {
 
 // Lets one thing, and only one, move the eye.
 fn Body.move(edit self) -> Motion {
+  // Pursuit builds up during a jump too, so the eye lands already moving with its new target.
+  is_driven = @pursuit.step(@attention.focus_velocity(), @gaze, @settings)
+
   if @activity is :jumping(flight) {
     goal = flight.jump.goal
     return Motion { to: flight.position(@now, @settings), reason: goal.reason, target: goal.target }
   }
 
   target = @attention.focus
+  if @pursuit.velocity != zero {
+    to = @gaze.plus(@pursuit.velocity.times(@settings.seconds(1)))
+    return Motion { to, reason: if is_driven { :following } else { :coasting }, target }
+  }
+
   reason: Reason = if target is none { :idle } else { :fixating }
   Motion { to: @gaze.plus(@drift.step(@settings)), reason, target }
 }

@@ -12,6 +12,9 @@ pub fn Point.times(self, factor: F64) -> Point { Point { x: @x * factor, y: @y *
 pub fn Point.length(self) -> F64 { (@x * @x + @y * @y).sqrt() }
 pub fn Point.is_finite(self) -> Bool { @x.is_finite() and @y.is_finite() }
 
+// Returns the point that's this share of the way to `goal`.
+pub fn Point.toward(self, goal: Point, share: F64) -> Point { @plus(goal.minus(self).times(share)) }
+
 pub type RangeLimit = F64 where 0.0 <= it <= 90.0
 
 // How many degrees the eye can turn to each side of straight ahead.

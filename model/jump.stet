@@ -39,5 +39,5 @@ pub fn Flight.position(self, now: Int, settings: Settings) -> Point {
 
   t = settings.seconds(now - @jump.starts_at + 1) / flight_seconds(@from, @jump.landing)
   progress = t * t * t * (10.0 - 15.0 * t + 6.0 * t * t)
-  @from.plus(@jump.landing.minus(@from).times(progress))
+  @from.toward(@jump.landing, progress)
 }

@@ -3,7 +3,7 @@
 import ./geometry { Point }
 
 // What really moved the eye since the sample before.
-pub type Movement = drift | jump
+pub type Movement = drift | pursuit | jump
 
 // Why the eye moved as it did. Each reason belongs to one kind of movement.
 pub table Reason | movement: Movement {
@@ -11,6 +11,10 @@ pub table Reason | movement: Movement {
   idle           | :drift
   // The observer is holding gaze on the chosen target.
   fixating       | :drift
+  // The chosen target is moving.
+  following      | :pursuit
+  // The target has stopped or gone, and the eye is still slowing down.
+  coasting       | :pursuit
   // The urge for a different target won.
   new_target     | :jump
   // The chosen target is somewhere else now.

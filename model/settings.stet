@@ -28,6 +28,8 @@ pub data Settings {
   jump_gain: Gain = 0.95,
   // The standard deviation of a landing on each axis, as a share of the distance to the target.
   jump_scatter: Share = 0.03,
+  // The eye's speed in steady pursuit, as a share of its target's.
+  pursuit_gain: Gain = 0.95,
   // How far the eye can turn.
   range: Range = Range { horizontal: 45.0, vertical: 35.0 },
   // The mean speed of drift, in degrees per second.

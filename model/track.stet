@@ -10,14 +10,20 @@ import ./settings { Settings }
 const longest_frame_ms = 50
 
 // Anything faster than this, in degrees per second, looks like a series of steps.
-pub const fastest_motion = 100.0
+const fastest_motion = 100.0
+
+// How much of a steady motion's past is averaged with its latest hop.
+const memory_seconds = 0.02
+
+// One hop, or the average of several.
+data Motion { velocity: Point, seconds: F64 }
 
 pub type Track {
   position: Point,
   // How many ticks ago the target arrived at `position`.
   age: Size = 0,
-  // The velocity of the latest hop, or none if the target is at rest.
-  last_hop: Point? = none,
+  // This is none if the target is at rest.
+  recent: Motion? = none,
   pub readonly velocity: Point = zero,
 }
 
@@ -27,22 +33,33 @@ pub fn Track.new(position: Point) -> Track { Track { position } }
 pub fn Track.see(edit self, position: Point, settings: Settings) {
   @age += 1
   if position == @position {
-    if @age >= settings.ticks(longest_frame_ms) { (@last_hop, @velocity) = (none, zero) }
+    if @age >= settings.ticks(longest_frame_ms) { (@recent, @velocity) = (none, zero) }
     return
   }
 
-  if @last_hop is some(before) {
-    hop = position.minus(@position).times(1.0 / settings.seconds(@age))
-
-    // Believing the slower of two hops keeps a single step from looking like fast motion.
-    slower = if hop.length() < before.length() { hop } else { before }
-    @velocity = if slower.length() <= fastest_motion { slower } else { zero }
-    @last_hop = hop
+  seconds = settings.seconds(@age)
+  if @recent is some(recent) {
+    hop = Motion { velocity: position.minus(@position).times(1.0 / seconds), seconds }
+    (velocity, remembered) = combine(recent, hop)
+    @velocity = if velocity.length() <= fastest_motion { velocity } else { zero }
+    @recent = remembered
   } else {
-    @last_hop = zero  // There's no telling how long the first hop took.
+    @recent = Motion { velocity: zero, seconds }  // There's no telling how long the first hop took.
   }
 
   (@position, @age) = (position, 0)
+}
+
+// Returns the velocity to believe, and the motion to compare the next hop with. Frames don't line
+// up with ticks, so one hop of a steady motion can seem twice as fast as another, and those are
+// averaged. If they differ by more, the faster may have been a step, so the slower is believed.
+fn combine(recent: Motion, hop: Motion) -> (Point, Motion) {
+  if recent.velocity.length() > 2.5 * hop.velocity.length() { return (hop.velocity, hop) }
+  if hop.velocity.length() > 2.5 * recent.velocity.length() { return (recent.velocity, hop) }
+
+  seconds = recent.seconds + hop.seconds
+  velocity = recent.velocity.toward(hop.velocity, hop.seconds / seconds)
+  (velocity, Motion { velocity, seconds: min(seconds, memory_seconds) })
 }
 
 pub fn Track.is_moving(self) -> Bool { @velocity != zero }

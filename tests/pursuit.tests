@@ -1,0 +1,76 @@
+import math { tau }
+import /model/geometry { Range }
+import /model/sample { Sample }
+import /model/settings { Settings }
+import ./lab { dot, exact, jumps, mean, run, speeds }
+
+// Shows a dot straight ahead until tick 500, and from then on at `x_at(seconds)`, at 60 frames a
+// second.
+fn trial(settings: Settings, ticks: Size, x_at: fn(F64) -> F64) -> List<Sample> {
+  run(settings, ticks, tick => {
+    [dot(1, if tick < 500 { 0.0 } else { x_at(F64((tick - 500) * 60 / 1000) / 60.0) })]
+  })
+}
+
+fn pursuit_speed(samples: [Sample]) -> F64 {
+  every_speed = speeds(samples)
+  pursued = samples[1..].filter(sample => sample.movement == :pursuit)
+  mean(pursued.map(sample => every_speed[sample.tick - samples[1].tick]))
+}
+
+test "a ramp is followed at the pursuit gain, after a jump to catch up" {
+  speed = each(8.0, -15.0, 25.0)
+  samples = trial(exact(1), 2000, seconds => speed * seconds)
+  expect samples.find_where(sample => sample.movement == :pursuit) is some(onset)
+    and 580 <= onset <= 640
+  expect pursuit_speed(samples[1200..]).is_near(0.95 * speed.abs(), 0.1)
+
+  made = jumps(samples)
+  expect 1 <= made.size <= 3 and made.all(jump => jump.reason == :catch_up)
+  for sample in samples[1000..] {
+    expect sample.gaze.x.is_near(speed * (sample.seconds - 0.5), 0.5 + 0.06 * speed.abs())
+    expect sample.movement == :jump or (sample.reason == :following and sample.target == 1)
+  }
+}
+
+// This is Rashbass's step-ramp (1961).
+test "a target that steps back and then heads for the eye is followed without a jump" {
+  samples = trial(exact(1), 1200, seconds => 10.0 * seconds - 2.0)
+  expect jumps(samples).is_empty()
+  expect samples[1199].movement == :pursuit
+}
+
+test "the eye coasts to a stop when its target goes" {
+  samples = run(exact(1), 1600, tick => if tick < 1000 { [dot(1, F64(tick) / 100.0)] } else { [] })
+  expect samples[1079].reason == :following and samples[1080].reason == :coasting
+  expect samples[1080].target is none and samples[1599].reason == :idle
+}
+
+test "only the chosen target is followed" {
+  samples = run(exact(1), 1500, tick => [dot(1, 0.0), dot(2, F64(tick) / 100.0, 5.0, 0.2)])
+  expect samples.all(sample => sample.movement == :drift)
+}
+
+test "with no pursuit gain, a moving target is tracked by jumps alone" {
+  samples = trial(Settings { ..exact(1), pursuit_gain: 0.0 }, 2000, seconds => 10.0 * seconds)
+  expect samples.all(sample => sample.movement != :pursuit)
+
+  // It takes about 250 ms to fall a degree behind, plan a jump and make it.
+  expect 5 <= jumps(samples).size <= 6
+}
+
+test "a swinging target is followed through its turns" {
+  samples = trial(exact(1), 5500, seconds => 10.0 * (0.4 * tau * seconds).sin())
+  for sample in samples[1000..] {
+    expect sample.gaze.x.is_near(10.0 * (0.4 * tau * (sample.seconds - 0.5)).sin(), 3.5)
+  }
+
+  expect samples[1000..].count(sample => sample.movement == :pursuit) > 3800
+}
+
+test "an eye that's stopped by the edge of its range isn't labeled as pursuing" {
+  settings = Settings { ..exact(1), range: Range { horizontal: 10.0, vertical: 10.0 } }
+  samples = trial(settings, 2000, seconds => 20.0 * seconds)
+  for i, speed in speeds(samples) { expect samples[i + 1].movement != :pursuit or speed > 0.0 }
+  expect samples[1999].reason == :fixating and samples[1999].gaze.x > 9.5
+}
