@@ -82,6 +82,11 @@ pub fn Attention.see(edit self, targets: [Target], settings: Settings) {
   if @focus is some(id) and not @candidates.has(id) { @focus = none }
 }
 
+// Lets a tick go by unseen, and keeps the targets in mind.
+pub fn Attention.miss(edit self) {
+  for _, edit candidate in @candidates { candidate.track.miss() }
+}
+
 // Builds the urges for one tick.
 pub fn Attention.compete(edit self, gaze: Point, settings: Settings) {
   // A rival only gains while it pulls harder than the focus does. So the eye leaves sooner if what

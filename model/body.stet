@@ -5,6 +5,7 @@ import ./attention { Attention }
 import ./drift { Drift }
 import ./geometry { Point, zero }
 import ./jump { Flight, Jump, Plan }
+import ./lids { Blink, Lids }
 import ./noise { Source }
 import ./pupil { Pupil }
 import ./pursuit { Pursuit }
@@ -13,7 +14,7 @@ import ./scene { Scene }
 import ./settings { Settings }
 
 // The observer does one of these at a time.
-pub type Activity = free | planning(Plan) | committed(Jump) | jumping(Flight)
+pub type Activity = free | planning(Plan) | committed(Jump) | jumping(Flight) | blinking(Blink)
 
 // Where one tick takes the eye, and why. The two are always chosen together.
 data Motion { to: Point, reason: Reason, target: Int? }
@@ -28,6 +29,9 @@ pub type Body {
   landing_rng: Rng,
   pursuit: Pursuit = Pursuit(),
   drift: Drift,
+  lids: Lids,
+  // The last luminance that was seen.
+  luminance: F64,
   pupil: Pupil,
 }
   // Gaze stays within the eye's range.
@@ -39,6 +43,8 @@ pub fn Body.new(settings: Settings) -> Body {
     attention: Attention(settings),
     landing_rng: Source.landing.stream(settings.seed),
     drift: Drift(settings),
+    lids: Lids(settings),
+    luminance: settings.adapted_luminance,
     pupil: Pupil(settings),
   }
 }
@@ -48,7 +54,7 @@ pub fn Body.step(edit self, seen: Scene) -> Sample {
   claim identical(@settings, old @settings)
   claim identical(result.gaze, @gaze)
 
-  @attention.see(seen.targets, @settings)
+  @perceive(seen)
   planning = @decide()
   motion = @move()
   @gaze = @settings.range.nearest(motion.to)
@@ -57,7 +63,7 @@ pub fn Body.step(edit self, seen: Scene) -> Sample {
     tick: @now,
     seconds: @settings.seconds(@now),
     gaze: @gaze,
-    pupil_mm: @pupil.step(seen.luminance, @settings),
+    pupil_mm: @pupil.step(@luminance, @settings),
     movement: motion.reason.movement,
     reason: motion.reason,
     target: motion.target,
@@ -75,10 +81,23 @@ pub fn Body.after(self, seen: Scene) -> (Body, Sample) {
   (body, sample)
 }
 
+fn Body.perceive(edit self, scene: Scene) {
+  if @lids.hid_scene(@activity is :blinking(_)) {
+    @attention.miss()
+  } else {
+    @attention.see(scene.targets, @settings)
+    @luminance = scene.luminance
+  }
+}
+
 // Sets the activity for this tick.
 fn Body.decide(edit self) -> Planning {
   match @activity {
-    :free => @choose()
+    :free => if @lids.blink(@now, @settings) is some(blink) {
+      @activity = :blinking(blink)
+    } else {
+      @choose()
+    }
     :planning(plan) => if @now >= plan.commits_at {
       @activity = :committed(plan.commit(@gaze, edit @landing_rng, @settings))
     } else if @reconsider(plan) is some(cancellation) {
@@ -90,12 +109,13 @@ fn Body.decide(edit self) -> Planning {
       @activity = :jumping(jump.launch(@gaze, @settings))
     }
     :jumping(flight) => if @now > flight.lands_at { @activity = :free }
+    :blinking(blink) => if @now > blink.ends_at { @activity = :free }
   }
 
   match @activity {
     :planning(_) => :cancelable
     :committed(_) => :committed
-    :free | :jumping(_) => :no_plan
+    :free | :jumping(_) | :blinking(_) => :no_plan
   }
 }
 
@@ -140,6 +160,10 @@ fn Body.plan(edit self, target: Int, commits_at: Int) {
 fn Body.move(edit self) -> Motion {
   // Pursuit builds up during a jump too, so the eye lands already moving with its new target.
   is_driven = @pursuit.step(@attention.focus_velocity(), @gaze, @settings)
+
+  if @activity is :blinking(_) {
+    return Motion { to: @gaze, reason: :blink_due, target: none }
+  }
 
   if @activity is :jumping(flight) {
     goal = flight.jump.goal

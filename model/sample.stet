@@ -3,7 +3,7 @@
 import ./geometry { Point }
 
 // What really moved the eye since the sample before.
-pub type Movement = drift | pursuit | jump
+pub type Movement = drift | pursuit | jump | blink
 
 // Why the eye moved as it did. Each reason belongs to one kind of movement.
 pub table Reason | movement: Movement {
@@ -23,6 +23,8 @@ pub table Reason | movement: Movement {
   correction     | :jump
   // The chosen target is moving, and got away from the eye.
   catch_up       | :jump
+  // A blink was due. The eye holds still behind its lids.
+  blink_due      | :blink
 }
 
 // Why a planned jump was given up.

@@ -7,6 +7,7 @@ pub type Milliseconds = Int where 1 <= it <= 10_000
 pub type Luminance = F64 where 0.0 <= it and it.is_finite()
 pub type Gain = F64 where 0.0 <= it <= 2.0
 pub type Share = F64 where 0.0 <= it <= 1.0
+pub type BlinkRate = F64 where 0.0 <= it <= 600.0
 pub type DriftSpeed = F64 where 0.0 <= it <= 10.0
 
 // The defaults describe a healthy adult at a 1,000 Hz video tracker.
@@ -34,6 +35,10 @@ pub data Settings {
   range: Range = Range { horizontal: 45.0, vertical: 35.0 },
   // The mean speed of drift, in degrees per second.
   drift_speed: DriftSpeed = 0.5,
+  // The mean number of blinks in a minute of open eyes. At 0 there are none.
+  blinks_per_minute: BlinkRate = 12.0,
+  // The mean length of a blink. Each is within 30% of this.
+  blink_ms: Milliseconds = 150,
   // How much longer than the reaction delay the pupil takes to respond.
   pupil_lag_ms: Milliseconds = 170,
   // What the observer was looking at before the first tick, in candelas per square meter.

@@ -62,6 +62,9 @@ fn combine(recent: Motion, hop: Motion) -> (Point, Motion) {
   (velocity, Motion { velocity, seconds: min(seconds, memory_seconds) })
 }
 
+// Lets a tick go by unseen. The target is assumed to carry on as it was.
+pub fn Track.miss(edit self) { @age += 1 }
+
 pub fn Track.is_moving(self) -> Bool { @velocity != zero }
 
 // Returns where the target should be this long after the present, which is a reaction delay later

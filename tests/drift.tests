@@ -10,7 +10,10 @@ test "samples are numbered and timed from zero" {
 
 test "drift has the speed that was asked for, at any tick rate" {
   rate = each(60, 1000, 2000)
-  samples = run_blank(Settings { seed: 1, ticks_per_second: rate, drift_speed: 0.8 }, 20 * rate)
+  samples = run_blank(
+    Settings { seed: 1, ticks_per_second: rate, drift_speed: 0.8, blinks_per_minute: 0.0 },
+    20 * rate,
+  )
   expect samples.all(sample => sample.movement == :drift)
   expect mean(speeds(samples)).is_near(0.8, 0.08)
 }

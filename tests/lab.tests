@@ -11,7 +11,7 @@ pub const gray = 50.0
 
 // An observer who makes perfect jumps, and otherwise has no random movements.
 pub fn exact(seed: u64) -> Settings {
-  Settings { seed, jump_gain: 1.0, jump_scatter: 0.0, drift_speed: 0.0 }
+  Settings { seed, jump_gain: 1.0, jump_scatter: 0.0, drift_speed: 0.0, blinks_per_minute: 0.0 }
 }
 
 // Runs a new observer, and asks `scene_at` what's on the display at each tick.

@@ -1,0 +1,72 @@
+import /model/sample { Sample }
+import /model/scene { Scene }
+import /model/settings { Settings }
+import ./lab { dot, exact, gray, jumps, run, run_blank, run_scenes }
+
+const blinker = Settings { ..exact(3), blinks_per_minute: 30.0 }
+
+// A run of samples that are labeled as a blink. `end` is the first tick after it.
+data SeenBlink { start: Int, end: Int }
+
+fn blinks(samples: [Sample]) -> List<SeenBlink> {
+  samples.chunks_by(sample => sample.movement).filter_map(run => {
+    if run[0].movement != :blink { return none }
+    SeenBlink { start: run[0].tick, end: run[0].tick + run.size }
+  })
+}
+
+fn first_blink() -> SeenBlink { blinks(run_blank(blinker, 6000))[0] }
+
+test "blinks come at the rate that was asked for, and last about as long" {
+  settings = Settings { seed: 1, ticks_per_second: 50, blinks_per_minute: 20.0, blink_ms: 200 }
+  made = blinks(run_blank(settings, 30_000))
+  open_minutes = F64(30_000 - made.sum(blink => blink.end - blink.start)) / 3000.0
+  expect (F64(made.size) / open_minutes).is_near(20.0, 2.0)
+  expect made[..made.size - 1].all(blink => 7 <= blink.end - blink.start <= 13)
+}
+
+test "an observer with no blink rate never blinks" {
+  expect blinks(run_blank(Settings { ..exact(1), ticks_per_second: 10 }, 6000)).is_empty()
+}
+
+test "a flash is missed if it's shown during a blink, and seen if it's one tick outside" {
+  blink = first_blink()
+  (from, to, is_seen) = each(
+    (blink.start, blink.end, false),
+    (blink.start - 1, blink.start, true),
+    (blink.end, blink.end + 1, true),
+  )
+
+  samples = run_scenes(blinker, blink.end + 400, tick => {
+    Scene { targets: [], luminance: if from <= tick < to { 1000.0 } else { gray } }
+  })
+
+  expect samples.any(sample => sample.pupil_mm != samples[0].pupil_mm) == is_seen
+}
+
+test "the reaction to a target that appears in a blink is timed from the blink's end" {
+  blink = first_blink()
+  shown_at = each(blink.start, blink.end)
+  samples = run(blinker, blink.end + 400, tick => if tick < shown_at { [] } else { [dot(1, 9.0)] })
+  expect jumps(samples)[0].start > blink.end + 80 + 70
+}
+
+test "a blink waits for a planned jump" {
+  due = first_blink().start
+  settings = Settings { ..blinker, cancelable_ms: 300 }
+  samples = run(settings, due + 600, tick => if tick < due - 250 { [] } else { [dot(1, 9.0)] })
+  jump = jumps(samples)[0]
+  expect samples[due].planning == :cancelable
+  expect blinks(samples)[0].start == jump.start + jump.ticks + 1
+}
+
+test "the eye is still in a blink, and picks its pursuit up again afterward" {
+  blink = first_blink()
+  samples = run(blinker, blink.end + 800, tick => [dot(1, F64(tick) / 200.0)])
+  for seen in blinks(samples) {
+    expect samples[seen.start..seen.end].all(sample => sample.gaze == samples[seen.start - 1].gaze)
+  }
+
+  expect samples[blinks(samples)[0].end].reason == :following
+  expect jumps(samples).all(jump => jump.reason is :new_target | :catch_up)
+}
