@@ -12,6 +12,7 @@ import ./pursuit { Pursuit }
 import ./sample { Cancellation, Planning, Reason, Sample }
 import ./scene { Scene }
 import ./settings { Settings }
+import ./tracker { Tracker }
 
 // The observer does one of these at a time.
 pub type Activity = free | planning(Plan) | committed(Jump) | jumping(Flight) | blinking(Blink)
@@ -33,6 +34,7 @@ pub type Body {
   // The last luminance that was seen.
   luminance: F64,
   pupil: Pupil,
+  tracker: Tracker,
 }
   // Gaze stays within the eye's range.
   claim @settings.range.has(@gaze)
@@ -46,6 +48,7 @@ pub fn Body.new(settings: Settings) -> Body {
     lids: Lids(settings),
     luminance: settings.adapted_luminance,
     pupil: Pupil(settings),
+    tracker: Tracker(settings),
   }
 }
 
@@ -58,12 +61,15 @@ pub fn Body.step(edit self, seen: Scene) -> Sample {
   planning = @decide()
   motion = @move()
   @gaze = @settings.range.nearest(motion.to)
+  pupil_mm = @pupil.step(@luminance, @settings)
+  closure = if @activity is :blinking(blink) { blink.closure(@now) } else { 0.0 }
 
   sample = Sample {
     tick: @now,
     seconds: @settings.seconds(@now),
+    tracker: @tracker.measure(@gaze, pupil_mm, closure, @settings),
     gaze: @gaze,
-    pupil_mm: @pupil.step(@luminance, @settings),
+    pupil_mm,
     movement: motion.reason.movement,
     reason: motion.reason,
     target: motion.target,

@@ -8,6 +8,14 @@ import ./settings { Settings }
 // The first and last ticks of a blink.
 pub data Blink { starts_at: Int, ends_at: Int }
 
+// Returns 1 while the pupil is hidden, and less as the lids close and open, which each take a sixth
+// of the blink.
+pub fn Blink.closure(self, now: Int) -> F64 {
+  ramp = (@ends_at - @starts_at + 1) / 6
+  from_end = min(now - @starts_at, @ends_at - now)
+  if from_end >= ramp { 1.0 } else { F64(from_end + 1) / F64(ramp + 1) }
+}
+
 pub type Lids {
   rng: Rng,
   // The time of the next blink in seconds, or none for an observer who never blinks.

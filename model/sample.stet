@@ -40,11 +40,17 @@ pub type Cancellation =
 // has started.
 pub type Planning = no_plan | cancelable | canceled(Cancellation) | committed
 
+// What an eye tracker would report.
+pub data Reading { gaze: Point, pupil_mm: F64 }
+
+// `tracker` is for the software under test, and the rest is for checking what that concludes.
 pub data Sample {
   // The first sample is tick 0.
   tick: Int,
   // The time since the first sample.
   seconds: F64,
+  // This is none while the lids hide the pupil.
+  tracker: Reading?,
   // Where the eye really points.
   gaze: Point,
   // The pupil's real diameter.

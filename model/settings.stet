@@ -8,6 +8,7 @@ pub type Luminance = F64 where 0.0 <= it and it.is_finite()
 pub type Gain = F64 where 0.0 <= it <= 2.0
 pub type Share = F64 where 0.0 <= it <= 1.0
 pub type BlinkRate = F64 where 0.0 <= it <= 600.0
+pub type GazeNoise = F64 where 0.0 <= it <= 90.0
 pub type DriftSpeed = F64 where 0.0 <= it <= 10.0
 
 // The defaults describe a healthy adult at a 1,000 Hz video tracker.
@@ -43,6 +44,10 @@ pub data Settings {
   pupil_lag_ms: Milliseconds = 170,
   // What the observer was looking at before the first tick, in candelas per square meter.
   adapted_luminance: Luminance = 50.0,
+  // The standard deviation of the tracker's gaze on each axis, in degrees.
+  gaze_noise: GazeNoise = 0.02,
+  // The standard deviation of the tracker's pupil size, as a share of the real one.
+  pupil_noise: Share = 0.003,
 }
 
 // Returns the settings of a healthy adult at a 1,000 Hz video tracker. Start from these.
