@@ -3,6 +3,7 @@
 
 import ./model/body { Body }
 import ./model/delay { Delay }
+import ./model/rules
 import ./model/sample { Sample }
 import ./model/scene { BadScene, Scene }
 import ./model/settings { Settings }
@@ -14,6 +15,8 @@ pub type Observer { pub readonly unseen: Delay<Scene>, pub readonly body: Body }
 
 // Makes an observer who is looking straight ahead at a blank display.
 export fn Observer.new(settings: Settings) -> Observer {
+  claim identical(result.body.settings, settings) and result.body.now == 0
+
   blank = Scene { targets: [], luminance: settings.adapted_luminance }
   Observer {
     unseen: Delay(settings.ticks(settings.reaction_delay_ms), blank),
@@ -23,8 +26,25 @@ export fn Observer.new(settings: Settings) -> Observer {
 
 // Takes what's on the display now, and returns the sample for the same moment. The scene is copied.
 export fn Observer.tick(edit self, scene: Scene) -> Sample fails BadScene uses nothing {
-  // A tick that's refused changes nothing.
+  // Only a bad scene is refused, and then nothing changes.
+  claim succeeds == scene.is_valid()
   claim if fails { identical(self, old self) }
+
+  claim identical(@body.settings, old @body.settings)
+
+  // Each tick gives the next sample, with one true label.
+  claim if succeeds {
+    result.tick == old @body.now and @body.now == result.tick + 1
+  }
+
+  claim if succeeds { rules.is_truly_labeled(result, old @body, @body) }
+
+  // A planned jump can be canceled only before its commitment point.
+  claim if succeeds { rules.keeps_commitment(result, old @body, @body) }
+  claim if succeeds { rules.lands_as_committed(result, @body) }
+
+  // The tracker loses the eye only in a blink.
+  claim if succeeds and result.tracker is none { result.movement == :blink }
 
   // Gaze stays within the eye's range.
   claim if succeeds { @body.settings.range.has(result.gaze) }

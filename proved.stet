@@ -35,3 +35,27 @@ pub fn show_two_futures(observer: Observer, scenes: [(Scene, Scene)]) -> List<(S
 
   samples
 }
+
+// The same rule about commitment, from the side of someone who only has the samples. Take any two
+// in a row, whatever was shown.
+pub fn take_two_samples(edit observer: Observer, first: Scene, second: Scene) -> (Sample, Sample) {
+  // A commitment always leads to a jump.
+  claim if succeeds and result.0.planning == :committed {
+    result.1.planning == :committed or result.1.movement == :jump
+  }
+
+  // Only a plan that was cancelable is canceled.
+  claim if succeeds and result.1.planning is :canceled(_) { result.0.planning == :cancelable }
+
+  // No jump starts without a commitment, so a canceled one never happens.
+  claim if succeeds and result.1.movement == :jump {
+    result.0.planning == :committed or result.0.movement == :jump
+  }
+
+  // A blink never cuts a jump or a plan short.
+  claim if succeeds and result.1.movement == :blink {
+    result.0.movement != :jump and result.0.planning is :no_plan | :canceled(_)
+  }
+
+  (observer.tick(first), observer.tick(second))
+}

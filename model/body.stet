@@ -9,6 +9,7 @@ import ./lids { Blink, Lids }
 import ./noise { Source }
 import ./pupil { Pupil }
 import ./pursuit { Pursuit }
+import ./rules
 import ./sample { Cancellation, Planning, Reason, Sample }
 import ./scene { Scene }
 import ./settings { Settings }
@@ -28,8 +29,8 @@ pub type Body {
   pub readonly activity: Activity = :free,
   attention: Attention,
   landing_rng: Rng,
-  pursuit: Pursuit = Pursuit(),
-  drift: Drift,
+  pub readonly pursuit: Pursuit = Pursuit(),
+  pub readonly drift: Drift,
   lids: Lids,
   // The last luminance that was seen.
   luminance: F64,
@@ -38,6 +39,14 @@ pub type Body {
 }
   // Gaze stays within the eye's range.
   claim @settings.range.has(@gaze)
+
+  // No stage of a jump is overdue, and it will land within the range.
+  claim match @activity {
+    :planning(plan) => @now <= plan.commits_at
+    :committed(jump) => @now <= jump.starts_at and @settings.range.has(jump.landing)
+    :jumping(flight) => @settings.range.has(flight.jump.landing)
+    :free | :blinking(_) => true
+  }
 
 pub fn Body.new(settings: Settings) -> Body {
   Body {
@@ -56,6 +65,10 @@ pub fn Body.new(settings: Settings) -> Body {
 pub fn Body.step(edit self, seen: Scene) -> Sample {
   claim identical(@settings, old @settings)
   claim identical(result.gaze, @gaze)
+  claim result.tick == old @now and @now == old @now + 1
+  claim rules.is_truly_labeled(result, old self, self)
+  claim rules.keeps_commitment(result, old self, self) and rules.lands_as_committed(result, self)
+  claim if result.tracker is none { result.movement == :blink }
 
   @perceive(seen)
   planning = @decide()
@@ -138,6 +151,8 @@ fn Body.choose(edit self) {
 
 // Re-aims a plan that hasn't reached its commitment point, or says why it has to be canceled.
 fn Body.reconsider(edit self, plan: Plan) -> Cancellation? {
+  proved require @now < plan.commits_at
+
   target = plan.goal.target
   if not @attention.can_see(target) { return :target_gone }
 
@@ -157,6 +172,8 @@ fn Body.reconsider(edit self, plan: Plan) -> Cancellation? {
 }
 
 fn Body.plan(edit self, target: Int, commits_at: Int) {
+  proved require commits_at > @now
+
   ticks_to_start = commits_at - @now + @settings.ticks(@settings.committed_ms)
   goal = @attention.goal(target, @gaze, @settings.seconds(ticks_to_start), @settings)
   @activity = :planning(Plan { goal, commits_at })
@@ -177,7 +194,7 @@ fn Body.move(edit self) -> Motion {
   }
 
   target = @attention.focus
-  if @pursuit.velocity != zero {
+  if @pursuit.is_active() {
     to = @gaze.plus(@pursuit.velocity.times(@settings.seconds(1)))
     return Motion { to, reason: if is_driven { :following } else { :coasting }, target }
   }

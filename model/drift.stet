@@ -9,7 +9,7 @@ import ./settings { Settings }
 // How long the drift tends to keep one direction.
 const persistence_seconds = 0.05
 
-pub type Drift { rng: Rng, velocity: Point = zero }
+pub type Drift { rng: Rng, pub readonly velocity: Point = zero }
 
 pub fn Drift.new(settings: Settings) -> Drift { Drift { rng: Source.drift.stream(settings.seed) } }
 

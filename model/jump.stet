@@ -7,7 +7,7 @@ import ./sample { Reason }
 import ./settings { Settings }
 
 // What a jump is for. `aim` is where the target is expected to be when the jump lands.
-pub data Goal { target: Int, reason: Reason, aim: Point }
+pub data Goal { target: Int, reason: Reason, aim: Point } where reason.movement == :jump
 
 pub data Plan { goal: Goal, commits_at: Int }
 pub data Jump { goal: Goal, landing: Point, starts_at: Int }

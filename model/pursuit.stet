@@ -17,6 +17,8 @@ pub type Pursuit { pub readonly velocity: Point = zero }
 
 pub fn Pursuit.new() -> Pursuit { Pursuit {} }
 
+pub fn Pursuit.is_active(self) -> Bool { @velocity != zero }
+
 // Updates the velocity for one tick, and returns whether the target is driving it.
 pub fn Pursuit.step(edit self, target_velocity: Point, gaze: Point, settings: Settings) -> Bool {
   wanted = unblocked(target_velocity.times(settings.pursuit_gain), gaze, settings)

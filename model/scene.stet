@@ -20,12 +20,29 @@ pub data Scene {
 // Why a scene was refused. A number is the index of the target at fault.
 pub type BadScene = bad_luminance | bad_position(Size) | bad_priority(Size) | repeated_id(Size)
 
+pub spec fn Scene.is_valid(self) -> Bool {
+  0.0 <= @luminance < F64.infinity() and every i, target in @targets {
+    target.position.x.is_finite()
+      and target.position.y.is_finite()
+      and 0.0 <= target.priority <= 1.0
+      and every earlier in 0..i { @targets[earlier].id != target.id }
+  }
+}
+
 // Fails with the scene's first fault, if it has any.
 pub fn Scene.check(self) fails BadScene {
+  claim succeeds == @is_valid()
+
   if not (@luminance.is_finite() and @luminance >= 0.0) { fail :bad_luminance }
 
   var ids = Set<Int>()
   for index, target in @targets {
+    invariant every id in ids {
+      any earlier in 0..index { @targets[earlier].id == id }
+    }
+
+    invariant every earlier in 0..index { ids.has(@targets[earlier].id) }
+
     if not target.position.is_finite() { fail :bad_position(index) }
     if not 0.0 <= target.priority <= 1.0 { fail :bad_priority(index) }
     if ids.has(target.id) { fail :repeated_id(index) }

@@ -1,0 +1,80 @@
+// The rules that each tick keeps, written for claims. `before` and `after` are the body on either
+// side of the tick that gave `sample`.
+
+import ./body { Body }
+import ./sample { Sample }
+
+// The label names the one thing that moved the eye, and the reason is one of that label's.
+pub spec fn is_truly_labeled(sample: Sample, before: Body, after: Body) -> Bool {
+  range = after.settings.range
+  seconds = after.settings.seconds(1)
+  is_busy = after.activity is :jumping(_) | :blinking(_)
+
+  sample.reason.movement == sample.movement and match sample.movement {
+    :jump => after.activity is :jumping(flight)
+      and identical(sample.gaze, range.nearest(flight.position(sample.tick, after.settings)))
+      and sample.reason == flight.jump.goal.reason
+      and sample.target == flight.jump.goal.target
+    :blink => after.activity is :blinking(_) and identical(sample.gaze, before.gaze)
+    :pursuit => not is_busy
+      and after.pursuit.is_active()
+      and identical(
+        sample.gaze,
+        range.nearest(before.gaze.plus(after.pursuit.velocity.times(seconds))),
+      )
+    :drift => not is_busy
+      and not after.pursuit.is_active()
+      and identical(
+        sample.gaze,
+        range.nearest(before.gaze.plus(after.drift.velocity.times(seconds))),
+      )
+  }
+}
+
+// A plan can be canceled only before its commitment point, which never moves. From there on nothing
+// about the jump changes, whatever is seen.
+pub spec fn keeps_commitment(sample: Sample, before: Body, after: Body) -> Bool {
+  now = sample.tick
+  settings = before.settings
+  match before.activity {
+    :free => match after.activity {
+      :planning(plan) => sample.planning == :cancelable
+        and plan.commits_at == now + settings.ticks(settings.cancelable_ms)
+      :free | :blinking(_) => sample.planning == :no_plan
+      :committed(_) | :jumping(_) => false
+    }
+    :planning(plan) if now < plan.commits_at => match after.activity {
+      :planning(next) => sample.planning == :cancelable
+        and next.commits_at == plan.commits_at
+        and next.goal.target == plan.goal.target
+      :free => sample.planning is :canceled(_)
+      :committed(_) | :jumping(_) | :blinking(_) => false
+    }
+    :planning(plan) => now == plan.commits_at
+      and sample.planning == :committed
+      and after.activity is :committed(jump)
+      and identical(jump.goal, plan.goal)
+      and jump.starts_at == now + settings.ticks(settings.committed_ms)
+    :committed(jump) if now < jump.starts_at =>
+      sample.planning == :committed and identical(after.activity, before.activity)
+    :committed(jump) => now == jump.starts_at
+      and sample.planning == :no_plan
+      and after.activity is :jumping(flight)
+      and identical(flight.jump, jump)
+      and identical(flight.from, before.gaze)
+      and flight.lands_at >= now
+    :jumping(flight) if now <= flight.lands_at =>
+      sample.planning == :no_plan and identical(after.activity, before.activity)
+    :jumping(_) => sample.planning == :no_plan and after.activity is :free
+    :blinking(_) => sample.planning == :no_plan and after.activity is :free | :blinking(_)
+  }
+}
+
+// A jump ends exactly where it was committed to.
+pub spec fn lands_as_committed(sample: Sample, after: Body) -> Bool {
+  if after.activity is :jumping(flight) and sample.tick == flight.lands_at {
+    identical(sample.gaze, flight.jump.landing)
+  } else {
+    true
+  }
+}
