@@ -1,6 +1,9 @@
 // A simulated observer for testing eye-tracking software. Make an Observer, and call `tick` once
 // for each sample.
 
+// A panic would end the laboratory's program, so every index and sum has to be proved.
+must only panic explicitly
+
 import ./model/body { Body }
 import ./model/delay { Delay }
 import ./model/rules

@@ -12,7 +12,7 @@ import ./pursuit { Pursuit }
 import ./rules
 import ./sample { Cancellation, Planning, Reason, Sample }
 import ./scene { Scene }
-import ./settings { Settings }
+import ./settings { Settings, later }
 import ./tracker { Tracker }
 
 // The observer does one of these at a time.
@@ -145,7 +145,7 @@ fn Body.choose(edit self) {
   if @attention.is_looking_at(target, @gaze, @settings) {
     @attention.attend(target, @gaze)
   } else {
-    @plan(target, @now + @settings.ticks(@settings.cancelable_ms))
+    @plan(target, later(@now, @settings.ticks(@settings.cancelable_ms)))
   }
 }
 
@@ -171,7 +171,7 @@ fn Body.reconsider(edit self, plan: Plan) -> Cancellation? {
   none
 }
 
-fn Body.plan(edit self, target: Int, commits_at: Int) {
+fn Body.plan(edit self, target: Int, commits_at: Size) {
   proved require commits_at > @now
 
   ticks_to_start = commits_at - @now + @settings.ticks(@settings.committed_ms)

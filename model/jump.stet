@@ -4,14 +4,14 @@ import random { Rng }
 import ./geometry { Point }
 import ./noise { scatter }
 import ./sample { Reason }
-import ./settings { Settings }
+import ./settings { Settings, later }
 
 // What a jump is for. `aim` is where the target is expected to be when the jump lands.
 pub data Goal { target: Int, reason: Reason, aim: Point } where reason.movement == :jump
 
-pub data Plan { goal: Goal, commits_at: Int }
-pub data Jump { goal: Goal, landing: Point, starts_at: Int }
-pub data Flight { jump: Jump, from: Point, lands_at: Int }
+pub data Plan { goal: Goal, commits_at: Size }
+pub data Jump { goal: Goal, landing: Point, starts_at: Size }
+pub data Flight { jump: Jump, from: Point, lands_at: Size }
 
 // The "main sequence": a longer jump takes longer, by Carpenter's rule (1988).
 pub fn flight_seconds(from: Point, to: Point) -> F64 { 0.021 + 0.0022 * to.minus(from).length() }
@@ -23,18 +23,18 @@ pub fn Plan.commit(self, gaze: Point, edit rng: Rng, settings: Settings) -> Jump
   Jump {
     goal: @goal,
     landing: settings.range.nearest(gaze.plus(offset.times(settings.jump_gain)).plus(error)),
-    starts_at: @commits_at + settings.ticks(settings.committed_ms),
+    starts_at: later(@commits_at, settings.ticks(settings.committed_ms)),
   }
 }
 
 pub fn Jump.launch(self, from: Point, settings: Settings) -> Flight {
   ticks = (flight_seconds(from, @landing) / settings.seconds(1)).ceil().to_int(1, 10_000)
     else panic("a jump across the whole range takes less than a second")
-  Flight { jump: self, from, lands_at: @starts_at + ticks - 1 }
+  Flight { jump: self, from, lands_at: later(@starts_at, ticks - 1) }
 }
 
 // Returns where the eye is at a tick. It goes in a straight line, with the least possible jerk.
-pub fn Flight.position(self, now: Int, settings: Settings) -> Point {
+pub fn Flight.position(self, now: Size, settings: Settings) -> Point {
   if now >= @lands_at { return @jump.landing }
 
   t = settings.seconds(now - @jump.starts_at + 1) / flight_seconds(@from, @jump.landing)

@@ -3,14 +3,14 @@
 import random { Rng }
 import ./delay { Delay }
 import ./noise { Source }
-import ./settings { Settings }
+import ./settings { Settings, later }
 
 // The first and last ticks of a blink.
-pub data Blink { starts_at: Int, ends_at: Int }
+pub data Blink { starts_at: Size, ends_at: Size }
 
 // Returns 1 while the pupil is hidden, and less as the lids close and open, which each take a sixth
 // of the blink.
-pub fn Blink.closure(self, now: Int) -> F64 {
+pub fn Blink.closure(self, now: Size) -> F64 {
   ramp = (@ends_at - @starts_at + 1) / 6
   from_end = min(now - @starts_at, @ends_at - now)
   if from_end >= ramp { 1.0 } else { F64(from_end + 1) / F64(ramp + 1) }
@@ -43,7 +43,7 @@ pub fn Lids.blink(edit self, now: Size, settings: Settings) -> Blink? {
 
   usual = settings.ticks(settings.blink_ms)
   spread = usual * 3 / 10
-  ends_at = now + @rng.between(usual - spread, usual + spread) - 1
+  ends_at = later(now, @rng.between(usual - spread, usual + spread) - 1)
   @next_blink = draw_next_blink(edit @rng, ends_at + 1, settings)
   Blink { starts_at: now, ends_at }
 }

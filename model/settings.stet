@@ -5,7 +5,8 @@ import ./geometry { Range }
 pub type TickRate = Int where 1 <= it <= 10_000
 pub type Milliseconds = Int where 1 <= it <= 10_000
 pub type Luminance = F64 where 0.0 <= it and it.is_finite()
-pub type Gain = F64 where 0.0 <= it <= 2.0
+pub type PursuitGain = F64 where 0.0 <= it <= 2.0
+pub type JumpGain = F64 where 0.1 <= it <= 2.0
 pub type Share = F64 where 0.0 <= it <= 1.0
 pub type BlinkRate = F64 where 0.0 <= it <= 600.0
 pub type GazeNoise = F64 where 0.0 <= it <= 90.0
@@ -27,11 +28,11 @@ pub data Settings {
   // From the commitment point to the start of the jump.
   committed_ms: Milliseconds = 30,
   // How much of the way to its target a jump goes, on average.
-  jump_gain: Gain = 0.95,
+  jump_gain: JumpGain = 0.95,
   // The standard deviation of a landing on each axis, as a share of the distance to the target.
   jump_scatter: Share = 0.03,
   // The eye's speed in steady pursuit, as a share of its target's.
-  pursuit_gain: Gain = 0.95,
+  pursuit_gain: PursuitGain = 0.95,
   // How far the eye can turn.
   range: Range = Range { horizontal: 45.0, vertical: 35.0 },
   // The mean speed of drift, in degrees per second.
@@ -59,6 +60,11 @@ pub fn Settings.ticks(self, ms: Milliseconds) -> Size {
   claim 1 <= result <= 100_000
 
   (ms * @ticks_per_second).ceil_div(1000)
+}
+
+// Returns the number of a later tick.
+pub fn later(tick: Size, ticks: Size) -> Size {
+  Size.of(tick + ticks) else panic("2^56 ticks take over 200,000 years at the highest rate")
 }
 
 pub fn Settings.seconds(self, ticks: Int) -> F64 { F64(ticks) / F64(@ticks_per_second) }
