@@ -27,6 +27,11 @@ pub table Reason | movement: Movement {
   blink_due      | :blink
 }
 
+// These return a case's name, such as "pursuit" or "catch_up", for a log or a data file. The text
+// is a constant, and has no zero byte after it.
+export fn Movement.word(self) -> Str { @name }
+export fn Reason.word(self) -> Str { @name }
+
 // Why a planned jump was given up.
 pub type Cancellation =
   // Its target disappeared, or that target's priority fell to 0.

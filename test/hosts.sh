@@ -11,3 +11,15 @@ compile() {
 
 compile checks
 dist/checks
+
+compile experiment
+dist/experiment 1 > dist/score.txt
+grep -Eq '^With  0 ms .*: ([0-9]+) of \1 jumps found, [1-9][0-9]* false samples in blinks' dist/score.txt
+grep -q '^With 40 ms .*, 0 false samples in blinks, 0 elsewhere' dist/score.txt
+
+# There's a row for each tick, with every kind of movement, and the tracker is blank only in blinks.
+dist/experiment 1 --csv > dist/samples.csv
+[ "$(wc -l < dist/samples.csv)" -eq 80001 ]
+[ "$(sed 1d dist/samples.csv | cut -d, -f8 | sort -u | tr '\n' ' ')" = 'blink drift jump pursuit ' ]
+[ "$(awk -F, '$2 == "" { print $8 }' dist/samples.csv | sort -u)" = blink ]
+dist/experiment 1 --csv | cmp - dist/samples.csv
