@@ -179,7 +179,8 @@ fn Body.plan(edit self, target: Int, commits_at: Size) {
   @activity = :planning(Plan { goal, commits_at })
 }
 
-// Lets one thing, and only one, move the eye.
+// Chooses this tick's one movement. Drift carries on under pursuit, which makes that a little
+// uneven.
 fn Body.move(edit self) -> Motion {
   // Pursuit builds up during a jump too, so the eye lands already moving with its new target.
   is_driven = @pursuit.step(@attention.focus_velocity(), @gaze, @settings)
@@ -189,16 +190,18 @@ fn Body.move(edit self) -> Motion {
   }
 
   if @activity is :jumping(flight) {
+    // A jump to something still ends any pursuit.
+    if not is_driven { @pursuit = Pursuit() }
     goal = flight.jump.goal
     return Motion { to: flight.position(@now, @settings), reason: goal.reason, target: goal.target }
   }
 
   target = @attention.focus
+  drifted = @gaze.plus(@drift.step(@settings))
   if @pursuit.is_active() {
-    to = @gaze.plus(@pursuit.velocity.times(@settings.seconds(1)))
+    to = drifted.plus(@pursuit.velocity.times(@settings.seconds(1)))
     return Motion { to, reason: if is_driven { :following } else { :coasting }, target }
   }
 
-  reason: Reason = if target is none { :idle } else { :fixating }
-  Motion { to: @gaze.plus(@drift.step(@settings)), reason, target }
+  Motion { to: drifted, reason: if target is none { :idle } else { :fixating }, target }
 }

@@ -4,10 +4,13 @@
 import ./body { Body }
 import ./sample { Sample }
 
-// The label names the one thing that moved the eye, and the reason is one of that label's.
+// The label names the movement that took the eye to its new place, and the reason is one of that
+// label's.
 pub spec fn is_truly_labeled(sample: Sample, before: Body, after: Body) -> Bool {
   range = after.settings.range
   seconds = after.settings.seconds(1)
+  drifted = before.gaze.plus(after.drift.velocity.times(seconds))
+  pursued = drifted.plus(after.pursuit.velocity.times(seconds))
   is_busy = after.activity is :jumping(_) | :blinking(_)
 
   sample.reason.movement == sample.movement and match sample.movement {
@@ -16,18 +19,11 @@ pub spec fn is_truly_labeled(sample: Sample, before: Body, after: Body) -> Bool 
       and sample.reason == flight.jump.goal.reason
       and sample.target == flight.jump.goal.target
     :blink => after.activity is :blinking(_) and identical(sample.gaze, before.gaze)
-    :pursuit => not is_busy
-      and after.pursuit.is_active()
-      and identical(
-        sample.gaze,
-        range.nearest(before.gaze.plus(after.pursuit.velocity.times(seconds))),
-      )
+    :pursuit =>
+      not is_busy and after.pursuit.is_active() and identical(sample.gaze, range.nearest(pursued))
     :drift => not is_busy
       and not after.pursuit.is_active()
-      and identical(
-        sample.gaze,
-        range.nearest(before.gaze.plus(after.drift.velocity.times(seconds))),
-      )
+      and identical(sample.gaze, range.nearest(drifted))
   }
 }
 

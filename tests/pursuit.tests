@@ -74,3 +74,22 @@ test "an eye that's stopped by the edge of its range isn't labeled as pursuing" 
   for i, speed in speeds(samples) { expect samples[i + 1].movement != :pursuit or speed > 0.0 }
   expect samples[1999].reason == :fixating and samples[1999].gaze.x > 9.5
 }
+
+test "a jump to a still target ends pursuit" {
+  samples = run(exact(1), 1600, tick => if tick < 1000 {
+    [dot(1, F64(tick) / 40.0)]
+  } else {
+    [dot(2, 0.0)]
+  })
+
+  jump = jumps(samples).last() else panic("no jump")
+  expect samples[jump.start - 1].reason == :coasting
+  expect samples[jump.start + jump.ticks..].all(sample => sample.reason == :fixating)
+}
+
+test "drift makes pursuit a little uneven" {
+  samples = trial(Settings { ..exact(1), drift_speed: 0.5 }, 2000, seconds => 10.0 * seconds)
+  sideways =
+    samples[1000..].filter(sample => sample.movement == :pursuit).map(sample => sample.gaze.y)
+  expect sideways[0] != sideways[1] and sideways.all(y => y.abs() < 1.0)
+}
