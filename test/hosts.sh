@@ -23,3 +23,6 @@ dist/experiment 1 --csv > dist/samples.csv
 [ "$(sed 1d dist/samples.csv | cut -d, -f8 | sort -u | tr '\n' ' ')" = 'blink drift jump pursuit ' ]
 [ "$(awk -F, '$2 == "" { print $8 }' dist/samples.csv | sort -u)" = blink ]
 dist/experiment 1 --csv | cmp - dist/samples.csv
+
+compile load
+dist/load

@@ -50,8 +50,29 @@ static void bad_scenes_are_refused(void) {
   eye_drop_Observer(&observer);
 }
 
+// The observer sees a scene long after the call that reported it, so it has to have its own copy.
+static void a_scene_can_be_overwritten(void) {
+  eye_Settings settings = eye_Settings_typical(1);
+  settings.blinks_per_minute = 0;
+  eye_Observer observer;
+  eye_Observer_new(&settings, &observer);
+  eye_Sample last;
+  for (int tick = 0; tick < 1000; tick++) {
+    eye_Target target = {.id = 7, .position = {10, -5}, .priority = 1};
+    eye_Scene scene = {.targets = {.data = &target, .size = 1}, .luminance = 50};
+    eye_SampleOrBadScene result = eye_Observer_tick(&observer, &scene);
+    EXPECT(result.kind == eye_SampleOrBadScene_ok);
+    last = result.ok;
+    *(volatile eye_Target *)&target = (eye_Target){0};
+  }
+  EXPECT(last.target.is_some && last.target.value == 7);
+  EXPECT(hypot(last.gaze.x - 10, last.gaze.y + 5) < 1);
+  eye_drop_Observer(&observer);
+}
+
 int main(void) {
   samples_arrive();
   bad_settings_are_refused();
   bad_scenes_are_refused();
+  a_scene_can_be_overwritten();
 }
