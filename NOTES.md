@@ -13,8 +13,26 @@
 1. Every sample has exactly one true movement label, and it says what really moved the eye.
 2. The eye never responds to a change before its reaction delay has passed.
 3. A planned jump can be canceled only before its commitment point. After that it starts on time, and
-   lands where it was aimed.
+   lands on the spot that was fixed then.
 4. Gaze stays within the eye's range.
 5. The tracker loses the eye only in a blink, and its noise never changes the true gaze.
 6. The same settings and scenes give the same samples, so a bug in an experiment can be replayed.
 7. A tick that's refused changes nothing.
+
+## Other rules that a user would notice
+- An observer starts out looking straight ahead, as if at a blank display of `adapted_luminance`.
+- Times in the settings are rounded up to whole ticks, and each is at least one tick.
+- A target is known by its id. One that's missing for even a tick is a new target when it comes back.
+- A target that's out of range is treated as being at the nearest point in range.
+- The eye doesn't jump to a target that's within 0.5° of gaze, or a little more if it's moving. It
+  just makes that the chosen target.
+- A plan is canceled if its target goes, comes to the line of sight, or is outbid by a full urge for
+  a target of higher priority. If its target only moves, it's re-aimed.
+- A target counts as moving from its third change of position, and as stopped after 50 ms without one.
+  So motion on a display slower than 20 Hz is followed by jumps alone, as is any over 100° a second.
+- Pursuit starts when it would reach 0.5° a second. Drift carries on under it, and the label is pursuit.
+- The eye sees during its jumps, but not during any part of a blink. In a blink the true gaze holds
+  still, and targets are remembered.
+- The samples on each side of a dropout, where the lid distorts the reading, are labeled as a blink.
+- The tracker has no calibration error, and no delay of its own.
+- A seed's samples may change in their last digits with a new version of the toolchain.

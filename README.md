@@ -1,2 +1,88 @@
 # An Eye With Known Answers
-A simulated observer for testing eye-tracking software, as a library for C. SPEC.md says what it's for.
+A simulated observer for testing eye-tracking software, as a library for C. Each tick, your program
+reports its targets and brightness. It gets back a noisy tracker sample, beside the true gaze, the
+true kind of movement (drift, pursuit, jump or blink) and the reason for it.
+
+## Using it
+Put this in first.c. Positions are in degrees from straight ahead, and brightness is in cd/m².
+```c
+#include <stdio.h>
+#include "eye.h"
+
+int main(void) {
+  eye_Settings settings = eye_Settings_typical(42);  // A seed. Change any field that you like.
+  eye_Observer observer;
+  eye_Observer_new(&settings, &observer);
+
+  for (int tick = 0; tick < 1000; tick++) {
+    eye_Target dot = {.id = 1, .position = {tick < 500 ? 0 : 10, 0}, .priority = 1};
+    eye_Scene scene = {.targets = {.data = &dot, .size = 1}, .luminance = 50};
+    eye_SampleOrBadScene result = eye_Observer_tick(&observer, &scene);
+    if (result.kind != eye_SampleOrBadScene_ok) return 1;  // result.failed says what's wrong.
+
+    eye_Sample sample = result.ok;
+    if (sample.movement == eye_Movement_jump && sample.tracker.is_some) {
+      printf("%.3f s: measured %.2f, really %.2f\n", sample.seconds, sample.tracker.value.gaze.x, sample.gaze.x);
+    }
+  }
+  eye_drop_Observer(&observer);
+}
+```
+```sh
+stet release eye.stet --lib c -o out
+cc -O2 -iquote out first.c out/eye_rt.c out/libeye.a -pthread -lm -o out/first
+out/first
+```
+out/eye.h describes every setting, field and reason.
+- **One tick is one sample,** at 1,000 Hz unless you set `ticks_per_second`. If your display is
+  slower, report the same scene until its next frame. The observer works out velocities by itself.
+- **Give each target a priority above 0,** and up to 1. One at 0 is ignored. The eye takes turns among
+  targets of similar priority, so to have it stay on one, give the others less than 0.3 of that one's.
+- **A bad scene is refused,** and the observer carries on unharmed. A setting that's out of range
+  aborts the program, unless you call `eye_TRY(NULL, eye_Observer_new(…))`.
+- **Use an observer from one thread at a time.**
+
+hosts/c/experiment.c is a whole experiment, which scores its own jump detector against the true labels.
+```sh
+cc -O2 -iquote out hosts/c/experiment.c out/eye_rt.c out/libeye.a -pthread -lm -o out/experiment
+out/experiment                          # the score
+out/experiment 7 --csv > out/samples.csv    # every sample, for seed 7
+```
+A tick took about 0.2 µs with 4 targets and 22 µs with 1,000. It allocates a little memory.
+
+## The observer
+| Part | With the typical settings |
+|-|-|
+| Seeing | Every scene arrives 80 ms late. What's shown during a blink is never seen. |
+| Urges | Each target builds an urge, at a random speed that grows with its priority. Urges slow each other, and the target that's being looked at holds them back until it gets boring. |
+| Jumps | A full urge becomes a plan. For 40 ms that can be re-aimed or canceled, and 30 ms after that commitment point the eye moves, about 200 ms after a target appears. A jump takes 21 ms plus 2.2 ms a degree, and tends to fall 5% short. |
+| Pursuit | The eye follows the chosen target at 95% of its speed, and jumps to catch up. |
+| Drift | A smooth random walk at 0.5° a second. |
+| Blinks | About 12 a minute, of 150 ms. The tracker shows a false downward swing, drops out, and swings back. |
+| Pupil | It starts to respond after 250 ms, closes quickly and opens slowly. |
+
+These are textbook figures, and haven't been fitted to recordings. There's one eye and no head. It
+doesn't anticipate a repeating motion, make microsaccades of its own accord or wobble after a jump.
+
+## What's proved
+These hold for all settings and scenes (eye.stet, model/rules.stet and proved.stet).
+- **Every sample has one label, and it's true.** The gaze is where the labeled movement put it, and
+  the reason is one of that movement's. That each movement has a lifelike speed and shape, and which
+  of its reasons is given, are only tested.
+- **Nothing responds before the reaction delay.** Show the same observer two different futures, and
+  its samples are identical until the delay has passed. That it does respond afterward is only tested.
+- **A jump can be canceled only before its commitment point.** From there it starts on time, and lands
+  on the spot that was fixed then, whatever is shown. No jump starts without a commitment, and no blink
+  interrupts one. Which plans get canceled, and where they aim, are only tested.
+- **True gaze stays within the range** that you set. The tracker's noise may fall outside it.
+- **The tracker drops out only in a blink.** That every blink has a dropout is only tested.
+- **A scene is refused exactly when** it has a number that's out of range or not finite, or a repeated
+  id, and the observer is then unchanged.
+
+**Also only tested:** the urges, the pupil, the timing of blinks and what they hide, the size of the
+tracker's noise and that it leaves the truth alone, that a seed repeats its samples, and the C callers.
+The tests are in tests/ and model/, and test/hosts.sh runs the C programs.
+
+**Checked at run time:** the settings' ranges, and a few of the model's own assumptions, such as that
+gaze is never NaN and that a planned target is one it can see. A failure of those would abort the
+program. No test has caused one.
