@@ -1,14 +1,22 @@
 import math { tau }
-import /model/geometry { Range }
+import /model/geometry { Point, Range }
 import /model/sample { Sample }
 import /model/settings { Settings }
-import ./lab { dot, exact, jumps, mean, run, speeds }
+import ./lab { distance, dot, exact, jumps, mean, run, speeds }
 
 // Shows a dot straight ahead until tick 500, and from then on at `x_at(seconds)`, at 60 frames a
 // second.
 fn trial(settings: Settings, ticks: Size, x_at: fn(F64) -> F64) -> List<Sample> {
   run(settings, ticks, tick => {
     [dot(1, if tick < 500 { 0.0 } else { x_at(F64((tick - 500) * 60 / 1000) / 60.0) })]
+  })
+}
+
+// The same, for a dot that moves at a steady velocity in any direction.
+fn ramp(settings: Settings, ticks: Size, velocity: Point) -> List<Sample> {
+  run(settings, ticks, tick => {
+    seconds = F64(max(tick - 500, 0) * 60 / 1000) / 60.0
+    [dot(1, velocity.x * seconds, velocity.y * seconds)]
   })
 }
 
@@ -30,6 +38,20 @@ test "a ramp is followed at the pursuit gain, after a jump to catch up" {
   for sample in samples[1000..] {
     expect sample.gaze.x.is_near(speed * (sample.seconds - 0.5), 0.5 + 0.06 * speed.abs())
     expect sample.movement == :jump or (sample.reason == :following and sample.target == 1)
+  }
+}
+
+test "a ramp is followed up, down and at a slant" {
+  (x, y) = each((0.0, 10.0), (0.0, -10.0), (12.0, 5.0), (-6.0, -8.0))
+  samples = ramp(exact(1), 2000, Point { x, y })
+  expect samples[1200..].count(sample => sample.movement == :pursuit) > 750
+  for sample in samples[1200..] {
+    if sample.movement == :jump { continue }
+
+    before = samples[sample.tick - 1].gaze
+    expect sample.reason == :following
+    expect ((sample.gaze.x - before.x) * 1000.0).is_near(0.95 * x, 0.2)
+    expect ((sample.gaze.y - before.y) * 1000.0).is_near(0.95 * y, 0.2)
   }
 }
 
@@ -73,6 +95,19 @@ test "an eye that's stopped by the edge of its range isn't labeled as pursuing" 
   samples = trial(settings, 2000, seconds => 20.0 * seconds)
   for i, speed in speeds(samples) { expect samples[i + 1].movement != :pursuit or speed > 0.0 }
   expect samples[1999].reason == :fixating and samples[1999].gaze.x > 9.5
+}
+
+test "pursuit carries on to each edge of the range, and ends there" {
+  range = each(Range { horizontal: 5.0, vertical: 12.0 }, Range { horizontal: 12.0, vertical: 5.0 })
+  (x, y) = each((1.0, 0.0), (-1.0, 0.0), (0.0, 1.0), (0.0, -1.0))
+  edge = Point { x: x * range.horizontal, y: y * range.vertical }
+
+  // An eye that's faster than its target gets to the edge first, with no help from a jump.
+  settings = Settings { ..exact(1), range, pursuit_gain: 1.2 }
+  samples = ramp(settings, 3000, Point { x: 8.0 * x, y: 8.0 * y })
+  last = samples.last_where(sample => sample.movement == :pursuit) else panic("no pursuit")
+  expect distance(last.gaze, edge).is_near(0.1, 0.01)
+  expect samples[2999].reason == :fixating
 }
 
 test "a jump to a still target ends pursuit" {
