@@ -1,10 +1,10 @@
 const typical = Settings { seed: 1 }
 
 // Returns the track after each tick of a target whose x is given for each tick.
-fn watch(ticks: Size, x_at: fn(Int) -> F64) -> List<Track> {
+fn watch(ticks: Size, x_at: fn(Int) -> F64, settings: Settings = typical) -> List<Track> {
   var track = Track(Point { x: x_at(0), y: 0.0 })
   List.filled_by(ticks, tick => {
-    track.see(Point { x: x_at(tick), y: 0.0 }, typical)
+    track.see(Point { x: x_at(tick), y: 0.0 }, settings)
     track
   })
 }
@@ -34,9 +34,22 @@ test "a step in the middle of a ramp leaves the velocity alone" {
   expect tracks[100..].all(track => track.velocity.x.is_near(10.0, 0.5))
 }
 
-test "a target that stops is at rest 50 ms later" {
-  tracks = watch(300, tick => F64(min(tick, 200)) / 100.0)
-  expect tracks.find_last_where(track => track.is_moving()) == 249
+test "a target that stops is at rest 50 ms later, at any tick rate" {
+  (rate, ticks) = each((60, 3), (250, 13), (1000, 50), (2000, 100), (10_000, 500))
+  settings = Settings { ..typical, ticks_per_second: rate }
+  tracks = watch(800, tick => 10.0 * F64(min(tick, 200)) / F64(rate), settings)
+  expect tracks.find_last_where(track => track.is_moving()) == 200 + ticks - 1
+}
+
+test "a target that's unseen for a while is predicted to carry on, and then keeps its velocity" {
+  var track = watch(201, tick => F64(tick) / 100.0)[200]
+  for _ in 0..150 { track.miss() }
+  expect track.predict(0.0, typical).x.is_near(2.0 + 10.0 * (0.15 + 0.08), 1e-6)
+
+  for tick in 351..360 {
+    track.see(Point { x: F64(tick) / 100.0, y: 0.0 }, typical)
+    expect track.velocity.x.is_near(10.0, 1e-6)
+  }
 }
 
 test "motion that's too fast to follow has no velocity" {

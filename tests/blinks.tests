@@ -70,3 +70,17 @@ test "the eye is still in a blink, and picks its pursuit up again afterward" {
   expect samples[blinks(samples)[0].end].reason == :following
   expect jumps(samples).all(jump => jump.reason is :new_target | :catch_up)
 }
+
+test "a moving target is expected to have carried on through a blink" {
+  blink = first_blink()
+  shown_at = blink.start - 800
+  per_tick = each(0.01, -0.02)
+  samples = run(blinker, blink.end + 400, tick => {
+    if tick < shown_at { [] } else { [dot(1, per_tick * F64(tick - shown_at))] }
+  })
+
+  // The urge builds while the scenes that the blink hid are still arriving.
+  jump = jumps(samples).first_where(jump => jump.start >= blink.end) else panic("no jump")
+  expect jump.reason == :catch_up and jump.start < blink.end + 80 + 70
+  expect jump.to.x.is_near(per_tick * F64(jump.start + jump.ticks - shown_at), 0.1)
+}
