@@ -103,3 +103,14 @@ test "the eye looks around equal targets a few times a second, and visits them a
     expect made.any(jump => jump.target == target.id and distance(jump.to, target.position) < 1.0)
   }
 }
+
+test "the eye goes by the priority that was last reported for each target" {
+  samples = run(exact(1), 4000, tick => {
+    (left, right) = if tick < 2000 { (1.0, 0.2) } else { (0.2, 1.0) }
+    [dot(1, -10.0, priority: left), dot(2, 10.0, priority: right)]
+  })
+
+  [first, second] = jumps(samples) else panic("expected two jumps")
+  expect first.target == 1 and second.target == 2
+  expect 2000 + 80 + 70 < second.start < 2400
+}
