@@ -19,6 +19,9 @@ pub type Observer { pub readonly unseen: Delay<Scene>, pub readonly body: Body }
 // Makes an observer who is looking straight ahead at a blank display.
 export fn Observer.new(settings: Settings) -> Observer {
   claim identical(result.body.settings, settings) and result.body.now == 0
+  claim every scene in result.unseen.items() {
+    scene.targets.is_empty() and scene.luminance == settings.adapted_luminance
+  }
 
   blank = Scene { targets: [], luminance: settings.adapted_luminance }
   Observer {

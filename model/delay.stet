@@ -5,6 +5,7 @@ pub type Delay<T: Copy + Owned> { waiting: Deque<T> }
 // `first` is what comes out until the first real value does.
 pub fn Delay.new(ticks: Size, first: T) -> Delay<T> {
   claim result.items().size == ticks
+  claim every item in result.items() { identical(item, first) }
 
   Delay { waiting: Deque.of(List.filled(ticks, first)) }
 }

@@ -30,3 +30,11 @@ test "the pupil closes faster than it opens" {
   expect (closing[0] - closing[999]) / (closing[0] - 2.399) > 0.9
   expect 0.3 < (opening[999] - opening[0]) / (4.9 - opening[0]) < 0.5
 }
+
+test "the pupil holds still if the first scene is as bright as what it's adapted to" {
+  (luminance, expected) = each((0.0, 7.9), (1.0, 4.9), (100.0, 2.908))
+  settings = Settings { seed: 1, adapted_luminance: luminance }
+  samples = run_scenes(settings, 500, _ => Scene { targets: [], luminance })
+  expect samples[0].pupil_mm.is_near(expected, 0.001)
+  expect samples.all(sample => sample.pupil_mm == samples[0].pupil_mm)
+}
