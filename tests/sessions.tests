@@ -1,7 +1,7 @@
 // Whole sessions of generated scenes, judged from their samples alone, as a laboratory would.
 
-import /model/geometry { Point, Range }
-import /model/sample { Sample }
+import /model/geometry { Point, Range, zero }
+import /model/sample { Movement, Sample }
 import /model/scene { Scene, Target }
 import /model/settings { Settings }
 import ./lab { distance, dot, run_scenes }
@@ -12,22 +12,41 @@ type Degrees = Int where -60 <= it <= 60
 type Speed = Int where -150 <= it <= 150
 type Quarters = Int where 0 <= it <= 4
 type Pause = Int where 1 <= it <= 60
-type Event = show(Id, Degrees, Degrees, Speed, Quarters) | hide(Id) | light(u8)
+type Event = show(Id, (Degrees, Degrees), (Speed, Speed), Quarters) | hide(Id) | light(u8)
 type Script = List<(Event, Pause)> where it.size <= 24
-type Rate = Int where 10 <= it <= 500
+
+// A draw from the whole range would seldom be slow, and almost never the typical rate.
+type Rate = slow(SlowRate) | typical | fast(FastRate)
+type SlowRate = Int where 10 <= it <= 500
+type FastRate = Int where 500 < it <= 10_000
+
+fn Rate.hertz(self) -> Int {
+  match self {
+    :slow(rate) => rate
+    :typical => 1000
+    :fast(rate) => rate
+  }
+}
 
 // Returns a scene for each tick. A dot is on from the start, and the last scene stays for a while.
+// A pause is in ticks up to 500 Hz, and in units of 2 ms or more above that, so that the observer
+// has time to react.
 fn play(script: Script, rate: Int) -> List<Scene> {
-  var shown = Map.of_pairs([(1, (dot(1, 8.0), 0.0))]), luminance = 50.0, scenes = List<Scene>()
+  var shown = Map.of_pairs([(1, (dot(1, 8.0), zero))]), luminance = 50.0, scenes = List<Scene>()
   for (event, pause) in script + [(Event.light(50), 60)] {
-    for _ in 0..pause {
-      for _, edit entry in shown { entry.0.position.x += entry.1 / F64(rate) }
+    for _ in 0..pause * rate.ceil_div(500) {
+      for _, edit entry in shown {
+        entry.0.position.x += entry.1.x / F64(rate)
+        entry.0.position.y += entry.1.y / F64(rate)
+      }
+
       scenes.push(Scene { targets: shown.map((_, entry) => entry.0), luminance })
     }
 
     match event {
-      :show(id, x, y, speed, quarters) => {
-        shown[id] = (dot(id, F64(x), F64(y), F64(quarters) / 4.0), F64(speed))
+      :show(id, (x, y), (rightward, upward), quarters) => {
+        velocity = Point { x: F64(rightward), y: F64(upward) }
+        shown[id] = (dot(id, F64(x), F64(y), F64(quarters) / 4.0), velocity)
       }
       :hide(id) => _ = shown.swap_remove(id)
       :light(level) => luminance = F64(level)
@@ -35,6 +54,20 @@ fn play(script: Script, rate: Int) -> List<Scene> {
   }
 
   scenes
+}
+
+// Returns ten seconds in which two dots swirl about, at 60 frames a second. They pass the edges of
+// the typical range, and each is hidden for a while.
+fn swirl(rate: Int) -> List<Scene> {
+  List.filled_by(10 * rate, tick => {
+    t = F64(tick * 60 / rate) / 60.0
+    both = [
+      dot(1, 50.0 * (0.7 * t).sin(), 40.0 * (0.9 * t).sin()),
+      dot(2, 10.0 * (2.0 * t).cos(), -15.0 * (1.3 * t).sin(), 0.6),
+    ]
+
+    Scene { targets: both.filter(it => tick / rate % 5 != 2 * it.id), luminance: 50.0 }
+  })
 }
 
 fn watch(settings: Settings, scenes: [Scene]) -> List<Sample> {
@@ -45,42 +78,79 @@ fn restless(seed: u64, rate: Int) -> Settings {
   Settings { seed, ticks_per_second: rate, blinks_per_minute: 60.0 }
 }
 
-test "each label fits the speed that the eye really had" (seed: u64, rate: Rate, script: Script) {
-  var before = Point { x: 0.0, y: 0.0 }
-  samples = watch(restless(seed, rate), play(script, rate))
-  for sample in samples {
-    speed = distance(sample.gaze, before) * F64(rate)
-    expect match sample.movement {
-      :blink => speed == 0.0
-      :drift => speed < 3.0
-      :pursuit => 0.0 < speed <= 100.0
-      :jump => speed < 900.0
+fn expect_true_labels(samples: [Sample], rate: Int) {
+  var before = zero
+  for stretch in samples.chunks_by(sample => sample.movement) {
+    last = stretch[stretch.size - 1]
+    if last.movement == :jump and last.tick < samples.size - 1 {
+      expect_a_jump(before, stretch, rate)
     }
 
-    before = sample.gaze
+    for sample in stretch {
+      speed = distance(sample.gaze, before) * F64(rate)
+      expect match sample.movement {
+        :blink => speed == 0.0
+        :drift => speed < 3.0
+        :pursuit => 0.0 < speed <= 100.0
+        :jump => speed < 900.0
+      }
+
+      before = sample.gaze
+    }
   }
+}
+
+// A jump takes the time that suits its size, and goes straight to its end without turning back.
+fn expect_a_jump(from: Point, jump: [Sample], rate: Int) {
+  to = jump[jump.size - 1].gaze
+  size = distance(from, to)
+  expect -1e-6 < F64(jump.size) - (0.021 + 0.0022 * size) * F64(rate) < 1.0 + 1e-6
+
+  var before = from, path = 0.0
+  for sample in jump {
+    expect sample.reason == jump[0].reason and sample.target == jump[0].target
+    (path, before) = (path + distance(before, sample.gaze), sample.gaze)
+  }
+
+  expect path.is_near(size, 1e-6)
+}
+
+test "each label fits the speed that the eye really had" (seed: u64, drawn: Rate, script: Script) {
+  rate = drawn.hertz()
+  expect_true_labels(watch(restless(seed, rate), play(script, rate)), rate)
+}
+
+test "each label fits in a session that has every movement, at the rates of real trackers" {
+  rate = each(60, 250, 1000, 2000, 10_000)
+  samples = watch(restless(each(1, 2), rate), swirl(rate))
+  expect_true_labels(samples, rate)
+  expect Movement.all.all(movement => samples.any(sample => sample.movement == movement))
 }
 
 test "no jump goes to a target that wasn't shown a reaction delay earlier" (
   seed: u64,
-  rate: Rate,
+  drawn: Rate,
   script: Script,
 ) {
+  rate = drawn.hertz()
   scenes = play(script, rate)
+  shown_at = List.filled_by(4, id => {
+    scenes.find_where(scene => scene.targets.any(it => it.id == id and it.priority > 0.0))
+  })
+
   for sample in watch(restless(seed, rate), scenes) {
     id = sample.target else continue
-    shown_at =
-      scenes.find_where(scene => scene.targets.any(it => it.id == id and it.priority > 0.0))
-    expect shown_at is some(tick) and (sample.tick - tick) * 1000 >= 80 * rate
+    expect shown_at[id] is some(tick) and (sample.tick - tick) * 1000 >= 80 * rate
   }
 }
 
 test "a change shows in no sample before the reaction delay" (
   seed: u64,
-  rate: Rate,
+  drawn: Rate,
   past: Script,
   future: Script,
 ) {
+  rate = drawn.hertz()
   settings = restless(seed, rate)
   shared = play(past, rate)
   calm = watch(settings, shared + play([], rate))
@@ -90,7 +160,8 @@ test "a change shows in no sample before the reaction delay" (
   }
 }
 
-test "the same settings and scenes give the same samples" (seed: u64, rate: Rate, script: Script) {
+test "the same settings and scenes give the same samples" (seed: u64, drawn: Rate, script: Script) {
+  rate = drawn.hertz()
   scenes = play(script, rate)
   expect watch(restless(seed, rate), scenes) == watch(restless(seed, rate), scenes)
 }
