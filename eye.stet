@@ -10,15 +10,20 @@ import ./model/rules
 import ./model/sample { Sample }
 import ./model/scene { BadScene, Scene }
 import ./model/settings { Settings }
+import ./model/tracker { Tracker }
 
 // The body is only ever given scenes that have come out of `unseen`, so no part of it can respond
-// early.
-pub type Observer { pub readonly unseen: Delay<Scene>, pub readonly body: Body }
+// early. It's never told the tracker's noise, so that can't change the truth.
+pub type Observer {
+  pub readonly unseen: Delay<Scene>,
+  pub readonly body: Body,
+  pub readonly tracker: Tracker,
+}
   claim @unseen.items().size == @body.settings.ticks(@body.settings.reaction_delay_ms)
 
 // Makes an observer who is looking straight ahead at a blank display.
-export fn Observer.new(settings: Settings) -> Observer {
-  claim identical(result.body.settings, settings) and result.body.now == 0
+export fn Observer.new(settings: Settings) -> Observer uses nothing {
+  claim identical(result.body.settings, settings.without_noise()) and result.body.now == 0
   claim every scene in result.unseen.items() {
     scene.targets.is_empty() and scene.luminance == settings.adapted_luminance
   }
@@ -26,7 +31,8 @@ export fn Observer.new(settings: Settings) -> Observer {
   blank = Scene { targets: [], luminance: settings.adapted_luminance }
   Observer {
     unseen: Delay(settings.ticks(settings.reaction_delay_ms), blank),
-    body: Body(settings),
+    body: Body(settings.without_noise()),
+    tracker: Tracker(settings),
   }
 }
 
@@ -57,7 +63,7 @@ export fn Observer.tick(edit self, scene: Scene) -> Sample fails BadScene uses n
 
   // The sample comes from the oldest waiting scene, and this one only joins the back of the line.
   claim if succeeds {
-    identical((@body, result), (old @body).after((old @unseen).items()[0]))
+    identical((@body, result.truth()), (old @body).after((old @unseen).items()[0]))
   }
 
   claim if succeeds {
@@ -65,5 +71,8 @@ export fn Observer.tick(edit self, scene: Scene) -> Sample fails BadScene uses n
   }
 
   scene.check()
-  @body.step(@unseen.pass(scene))
+  now = @body.now
+  truth = @body.step(@unseen.pass(scene))
+  reading = @tracker.measure(truth.gaze, truth.pupil_mm, @body.activity.closure(now))
+  Sample { ..truth, tracker: reading }
 }

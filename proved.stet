@@ -22,7 +22,10 @@ pub fn show_two_futures(observer: Observer, scenes: [(Scene, Scene)]) -> List<(S
   var one = copy observer, other = copy observer, samples = List<(Sample, Sample)>()
   for tick, pair in scenes {
     invariant samples.size == tick
-    invariant if tick <= delay { identical(one.body, other.body) }
+    invariant if tick <= delay {
+      identical((one.body, one.tracker), (other.body, other.tracker))
+    }
+
     invariant every i in 0..delay - tick {
       identical(one.unseen.items()[i], other.unseen.items()[i])
     }

@@ -13,10 +13,14 @@ import ./rules
 import ./sample { Cancellation, Planning, Reason, Sample }
 import ./scene { Scene }
 import ./settings { Settings, later }
-import ./tracker { Tracker }
 
 // The observer does one of these at a time.
 pub type Activity = free | planning(Plan) | committed(Jump) | jumping(Flight) | blinking(Blink)
+
+// Returns how far the lids are closed at a tick of this activity, from 0 to 1.
+pub fn Activity.closure(self, now: Size) -> F64 {
+  if self is :blinking(blink) { blink.closure(now) } else { 0.0 }
+}
 
 // Where one tick takes the eye, and why. The two are always chosen together.
 data Motion { to: Point, reason: Reason, target: Int? }
@@ -35,7 +39,6 @@ pub type Body {
   // The last luminance that was seen.
   luminance: F64,
   pupil: Pupil,
-  tracker: Tracker,
 }
   // Gaze stays within the eye's range.
   claim @settings.range.has(@gaze)
@@ -57,30 +60,29 @@ pub fn Body.new(settings: Settings) -> Body {
     lids: Lids(settings),
     luminance: settings.adapted_luminance,
     pupil: Pupil(settings),
-    tracker: Tracker(settings),
   }
 }
 
-// Lives through one tick. `seen` is the scene from one reaction delay ago.
+// Lives through one tick. `seen` is the scene from one reaction delay ago. The sample has no
+// reading yet, since the body knows nothing of the tracker.
 pub fn Body.step(edit self, seen: Scene) -> Sample {
   claim identical(@settings, old @settings)
   claim identical(result.gaze, @gaze)
   claim result.tick == old @now and @now == old @now + 1
   claim rules.is_truly_labeled(result, old self, self)
   claim rules.keeps_commitment(result, old self, self) and rules.lands_as_committed(result, self)
-  claim if result.tracker is none { result.movement == :blink }
+  claim result.tracker is none
 
   @perceive(seen)
   planning = @decide()
   motion = @move()
   @gaze = @settings.range.nearest(motion.to)
   pupil_mm = @pupil.step(@luminance, @settings)
-  closure = if @activity is :blinking(blink) { blink.closure(@now) } else { 0.0 }
 
   sample = Sample {
     tick: @now,
     seconds: @settings.seconds(@now),
-    tracker: @tracker.measure(@gaze, pupil_mm, closure, @settings),
+    tracker: none,
     gaze: @gaze,
     pupil_mm,
     movement: motion.reason.movement,

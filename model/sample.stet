@@ -66,3 +66,6 @@ pub data Sample {
   target: Int?,
   planning: Planning,
 }
+
+// Returns all that a sample says, apart from the tracker's reading.
+pub fn Sample.truth(self) -> Sample { Sample { ..self, tracker: none } }

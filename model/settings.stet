@@ -54,6 +54,11 @@ pub data Settings {
 // Returns the settings of a healthy adult at a 1,000 Hz video tracker. Start from these.
 export fn Settings.typical(seed: u64) -> Settings { Settings { seed } }
 
+// Returns the same observer at a tracker that has no noise.
+pub fn Settings.without_noise(self) -> Settings {
+  Settings { ..self, gaze_noise: 0.0, pupil_noise: 0.0 }
+}
+
 // Returns the fewest ticks that last at least this long.
 pub fn Settings.ticks(self, ms: Milliseconds) -> Size {
   claim (result - 1) * 1000 < ms * @ticks_per_second <= result * 1000
