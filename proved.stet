@@ -3,6 +3,7 @@
 import ./eye { Observer }
 import ./model/sample { Sample }
 import ./model/scene { Scene }
+import ./model/settings { GazeNoise, Settings, Share }
 
 // The eye never responds to a change before its reaction delay has passed. Take an observer with
 // any past, and show it two different futures. Every sample that's taken less than a reaction delay
@@ -60,4 +61,53 @@ pub fn take_two_samples(edit observer: Observer, first: Scene, second: Scene) ->
   }
 
   (observer.tick(first), observer.tick(second))
+}
+
+// The tracker's noise never changes the truth. Run the same session at two trackers whose noise
+// differs, and the samples differ only in their readings.
+pub fn run_at_two_trackers(
+  settings: Settings,
+  gaze_noise: GazeNoise,
+  pupil_noise: Share,
+  scenes: [Scene],
+) -> List<(Sample, Sample)> {
+  claim succeeds == every scene in scenes { scene.is_valid() }
+  claim if succeeds {
+    result.size == scenes.size and every pair in result {
+      identical(Sample { ..pair.0, tracker: pair.1.tracker }, pair.1)
+    }
+  }
+
+  var one = Observer(settings), other = Observer(Settings { ..settings, gaze_noise, pupil_noise })
+  var samples = List<(Sample, Sample)>()
+  for tick, scene in scenes {
+    invariant samples.size == tick
+    invariant identical((one.body, one.unseen.items()), (other.body, other.unseen.items()))
+    invariant every pair in samples {
+      identical(Sample { ..pair.0, tracker: pair.1.tracker }, pair.1)
+    }
+
+    samples.push((one.tick(scene), other.tick(scene)))
+  }
+
+  samples
+}
+
+// A session can be replayed. A new observer with the same settings, who is shown the same scenes,
+// gives the same samples down to the last bit.
+pub fn run_twice(settings: Settings, scenes: [Scene]) -> List<(Sample, Sample)> {
+  claim succeeds == every scene in scenes { scene.is_valid() }
+  claim if succeeds {
+    result.size == scenes.size and every pair in result { identical(pair.0, pair.1) }
+  }
+
+  var one = Observer(settings), other = Observer(settings), samples = List<(Sample, Sample)>()
+  for tick, scene in scenes {
+    invariant samples.size == tick and identical(one, other)
+    invariant every pair in samples { identical(pair.0, pair.1) }
+
+    samples.push((one.tick(scene), other.tick(scene)))
+  }
+
+  samples
 }
