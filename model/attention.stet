@@ -51,6 +51,7 @@ pub type Attention {
   // Where the focus was taken to be when it was chosen.
   focus_position: Point = zero,
 }
+  claim if @focus is some(id) { @candidates.has(id) }
 
 pub fn Attention.new(settings: Settings) -> Attention {
   Attention { rng: Source.urges.stream(settings.seed) }
@@ -89,6 +90,8 @@ pub fn Attention.miss(edit self) {
 
 // Builds the urges for one tick.
 pub fn Attention.compete(edit self, gaze: Point, settings: Settings) {
+  claim every id: Int { @can_see(id) == (old self).can_see(id) }
+
   // A rival only gains while it pulls harder than the focus does. So the eye leaves sooner if what
   // it was looking at has gone.
   var hold = 0.0
@@ -116,6 +119,8 @@ pub fn Attention.compete(edit self, gaze: Point, settings: Settings) {
 
 // Returns the target with the strongest urge, if that's full.
 pub fn Attention.winner(self) -> Int? {
+  claim if result is some(id) { @can_see(id) }
+
   var winner: Int? = none, strongest = 0.0
   for id, candidate in @candidates {
     if candidate.urge > strongest { (winner, strongest) = (id, candidate.urge) }
@@ -135,11 +140,15 @@ pub fn Attention.attend(edit self, id: Int, position: Point) {
 
 // Empties the urge for a visible target, and leaves the others to carry on.
 pub fn Attention.give_up(edit self, id: Int) {
+  proved require @can_see(id)
+
   edit candidate = @candidates.get(id) else panic("only a visible target is outbid")
   candidate.urge = 0.0
 }
 
 pub fn Attention.is_outbid(self, id: Int) -> Bool {
+  proved require @can_see(id)
+
   priority = @candidate(id).priority
   @candidates.any((_, rival) => rival.urge >= 1.0 and rival.priority > priority)
 }
@@ -151,6 +160,8 @@ pub fn Attention.focus_velocity(self) -> Point {
 pub fn Attention.can_see(self, id: Int) -> Bool { @candidates.has(id) }
 
 pub fn Attention.is_looking_at(self, id: Int, gaze: Point, settings: Settings) -> Bool {
+  proved require @can_see(id)
+
   @candidate(id).is_looked_at(gaze, settings)
 }
 
@@ -163,6 +174,8 @@ pub fn Attention.goal(
   seconds_to_start: F64,
   settings: Settings,
 ) -> Goal {
+  proved require @can_see(id)
+
   track = @candidate(id).track
   flight = flight_seconds(gaze, track.predict(0.0, settings))
   aim = track.predict(seconds_to_start + flight, settings)
@@ -180,6 +193,8 @@ pub fn Attention.goal(
 }
 
 fn Attention.candidate(self, id: Int) -> read Candidate {
+  proved require @can_see(id)
+
   @candidates.get(id) else panic("the focus, a winner and a plan's target are all visible")
 }
 

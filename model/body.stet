@@ -174,7 +174,7 @@ fn Body.reconsider(edit self, plan: Plan) -> Cancellation? {
 }
 
 fn Body.plan(edit self, target: Int, commits_at: Size) {
-  proved require commits_at > @now
+  proved require commits_at > @now and @attention.can_see(target)
 
   ticks_to_start = commits_at - @now + @settings.ticks(@settings.committed_ms)
   goal = @attention.goal(target, @gaze, @settings.seconds(ticks_to_start), @settings)
