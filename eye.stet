@@ -50,6 +50,9 @@ export fn Observer.tick(edit self, scene: Scene) -> Sample fails BadScene uses n
   }
 
   claim if succeeds { rules.is_truly_labeled(result, old @body, @body) }
+  claim if succeeds {
+    rules.has_speed_of_label(result.movement, old @body.gaze, result.gaze, @body.settings)
+  }
 
   // A planned jump can be canceled only before its commitment point.
   claim if succeeds { rules.keeps_commitment(result, old @body, @body) }

@@ -1,6 +1,7 @@
 // Rules that take more than one call to state.
 
 import ./eye { Observer }
+import ./model/rules
 import ./model/sample { Sample }
 import ./model/scene { Scene }
 import ./model/settings { GazeNoise, Settings, Share }
@@ -39,9 +40,16 @@ pub fn show_two_futures(observer: Observer, scenes: [(Scene, Scene)]) -> List<(S
   samples
 }
 
-// The same rule about commitment, from the side of someone who only has the samples. Take any two
-// in a row, whatever was shown.
+// The rules about labels and commitment, from the side of someone who only has the samples. Take
+// any two in a row, whatever was shown.
 pub fn take_two_samples(edit observer: Observer, first: Scene, second: Scene) -> (Sample, Sample) {
+  // No fast movement has the label of a slow one.
+  claim if succeeds {
+    rules.has_speed_of_label(
+      result.1.movement, result.0.gaze, result.1.gaze, observer.body.settings,
+    )
+  }
+
   // A commitment always leads to a jump.
   claim if succeeds and result.0.planning == :committed {
     result.1.planning == :committed or result.1.movement == :jump

@@ -3,7 +3,7 @@
 import random { Rng }
 import ./geometry { Point, zero }
 import ./jump { Goal, flight_seconds }
-import ./noise { Source }
+import ./noise { Source, normal }
 import ./sample { Reason }
 import ./scene { Target }
 import ./settings { Settings }
@@ -154,6 +154,8 @@ pub fn Attention.is_outbid(self, id: Int) -> Bool {
 }
 
 pub fn Attention.focus_velocity(self) -> Point {
+  claim result.is_within(100.001)
+
   if @focus is some(id) { @candidate(id).track.velocity } else { zero }
 }
 
@@ -207,4 +209,4 @@ fn Attention.two_strongest_urges(self) -> (F64, F64) {
   (first, second)
 }
 
-fn draw_eagerness(edit rng: Rng) -> F64 { (eagerness_spread * rng.normal()).exp() }
+fn draw_eagerness(edit rng: Rng) -> F64 { (eagerness_spread * normal(edit rng)).exp() }

@@ -43,6 +43,9 @@ pub type Body {
   // Gaze stays within the eye's range.
   claim @settings.range.has(@gaze)
 
+  // Pursuit is never faster than its gain allows.
+  claim @pursuit.is_within_gain(@settings)
+
   // No stage of a jump is overdue, and it will land within the range.
   claim match @activity {
     :planning(plan) => @now <= plan.commits_at
@@ -70,6 +73,7 @@ pub fn Body.step(edit self, seen: Scene) -> Sample {
   claim identical(result.gaze, @gaze)
   claim result.tick == old @now and @now == old @now + 1
   claim rules.is_truly_labeled(result, old self, self)
+  claim rules.has_speed_of_label(result.movement, old @gaze, result.gaze, @settings)
   claim rules.keeps_commitment(result, old self, self) and rules.lands_as_committed(result, self)
   claim result.tracker is none
 
@@ -184,6 +188,8 @@ fn Body.plan(edit self, target: Int, commits_at: Size) {
 // Chooses this tick's one movement. Drift carries on under pursuit, which makes that a little
 // uneven.
 fn Body.move(edit self) -> Motion {
+  claim rules.has_speed_of_label(result.reason.movement, @gaze, result.to, @settings)
+
   // Pursuit builds up during a jump too, so the eye lands already moving with its new target.
   is_driven = @pursuit.step(@attention.focus_velocity(), @gaze, @settings)
 
@@ -201,9 +207,29 @@ fn Body.move(edit self) -> Motion {
   target = @attention.focus
   drifted = @gaze.plus(@drift.step(@settings))
   if @pursuit.is_active() {
+    proof speeds_add_up(@gaze.x, @drift.velocity.x, @pursuit.velocity.x, @settings)
+    proof speeds_add_up(@gaze.y, @drift.velocity.y, @pursuit.velocity.y, @settings)
     to = drifted.plus(@pursuit.velocity.times(@settings.seconds(1)))
     return Motion { to, reason: if is_driven { :following } else { :coasting }, target }
   }
 
   Motion { to: drifted, reason: if target is none { :idle } else { :fixating }, target }
+}
+
+// On one axis, a tick of drift and pursuit goes no further than their top speeds allow.
+proof fn speeds_add_up(from: F64, drift: F64, pursuit: F64, settings: Settings) {
+  spec top_drift = 5.0 * settings.drift_speed
+  spec top_pursuit = 100.001 * settings.pursuit_gain + 0.001
+  spec rate = F64(settings.ticks_per_second)
+  spec seconds = settings.seconds(1)
+  spec most = (top_drift + top_pursuit) / rate + 1e-9
+
+  require -90.0 <= from <= 90.0
+  require -top_drift <= drift <= top_drift, -top_pursuit <= pursuit <= top_pursuit
+
+  claim from - most <= from + drift * seconds + pursuit * seconds <= from + most
+
+  prove (drift * seconds).abs() <= top_drift / rate + 1e-12
+  prove (pursuit * seconds).abs() <= top_pursuit / rate + 1e-12
+  prove top_drift / rate + top_pursuit / rate <= (top_drift + top_pursuit) / rate + 1e-12
 }

@@ -12,6 +12,11 @@ pub fn Point.times(self, factor: F64) -> Point { Point { x: @x * factor, y: @y *
 pub fn Point.length(self) -> F64 { (@x * @x + @y * @y).sqrt() }
 pub fn Point.is_finite(self) -> Bool { @x.is_finite() and @y.is_finite() }
 
+// Neither axis is further from zero than `limit`, or is NaN.
+pub spec fn Point.is_within(self, limit: F64) -> Bool {
+  -limit <= @x <= limit and -limit <= @y <= limit
+}
+
 // Returns the point that's this share of the way to `goal`.
 pub fn Point.toward(self, goal: Point, share: F64) -> Point { @plus(goal.minus(self).times(share)) }
 

@@ -9,7 +9,15 @@ pub type Source = drift | urges | landing | blinks | tracker
 
 pub fn Source.stream(self, seed: u64) -> Rng { random.stream(seed, Int(self)) }
 
+// Returns a draw from the standard normal distribution. It's cut off at 10, which fewer than one
+// draw in 10^22 would pass, so that the rules can hold for every seed.
+pub fn normal(edit rng: Rng) -> F64 {
+  claim -10.0 <= result <= 10.0
+
+  rng.normal().max_ignoring_nan(-10.0).min_ignoring_nan(10.0)
+}
+
 // Returns an offset whose axes are each normal, with this standard deviation.
 pub fn scatter(edit rng: Rng, deviation: F64) -> Point {
-  Point { x: rng.normal(), y: rng.normal() }.times(deviation)
+  Point { x: normal(edit rng), y: normal(edit rng) }.times(deviation)
 }

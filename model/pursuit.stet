@@ -19,10 +19,23 @@ pub fn Pursuit.new() -> Pursuit { Pursuit {} }
 
 pub fn Pursuit.is_active(self) -> Bool { @velocity != zero }
 
+// No target that's followed goes much over 100 degrees a second. The rest is room for rounding.
+pub spec fn Pursuit.is_within_gain(self, settings: Settings) -> Bool {
+  @velocity.is_within(100.001 * settings.pursuit_gain + 0.001)
+}
+
 // Updates the velocity for one tick, and returns whether the target is driving it.
 pub fn Pursuit.step(edit self, target_velocity: Point, gaze: Point, settings: Settings) -> Bool {
+  proved require target_velocity.is_within(100.001) and @is_within_gain(settings)
+  claim @is_within_gain(settings)
+
   wanted = unblocked(target_velocity.times(settings.pursuit_gain), gaze, settings)
-  @velocity = unblocked(@velocity.toward(wanted, settings.approach(lag_seconds)), gaze, settings)
+  share = settings.approach(lag_seconds)
+  spec limit = 100.001 * settings.pursuit_gain + 0.001
+  prove wanted.is_within(limit - 0.0005)
+  proof approach_stays_within(@velocity.x, wanted.x, share, limit)
+  proof approach_stays_within(@velocity.y, wanted.y, share, limit)
+  @velocity = unblocked(@velocity.toward(wanted, share), gaze, settings)
 
   is_driven = wanted.length() >= slowest_pursuit
   if not is_driven and @velocity.length() < slowest_pursuit { @velocity = zero }
@@ -40,4 +53,21 @@ fn unblocked(velocity: Point, gaze: Point, settings: Settings) -> Point {
 fn unblocked_axis(speed: F64, position: F64, limit: F64) -> F64 {
   room = if speed > 0.0 { limit - position } else { limit + position }
   if room < edge_margin { 0.0 } else { speed }
+}
+
+// Rounding can carry a step a little past its goal, so the goal has to be a little inside the
+// limit.
+proof fn approach_stays_within(from: F64, goal: F64, share: F64, limit: F64) {
+  require 0.0 <= limit <= 300.0, 0.0 <= share <= 1.0
+  require -limit <= from <= limit, -(limit - 0.0005) <= goal <= limit - 0.0005
+  claim -limit <= from + (goal - from) * share <= limit
+
+  gap = goal - from
+  if gap >= 0.0 {
+    prove 0.0 <= gap * share <= gap + 1e-9
+    prove from <= from + gap * share <= goal + 1e-8
+  } else {
+    prove gap - 1e-9 <= gap * share <= 0.0
+    prove goal - 1e-8 <= from + gap * share <= from
+  }
 }

@@ -2,7 +2,9 @@
 // side of the tick that gave `sample`.
 
 import ./body { Body }
-import ./sample { Sample }
+import ./geometry { Point }
+import ./sample { Movement, Sample }
+import ./settings { Settings }
 
 // The label names the movement that took the eye to its new place, and the reason is one of that
 // label's.
@@ -25,6 +27,30 @@ pub spec fn is_truly_labeled(sample: Sample, before: Body, after: Body) -> Bool 
       and not after.pursuit.is_active()
       and identical(sample.gaze, range.nearest(drifted))
   }
+}
+
+// No fast movement hides under the label of a slow one, which would spoil a detector's score. This
+// uses nothing of the model's but the gaze of two samples in a row. On each axis, drift is at most
+// five times its mean speed, and pursuit adds at most its gain times 100 degrees a second. The odd
+// digits are room for rounding.
+pub spec fn has_speed_of_label(
+  movement: Movement,
+  from: Point,
+  to: Point,
+  settings: Settings,
+) -> Bool {
+  drift = 5.0 * settings.drift_speed
+  pursuit = 100.001 * settings.pursuit_gain + 0.001
+  match movement {
+    :blink => to == from
+    :drift => is_near(to, from, drift / F64(settings.ticks_per_second) + 1e-9)
+    :pursuit => is_near(to, from, (drift + pursuit) / F64(settings.ticks_per_second) + 1e-9)
+    :jump => true
+  }
+}
+
+spec fn is_near(a: Point, b: Point, degrees: F64) -> Bool {
+  b.x - degrees <= a.x <= b.x + degrees and b.y - degrees <= a.y <= b.y + degrees
 }
 
 // A plan can be canceled only before its commitment point, which never moves. From there on nothing

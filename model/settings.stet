@@ -75,6 +75,8 @@ pub fn later(tick: Size, ticks: Size) -> Size {
 pub fn Settings.seconds(self, ticks: Int) -> F64 { F64(ticks) / F64(@ticks_per_second) }
 
 // Returns how much of the way to its goal a quantity with this time constant goes in one tick.
-pub fn Settings.approach(self, time_constant_seconds: F64) -> F64 {
-  1.0 - (-@seconds(1) / time_constant_seconds).exp()
+pub fn Settings.approach(self, time_constant_seconds: F64) -> Share {
+  // The limits change nothing, as a test shows for every rate. The prover can't see into `exp`.
+  share = 1.0 - (-@seconds(1) / time_constant_seconds).exp()
+  share.max_ignoring_nan(0.0).min_ignoring_nan(1.0)
 }

@@ -26,11 +26,18 @@ pub type Track {
   recent: Motion? = none,
   pub readonly velocity: Point = zero,
 }
+  claim @position.is_within(90.0) and @velocity.is_within(100.001)
 
-pub fn Track.new(position: Point) -> Track { Track { position } }
+pub fn Track.new(position: Point) -> Track {
+  proved require position.is_within(90.0)
+
+  Track { position }
+}
 
 // Notes where the target is seen on this tick.
 pub fn Track.see(edit self, position: Point, settings: Settings) {
+  proved require position.is_within(90.0)
+
   @age += 1
   if position == @position {
     if @age >= settings.ticks(longest_frame_ms) { (@recent, @velocity) = (none, zero) }
