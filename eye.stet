@@ -1,7 +1,8 @@
 // A simulated observer for testing eye-tracking software. Make an Observer, and call `tick` once
 // for each sample.
 
-// A panic would end the laboratory's program, so every index and sum has to be proved.
+// A panic would end the laboratory's program, so every index and sum has to be proved. The claims
+// below rule out the calls of `panic` too.
 must only panic explicitly
 
 import ./model/body { Body }
@@ -9,7 +10,7 @@ import ./model/delay { Delay }
 import ./model/rules
 import ./model/sample { Sample }
 import ./model/scene { BadScene, Scene }
-import ./model/settings { Settings }
+import ./model/settings { Settings, later }
 import ./model/tracker { Tracker }
 
 // The body is only ever given scenes that have come out of `unseen`, so no part of it can respond
@@ -20,9 +21,11 @@ pub type Observer {
   pub readonly tracker: Tracker,
 }
   claim @unseen.items().size == @body.settings.ticks(@body.settings.reaction_delay_ms)
+  claim every scene in @unseen.items() { scene.is_valid() }
 
 // Makes an observer who is looking straight ahead at a blank display.
 export fn Observer.new(settings: Settings) -> Observer uses nothing {
+  claim never panics
   claim identical(result.body.settings, settings.without_noise()) and result.body.now == 0
   claim every scene in result.unseen.items() {
     scene.targets.is_empty() and scene.luminance == settings.adapted_luminance
@@ -38,6 +41,10 @@ export fn Observer.new(settings: Settings) -> Observer uses nothing {
 
 // Takes what's on the display now, and returns the sample for the same moment. The scene is copied.
 export fn Observer.tick(edit self, scene: Scene) -> Sample fails BadScene uses nothing {
+  // A tick always comes back, until the count of ticks runs out.
+  claim never panics except [later]
+  claim terminates
+
   // Only a bad scene is refused, and then nothing changes.
   claim succeeds == scene.is_valid()
   claim if fails { identical(self, old self) }

@@ -6,7 +6,7 @@ import ./jump { Goal, flight_seconds }
 import ./noise { Source, normal }
 import ./sample { Reason }
 import ./scene { Target }
-import ./settings { Settings }
+import ./settings { Settings, later }
 import ./track { Track }
 
 // Gaze that's this many degrees from a still target is close enough.
@@ -59,6 +59,9 @@ pub fn Attention.new(settings: Settings) -> Attention {
 
 // Takes in the targets that are seen on this tick, and forgets any others.
 pub fn Attention.see(edit self, targets: [Target], settings: Settings) {
+  proved require every target in targets { target.position.is_finite() }
+  claim never panics except [later]
+
   for _, edit candidate in @candidates { candidate.is_visible = false }
 
   for target in targets {
@@ -176,7 +179,9 @@ pub fn Attention.goal(
   seconds_to_start: F64,
   settings: Settings,
 ) -> Goal {
-  proved require @can_see(id)
+  proved require @can_see(id) and gaze.is_within(90.0) and 0.0 <= seconds_to_start <= 1e19
+  claim never panics
+  claim result.target == id and settings.range.has(result.aim)
 
   track = @candidate(id).track
   flight = flight_seconds(gaze, track.predict(0.0, settings))

@@ -48,9 +48,9 @@ pub type Body {
 
   // No stage of a jump is overdue, and it will land within the range.
   claim match @activity {
-    :planning(plan) => @now <= plan.commits_at
+    :planning(plan) => @now <= plan.commits_at and @settings.range.has(plan.goal.aim)
     :committed(jump) => @now <= jump.starts_at and @settings.range.has(jump.landing)
-    :jumping(flight) => @settings.range.has(flight.jump.landing)
+    :jumping(flight) => @settings.range.has(flight.jump.landing) and flight.is_under_way(@now)
     :free | :blinking(_) => true
   }
 
@@ -69,6 +69,8 @@ pub fn Body.new(settings: Settings) -> Body {
 // Lives through one tick. `seen` is the scene from one reaction delay ago. The sample has no
 // reading yet, since the body knows nothing of the tracker.
 pub fn Body.step(edit self, seen: Scene) -> Sample {
+  proved require seen.is_valid()
+  claim never panics except [later]
   claim identical(@settings, old @settings)
   claim identical(result.gaze, @gaze)
   claim result.tick == old @now and @now == old @now + 1
@@ -95,18 +97,23 @@ pub fn Body.step(edit self, seen: Scene) -> Sample {
     planning,
   }
 
-  @now += 1
+  @now = later(@now, 1)
   sample
 }
 
 // Returns what `step` would leave and return. It's for claims, which can't edit a value.
 pub fn Body.after(self, seen: Scene) -> (Body, Sample) {
+  proved require seen.is_valid()
+
   var body = copy self
   sample = body.step(seen)
   (body, sample)
 }
 
 fn Body.perceive(edit self, scene: Scene) {
+  proved require scene.is_valid()
+  claim never panics except [later]
+
   if @lids.hid_scene(@activity is :blinking(_)) {
     @attention.miss()
   } else {
@@ -117,6 +124,8 @@ fn Body.perceive(edit self, scene: Scene) {
 
 // Sets the activity for this tick.
 fn Body.decide(edit self) -> Planning {
+  claim never panics except [later]
+
   match @activity {
     :free => if @lids.blink(@now, @settings) is some(blink) {
       @activity = :blinking(blink)
@@ -188,6 +197,8 @@ fn Body.plan(edit self, target: Int, commits_at: Size) {
 // Chooses this tick's one movement. Drift carries on under pursuit, which makes that a little
 // uneven.
 fn Body.move(edit self) -> Motion {
+  claim never panics
+  claim result.to.is_within(1e40)  // This is only to rule out NaN.
   claim rules.has_speed_of_label(result.reason.movement, @gaze, result.to, @settings)
 
   // Pursuit builds up during a jump too, so the eye lands already moving with its new target.

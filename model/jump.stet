@@ -14,10 +14,17 @@ pub data Jump { goal: Goal, landing: Point, starts_at: Size }
 pub data Flight { jump: Jump, from: Point, lands_at: Size }
 
 // The "main sequence": a longer jump takes longer, by Carpenter's rule (1988).
-pub fn flight_seconds(from: Point, to: Point) -> F64 { 0.021 + 0.0022 * to.minus(from).length() }
+pub fn flight_seconds(from: Point, to: Point) -> F64 {
+  claim if from.is_within(90.0) and to.is_within(90.0) { 0.02 <= result <= 0.6 }
+
+  0.021 + 0.0022 * to.minus(from).length()
+}
 
 // Fixes where the jump will land, which is usually a little short and a little off.
 pub fn Plan.commit(self, gaze: Point, edit rng: Rng, settings: Settings) -> Jump {
+  proved require gaze.is_within(90.0) and @goal.aim.is_within(90.0)
+  claim never panics except [later]
+
   offset = @goal.aim.minus(gaze)
   error = scatter(edit rng, settings.jump_scatter * offset.length())
   Jump {
@@ -28,16 +35,31 @@ pub fn Plan.commit(self, gaze: Point, edit rng: Rng, settings: Settings) -> Jump
 }
 
 pub fn Jump.launch(self, from: Point, settings: Settings) -> Flight {
+  proved require from.is_within(90.0) and @landing.is_within(90.0)
+  claim never panics except [later]
+
   ticks = (flight_seconds(from, @landing) / settings.seconds(1)).ceil().to_int(1, 10_000)
     else panic("a jump across the whole range takes less than a second")
   Flight { jump: self, from, lands_at: later(@starts_at, ticks - 1) }
 }
 
+// The flight has started, and is no longer than `launch` can make one.
+pub spec fn Flight.is_under_way(self, now: Int) -> Bool {
+  @from.is_within(90.0)
+    and @jump.landing.is_within(90.0)
+    and @jump.starts_at <= now
+    and @lands_at < @jump.starts_at + 10_000
+}
+
 // Returns where the eye is at a tick. It goes in a straight line, with the least possible jerk.
 pub fn Flight.position(self, now: Size, settings: Settings) -> Point {
+  claim if @is_under_way(now) { result.is_within(1e40) }  // This is only to rule out NaN.
+
   if now >= @lands_at { return @jump.landing }
 
   t = settings.seconds(now - @jump.starts_at + 1) / flight_seconds(@from, @jump.landing)
   progress = t * t * t * (10.0 - 15.0 * t + 6.0 * t * t)
+  prove if @is_under_way(now) { 0.0 <= t <= 1e6 }
+  prove if @is_under_way(now) { progress.abs() <= 1e32 }
   @from.toward(@jump.landing, progress)
 }

@@ -2,7 +2,7 @@
 // side of the tick that gave `sample`.
 
 import ./body { Body }
-import ./geometry { Point }
+import ./geometry { Point, Range }
 import ./sample { Movement, Sample }
 import ./settings { Settings }
 
@@ -17,15 +17,22 @@ pub spec fn is_truly_labeled(sample: Sample, before: Body, after: Body) -> Bool 
 
   sample.reason.movement == sample.movement and match sample.movement {
     :jump => after.activity is :jumping(flight)
-      and identical(sample.gaze, range.nearest(flight.position(sample.tick, after.settings)))
+      and identical(sample.gaze, limit(range, flight.position(sample.tick, after.settings)))
       and sample.reason == flight.jump.goal.reason
       and sample.target == flight.jump.goal.target
     :blink => after.activity is :blinking(_) and identical(sample.gaze, before.gaze)
     :pursuit =>
-      not is_busy and after.pursuit.is_active() and identical(sample.gaze, range.nearest(pursued))
+      not is_busy and after.pursuit.is_active() and identical(sample.gaze, limit(range, pursued))
     :drift => not is_busy
       and not after.pursuit.is_active()
-      and identical(sample.gaze, range.nearest(drifted))
+      and identical(sample.gaze, limit(range, drifted))
+  }
+}
+
+spec fn limit(range: Range, point: Point) -> Point {
+  Point {
+    x: point.x.clamp(-range.horizontal, range.horizontal),
+    y: point.y.clamp(-range.vertical, range.vertical),
   }
 }
 

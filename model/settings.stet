@@ -67,7 +67,8 @@ pub fn Settings.ticks(self, ms: Milliseconds) -> Size {
   (ms * @ticks_per_second).ceil_div(1000)
 }
 
-// Returns the number of a later tick.
+// Returns the number of a later tick. This is the only panic that a tick can reach, so use it for
+// nothing but counts of ticks.
 pub fn later(tick: Size, ticks: Size) -> Size {
   Size.of(tick + ticks) else panic("2^56 ticks take over 200,000 years at the highest rate")
 }

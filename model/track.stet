@@ -4,7 +4,7 @@
 // ticks and then hops. Its velocity is therefore measured from one hop to the next.
 
 import ./geometry { Point, zero }
-import ./settings { Settings }
+import ./settings { Settings, later }
 
 // A target that hasn't moved for this long has stopped.
 const longest_frame_ms = 50
@@ -38,7 +38,7 @@ pub fn Track.new(position: Point) -> Track {
 pub fn Track.see(edit self, position: Point, settings: Settings) {
   proved require position.is_within(90.0)
 
-  @age += 1
+  @age = later(@age, 1)
   if position == @position {
     if @age >= settings.ticks(longest_frame_ms) { (@recent, @velocity) = (none, zero) }
     return
@@ -70,13 +70,17 @@ fn combine(recent: Motion, hop: Motion) -> (Point, Motion) {
 }
 
 // Lets a tick go by unseen. The target is assumed to carry on as it was.
-pub fn Track.miss(edit self) { @age += 1 }
+pub fn Track.miss(edit self) { @age = later(@age, 1) }
 
 pub fn Track.is_moving(self) -> Bool { @velocity != zero }
 
 // Returns where the target should be this long after the present, which is a reaction delay later
 // than what has been seen.
 pub fn Track.predict(self, seconds_ahead: F64, settings: Settings) -> Point {
+  proved require 0.0 <= seconds_ahead <= 1e20
+  claim never panics
+  claim settings.range.has(result)
+
   seconds_ago =
     settings.seconds(@age) + settings.seconds(settings.ticks(settings.reaction_delay_ms))
   settings.range.nearest(@position.plus(@velocity.times(seconds_ago + seconds_ahead)))
