@@ -15,7 +15,9 @@ fn blinks(samples: [Sample]) -> List<SeenBlink> {
   })
 }
 
-fn first_blink() -> SeenBlink { blinks(run_blank(blinker, 6000))[0] }
+fn first_blink(settings: Settings = blinker) -> SeenBlink {
+  blinks(run_blank(settings, 6 * settings.ticks_per_second))[0]
+}
 
 test "blinks come at the rate that was asked for, and last about as long" {
   settings = Settings { seed: 1, ticks_per_second: 50, blinks_per_minute: 20.0, blink_ms: 200 }
@@ -30,14 +32,16 @@ test "an observer with no blink rate never blinks" {
 }
 
 test "a flash is missed if it's shown during a blink, and seen if it's one tick outside" {
-  blink = first_blink()
+  (rate, delay) = each((1000, 80), (250, 80), (2000, 1), (500, 130))
+  settings = Settings { ..blinker, ticks_per_second: rate, reaction_delay_ms: delay }
+  blink = first_blink(settings)
   (from, to, is_seen) = each(
     (blink.start, blink.end, false),
     (blink.start - 1, blink.start, true),
     (blink.end, blink.end + 1, true),
   )
 
-  samples = run_scenes(blinker, blink.end + 400, tick => {
+  samples = run_scenes(settings, blink.end + 400, tick => {
     Scene { targets: [], luminance: if from <= tick < to { 1000.0 } else { gray } }
   })
 
