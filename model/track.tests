@@ -55,3 +55,8 @@ test "a target that's unseen for a while is predicted to carry on, and then keep
 test "motion that's too fast to follow has no velocity" {
   expect watch(100, tick => F64(tick) * 0.2).all(track => not track.is_moving())
 }
+
+test "steps that follow a rest aren't taken for the motion before it" {
+  tracks = watch(600, tick => F64(min(tick, 200) + max(min(tick, 402) - 400, 0)) / 100.0)
+  expect tracks[250..].all(track => not track.is_moving())
+}

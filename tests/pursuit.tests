@@ -128,3 +128,17 @@ test "drift makes pursuit a little uneven" {
     samples[1000..].filter(sample => sample.movement == :pursuit).map(sample => sample.gaze.y)
   expect sideways[0] != sideways[1] and sideways.all(y => y.abs() < 1.0)
 }
+
+test "pursuit is for speeds from half a degree a second to a hundred" {
+  (speed, is_pursued) = each((0.5, false), (0.55, true), (98.0, true), (102.0, false))
+  settings = Settings { ..exact(1), range: Range { horizontal: 90.0, vertical: 90.0 } }
+  samples = run(settings, 800, tick => [dot(1, speed * F64(tick) / 1000.0)])
+  expect samples.any(sample => sample.movement == :pursuit) == is_pursued
+}
+
+test "a target that moves outside the range is followed as its nearest point is" {
+  settings = Settings { ..exact(1), range: Range { horizontal: 10.0, vertical: 10.0 } }
+  outside = run(settings, 1500, tick => [dot(1, 40.0 - F64(tick) / 100.0, F64(tick) / 200.0)])
+  expect outside == run(settings, 1500, tick => [dot(1, 10.0, F64(tick) / 200.0)])
+  expect outside[1499].reason == :following
+}
