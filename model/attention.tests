@@ -65,3 +65,29 @@ test "the focus builds an urge of its own once it's off the line of sight" {
   expect attention.contest([dot(1, 0.45)]) is none
   expect attention.contest([dot(1, 0.55)])?.id == 1
 }
+
+test "the focus builds its urge at its priority, and loses it on coming back into line" {
+  typical = Settings { seed: 1 }
+  ticks = [1.0, 0.5].map(priority => {
+    var attention = Attention(typical)
+    attention.see([dot(1, 10.0, priority)], typical)
+    attention.attend(1, zero)
+    win = attention.contest([dot(1, 10.0, priority)]) else panic("nothing won")
+    attention.compete(Point { x: 10.0, y: 0.0 }, typical)
+    expect attention.winner() is none
+    win.tick
+  })
+
+  expect (ticks[1] - 2 * ticks[0]).abs() <= 1
+}
+
+test "of two full urges, the stronger wins, whichever was seen first" {
+  typical = Settings { seed: 1 }
+  targets = [dot(1, 10.0), dot(2, -10.0, 0.1)]
+  var attention = Attention(typical)
+  attention.see(each(copy targets[..], targets.reversed()), typical)
+  for _ in 0..5000 { attention.compete(zero, typical) }
+  expect attention.winner() == 1
+  attention.give_up(1)
+  expect attention.winner() == 2
+}

@@ -60,3 +60,30 @@ test "only a target with a higher priority can outbid a plan" {
   expect cancellations(samples[..700]).has(:outbid) == (expected == 2)
   expect jumps(samples)[0].target == expected
 }
+
+test "a rival can't outbid a plan until its own urge is full" {
+  // The rival is seen for just the last 15 ms in which the plan could be canceled.
+  first = dot(1, 10.0, priority: 0.5)
+  samples = change_at(commitment(first) - 15 - delay, [first, dot(2, -10.0)], first)
+  expect jumps(samples)[0].target == 1 and jumps(samples)[0].start == commitment(first) + 30
+}
+
+test "a plan that's canceled isn't made again from the same urge" {
+  // This one isn't needed. When its target steps away again, an urge has to build from nothing.
+  back = commitment() - 10 - delay
+  samples = run(exact(1), 700, tick => [dot(1, if tick == back { 0.1 } else { 10.0 })])
+  expect samples[back + delay].planning == :canceled(:not_needed)
+  expect samples[back + delay + 1..back + delay + 15].all(sample => sample.planning == :no_plan)
+}
+
+test "the target that outbids a plan gets the next one straight away" {
+  settings = Settings { ..exact(each(1, 2, 3)), cancelable_ms: 400 }
+  samples = run(settings, 1200, tick => {
+    first = dot(1, 10.0, priority: 0.5)
+    if tick < 300 { [first] } else { [first, dot(2, -10.0)] }
+  })
+
+  outbid = samples.find_where(sample => sample.planning == :canceled(:outbid))
+    else panic("the plan wasn't outbid")
+  expect jumps(samples)[0].target == 2 and jumps(samples)[0].start == outbid + 1 + 400 + 30
+}

@@ -114,3 +114,38 @@ test "the eye goes by the priority that was last reported for each target" {
   expect first.target == 1 and second.target == 2
   expect 2000 + 80 + 70 < second.start < 2400
 }
+
+test "each reason for a jump is given in any direction" {
+  (x, y) = each((-1.0, 0.0), (0.0, 1.0), (0.0, -1.0), (0.6, -0.8))
+  samples = run(Settings { ..exact(1), jump_gain: 0.9 }, 2500, tick => {
+    degrees = if tick < 1000 { 10.0 } else if tick < 2000 { 13.0 } else { F64(tick - 1350) / 50.0 }
+    [dot(1, degrees * x, degrees * y)]
+  })
+
+  made = jumps(samples)
+  expect made[..4].map(jump => jump.reason) == [:new_target, :correction, :target_moved, :catch_up]
+  for i, degrees in [9.0, 9.9, 12.69] {
+    expect distance(made[i].to, Point { x: degrees * x, y: degrees * y }) < 1e-9
+  }
+}
+
+test "a landing's scatter goes by the jump's own length, wherever it starts" {
+  (from, to) = each((0.0, 2.0), (25.0, 0.0))
+  errors = List.filled_by(100, seed => {
+    settings = Settings { ..exact(u64(seed)), ticks_per_second: 100, jump_scatter: 0.05 }
+    samples = run(settings, 160, tick => if tick < 100 { [dot(1, from)] } else { [dot(2, to)] })
+    jump = jumps(samples).first_where(jump => jump.target == 2) else panic("no jump")
+    jump.to.y.powi(2)
+  })
+
+  expect (mean(errors).sqrt() / (to - from).abs()).is_near(0.05, 0.01)
+}
+
+test "the eye stays on a target if the others have less than 0.3 of its priority" {
+  (rival, leaves) = each((0.29, false), (0.35, true))
+  samples = run(Settings { ..exact(1), ticks_per_second: 100 }, 2000, tick => {
+    if tick < 50 { [dot(1, 0.0)] } else { [dot(1, 0.0), dot(2, 10.0, priority: rival)] }
+  })
+
+  expect jumps(samples).is_empty() != leaves
+}
