@@ -1,7 +1,7 @@
 import /model/sample { Sample }
 import /model/scene { Scene }
 import /model/settings { Settings }
-import ./lab { dot, exact, gray, jumps, run, run_blank, run_scenes }
+import ./lab { dot, exact, gray, jumps, mean, run, run_blank, run_scenes }
 
 const blinker = Settings { ..exact(3), blinks_per_minute: 30.0 }
 
@@ -25,6 +25,27 @@ test "blinks come at the rate that was asked for, and last about as long" {
   open_minutes = F64(30_000 - made.sum(blink => blink.end - blink.start)) / 3000.0
   expect (F64(made.size) / open_minutes).is_near(20.0, 2.0)
   expect made[..made.size - 1].all(blink => 7 <= blink.end - blink.start <= 13)
+}
+
+test "blinks vary in length, and the wait for the next starts when the eye opens" {
+  settings = Settings { seed: 1, ticks_per_second: 50, blinks_per_minute: 60.0, blink_ms: 1000 }
+  made = blinks(run_blank(settings, 40_000))
+  lengths = made[..made.size - 1].map(blink => blink.end - blink.start)
+  expect lengths.min() == 35 and lengths.max() == 65
+
+  waits = List.filled_by(made.size - 1, i => F64(made[i + 1].start - made[i].end) / 50.0)
+  expect mean(waits).is_near(1.0, 0.1)
+
+  // If blinks came wholly at random, a tenth of the waits would be this short.
+  expect waits.count(wait => wait <= 0.1) < waits.size / 20
+}
+
+test "the lids take a sixth of a blink to close, and as long to open" {
+  blink = first_blink()
+  samples = run_blank(blinker, blink.end)
+  ramp = (blink.end - blink.start) / 6
+  expect samples.find_where(sample => sample.tracker is none) == blink.start + ramp
+  expect samples.find_last_where(sample => sample.tracker is none) == blink.end - 1 - ramp
 }
 
 test "an observer with no blink rate never blinks" {
