@@ -1,6 +1,6 @@
 import /eye { Observer }
 import /model/geometry { Point }
-import /model/scene { Scene, Target }
+import /model/scene { BadScene, Scene, Target }
 import /model/settings { Settings }
 import ./lab { gray, run_blank }
 
@@ -26,4 +26,19 @@ test "a scene with a bad number or a repeated id is refused" {
   for expected in run_blank(Settings { seed: 1 }, 300) {
     expect observer.tick(Scene { targets: [], luminance: gray }) == expected
   }
+}
+
+test "a refusal gives the index of the first target at fault" {
+  var observer = Observer(Settings { seed: 1 })
+  at = each(1, 2, 3)
+  (bad, fault) = each(
+    (Target { id: 9, position: Point { x: F64.nan(), y: 0.0 } }, BadScene.bad_position(at)),
+    (Target { ..good, id: 9, priority: 2.0 }, BadScene.bad_priority(at)),
+    (Target { ..good, id: 0 }, BadScene.repeated_id(at)),
+  )
+
+  targets = List.filled_by(5, i => if i < at { Target { ..good, id: i } } else { bad })
+  var refusal: BadScene? = none
+  _ = observer.tick(Scene { targets, luminance: gray }) catch e { refusal = e }
+  expect refusal == fault
 }
