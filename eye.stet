@@ -57,6 +57,7 @@ export fn Observer.tick(edit self, scene: Scene) -> Sample fails BadScene uses n
   }
 
   claim if succeeds { rules.is_truly_labeled(result, old @body, @body) }
+  claim if succeeds { rules.has_target_of_reason(result) }
   claim if succeeds {
     rules.has_speed_of_label(result.movement, old @body.gaze, result.gaze, @body.settings)
   }

@@ -74,7 +74,7 @@ pub fn Body.step(edit self, seen: Scene) -> Sample {
   claim identical(@settings, old @settings)
   claim identical(result.gaze, @gaze)
   claim result.tick == old @now and @now == old @now + 1
-  claim rules.is_truly_labeled(result, old self, self)
+  claim rules.is_truly_labeled(result, old self, self) and rules.has_target_of_reason(result)
   claim rules.has_speed_of_label(result.movement, old @gaze, result.gaze, @settings)
   claim rules.keeps_commitment(result, old self, self) and rules.lands_as_committed(result, self)
   claim result.tracker is none

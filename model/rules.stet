@@ -36,6 +36,16 @@ spec fn limit(range: Range, point: Point) -> Point {
   }
 }
 
+// The reason and the target agree. Drift is `idle` exactly when no target has been chosen.
+pub spec fn has_target_of_reason(sample: Sample) -> Bool {
+  match sample.reason {
+    :idle | :blink_due => sample.target is none
+    :fixating | :following => sample.target is not none
+    :new_target | :target_moved | :correction | :catch_up => sample.target is not none
+    :coasting => true
+  }
+}
+
 // No fast movement hides under the label of a slow one, which would spoil a detector's score. This
 // uses nothing of the model's but the gaze of two samples in a row. On each axis, drift is at most
 // five times its mean speed, and pursuit adds at most its gain times 100 degrees a second. The odd
