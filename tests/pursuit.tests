@@ -1,6 +1,6 @@
 import math { tau }
 import /model/geometry { Point, Range }
-import /model/sample { Sample }
+import /model/sample { Movement, Sample }
 import /model/settings { Settings }
 import ./lab { distance, dot, exact, jumps, mean, run, speeds }
 
@@ -141,4 +141,15 @@ test "a target that moves outside the range is followed as its nearest point is"
   outside = run(settings, 1500, tick => [dot(1, 40.0 - F64(tick) / 100.0, F64(tick) / 200.0)])
   expect outside == run(settings, 1500, tick => [dot(1, 10.0, F64(tick) / 200.0)])
   expect outside[1499].reason == :following
+}
+
+test "at the edge, only a target's motion along it can keep pursuit going" {
+  (upward, movement) = each((0.2, Movement.drift), (2.0, Movement.pursuit))
+  range = Range { horizontal: 10.0, vertical: 10.0 }
+  settings = Settings { ..exact(1), range, pursuit_gain: 1.2 }
+  samples = ramp(settings, 2000, Point { x: 8.0, y: upward })
+
+  // The eye is at the edge, and the target is still on its way.
+  at_edge = samples.find_where(sample => sample.gaze.x > 9.9) else panic("it never got there")
+  expect at_edge < 1750 and samples[at_edge + 1].movement == movement
 }
