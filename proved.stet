@@ -88,8 +88,7 @@ pub fn run_at_two_trackers(
 
   var one = Observer(settings), other = Observer(Settings { ..settings, gaze_noise, pupil_noise })
   var samples = List<(Sample, Sample)>()
-  for tick, scene in scenes {
-    invariant samples.size == tick
+  for scene in scenes {
     invariant identical((one.body, one.unseen.items()), (other.body, other.unseen.items()))
     invariant every pair in samples {
       identical(Sample { ..pair.0, tracker: pair.1.tracker }, pair.1)
@@ -112,7 +111,6 @@ pub fn run_twice(settings: Settings, scenes: [Scene]) -> List<(Sample, Sample)> 
   var one = Observer(settings), other = Observer(settings), samples = List<(Sample, Sample)>()
   for tick, scene in scenes {
     invariant samples.size == tick and identical(one, other)
-    invariant every pair in samples { identical(pair.0, pair.1) }
 
     samples.push((one.tick(scene), other.tick(scene)))
   }

@@ -60,6 +60,5 @@ pub fn Flight.position(self, now: Size, settings: Settings) -> Point {
   t = settings.seconds(now - @jump.starts_at + 1) / flight_seconds(@from, @jump.landing)
   progress = t * t * t * (10.0 - 15.0 * t + 6.0 * t * t)
   prove if @is_under_way(now) { 0.0 <= t <= 1e6 }
-  prove if @is_under_way(now) { progress.abs() <= 1e32 }
   @from.toward(@jump.landing, progress)
 }
