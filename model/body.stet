@@ -217,18 +217,36 @@ fn Body.move(edit self) -> Motion {
 
   target = @attention.focus
   drifted = @gaze.plus(@drift.step(@settings))
+  proof drift_is_short(@gaze.x, @drift.velocity.x, @settings)
+  proof drift_is_short(@gaze.y, @drift.velocity.y, @settings)
+  prove rules.has_speed_of_label(:drift, @gaze, drifted, @settings)
   if @pursuit.is_active() {
-    proof speeds_add_up(@gaze.x, @drift.velocity.x, @pursuit.velocity.x, @settings)
-    proof speeds_add_up(@gaze.y, @drift.velocity.y, @pursuit.velocity.y, @settings)
-    to = drifted.plus(@pursuit.velocity.times(@settings.seconds(1)))
+    // The edge stops drift first. Otherwise drift into it could cancel pursuit away from it, and an
+    // eye that stood still would be labeled as pursuing.
+    from = @settings.range.nearest(drifted)
+    proof speeds_add_up(@gaze.x, from.x, @pursuit.velocity.x, @settings)
+    proof speeds_add_up(@gaze.y, from.y, @pursuit.velocity.y, @settings)
+    to = from.plus(@pursuit.velocity.times(@settings.seconds(1)))
+    prove rules.has_speed_of_label(:pursuit, @gaze, to, @settings)
     return Motion { to, reason: if is_driven { :following } else { :coasting }, target }
   }
 
   Motion { to: drifted, reason: if target is none { :idle } else { :fixating }, target }
 }
 
+// On one axis, a tick of drift goes no further than its top speed allows.
+proof fn drift_is_short(from: F64, drift: F64, settings: Settings) {
+  spec top_drift = 5.0 * settings.drift_speed
+  spec most = top_drift / F64(settings.ticks_per_second) + 1e-10
+  spec to = from + drift * settings.seconds(1)
+
+  require -90.0 <= from <= 90.0, -top_drift <= drift <= top_drift
+
+  claim from - most <= to <= from + most and -200.0 <= to <= 200.0
+}
+
 // On one axis, a tick of drift and pursuit goes no further than their top speeds allow.
-proof fn speeds_add_up(from: F64, drift: F64, pursuit: F64, settings: Settings) {
+proof fn speeds_add_up(from: F64, drifted: F64, pursuit: F64, settings: Settings) {
   spec top_drift = 5.0 * settings.drift_speed
   spec top_pursuit = 100.001 * settings.pursuit_gain + 0.001
   spec rate = F64(settings.ticks_per_second)
@@ -236,11 +254,12 @@ proof fn speeds_add_up(from: F64, drift: F64, pursuit: F64, settings: Settings) 
   spec most = (top_drift + top_pursuit) / rate + 1e-9
 
   require -90.0 <= from <= 90.0
-  require -top_drift <= drift <= top_drift, -top_pursuit <= pursuit <= top_pursuit
+  require from - (top_drift / rate + 1e-10) <= drifted <= from + (top_drift / rate + 1e-10)
+  require -top_pursuit <= pursuit <= top_pursuit
 
-  claim from - most <= from + drift * seconds + pursuit * seconds <= from + most
+  claim from - most <= drifted + pursuit * seconds <= from + most
+  claim -500.0 <= drifted + pursuit * seconds <= 500.0
 
-  prove (drift * seconds).abs() <= top_drift / rate + 1e-12
   prove (pursuit * seconds).abs() <= top_pursuit / rate + 1e-12
   prove top_drift / rate + top_pursuit / rate <= (top_drift + top_pursuit) / rate + 1e-12
 }

@@ -12,7 +12,7 @@ pub spec fn is_truly_labeled(sample: Sample, before: Body, after: Body) -> Bool 
   range = after.settings.range
   seconds = after.settings.seconds(1)
   drifted = before.gaze.plus(after.drift.velocity.times(seconds))
-  pursued = drifted.plus(after.pursuit.velocity.times(seconds))
+  pursued = limit(range, drifted).plus(after.pursuit.velocity.times(seconds))
   is_busy = after.activity is :jumping(_) | :blinking(_)
 
   sample.reason.movement == sample.movement and match sample.movement {

@@ -153,3 +153,20 @@ test "at the edge, only a target's motion along it can keep pursuit going" {
   at_edge = samples.find_where(sample => sample.gaze.x > 9.9) else panic("it never got there")
   expect at_edge < 1750 and samples[at_edge + 1].movement == movement
 }
+
+test "drift against the edge doesn't hold back pursuit away from it" {
+  range = Range { horizontal: 10.0, vertical: 10.0 }
+  var departures = 0
+  for seed in 0..20 {
+    settings = Settings { ..exact(u64(seed)), range, drift_speed: 2.0 }
+    samples = run(settings, 900, tick => [dot(1, 13.0 - F64(tick) / 200.0)])
+    for sample in samples[1..] {
+      if sample.movement == :pursuit and samples[sample.tick - 1].gaze.x == 10.0 {
+        expect sample.gaze.x < 10.0
+        departures += 1
+      }
+    }
+  }
+
+  expect departures > 0
+}

@@ -120,6 +120,31 @@ test "each label fits the speed that the eye really had" (seed: u64, drawn: Rate
   expect_true_labels(watch(restless(seed, rate), play(script, rate)), rate)
 }
 
+// A long search found this. Drift that pushed into the corner used to cancel the start of pursuit.
+test "pursuit out of a corner moves the eye on its first sample" {
+  wait = Event.hide(3)
+  script: Script = [
+    (wait, 44),
+    (wait, 3),
+    (wait, 60),
+    (:show(1, (0, 0), (0, 59), 1), 19),
+    (:hide(1), 58),
+    (:show(2, (-58, 27), (30, 16), 1), 8),
+    (wait, 57),
+    (wait, 11),
+    (wait, 16),
+    (wait, 3),
+    (wait, 60),
+    (wait, 6),
+    (wait, 20),
+    (wait, 24),
+  ]
+
+  samples = watch(restless(16, 1000), play(script, 1000))
+  expect samples[896].gaze == Point { x: -45.0, y: 35.0 } and samples[897].movement == :pursuit
+  expect_true_labels(samples, 1000)
+}
+
 test "each label fits in a session that has every movement, at the rates of real trackers" {
   rate = each(60, 250, 1000, 2000, 10_000)
   samples = watch(restless(each(1, 2), rate), swirl(rate))
