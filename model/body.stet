@@ -217,9 +217,7 @@ fn Body.move(edit self) -> Motion {
 
   target = @attention.focus
   drifted = @gaze.plus(@drift.step(@settings))
-  proof drift_is_short(@gaze.x, @drift.velocity.x, @settings)
-  proof drift_is_short(@gaze.y, @drift.velocity.y, @settings)
-  prove rules.has_speed_of_label(:drift, @gaze, drifted, @settings)
+  proof drift_is_short(@gaze, @drift.velocity, @settings)
   if @pursuit.is_active() {
     // The edge stops drift first. Otherwise drift into it could cancel pursuit away from it, and an
     // eye that stood still would be labeled as pursuing.
@@ -234,15 +232,17 @@ fn Body.move(edit self) -> Motion {
   Motion { to: drifted, reason: if target is none { :idle } else { :fixating }, target }
 }
 
-// On one axis, a tick of drift goes no further than its top speed allows.
-proof fn drift_is_short(from: F64, drift: F64, settings: Settings) {
+// A tick of drift goes no further than its top speed allows.
+proof fn drift_is_short(from: Point, drift: Point, settings: Settings) {
   spec top_drift = 5.0 * settings.drift_speed
   spec most = top_drift / F64(settings.ticks_per_second) + 1e-10
-  spec to = from + drift * settings.seconds(1)
+  spec to = from.plus(drift.times(settings.seconds(1)))
 
-  require -90.0 <= from <= 90.0, -top_drift <= drift <= top_drift
+  require from.is_within(90.0), drift.is_within(top_drift)
 
-  claim from - most <= to <= from + most and -200.0 <= to <= 200.0
+  claim from.x - most <= to.x <= from.x + most and from.y - most <= to.y <= from.y + most
+  claim to.is_within(200.0)
+  claim rules.has_speed_of_label(:drift, from, to, settings)
 }
 
 // On one axis, a tick of drift and pursuit goes no further than their top speeds allow.
