@@ -18,6 +18,7 @@
 5. The tracker loses the eye only in a blink, and its noise never changes the true gaze.
 6. The same settings and scenes give the same samples, so a bug in an experiment can be replayed.
 7. A tick that's refused changes nothing.
+8. No scene can make a tick end the caller's program.
 
 ## Other rules that a user would notice
 - An observer starts out looking straight ahead, as if at a blank display of `adapted_luminance`.
@@ -31,8 +32,10 @@
 - A target counts as moving from its third change of position, and as stopped after 50 ms without one.
   So motion on a display slower than 20 Hz is followed by jumps alone, as is any over 100° a second.
 - Pursuit starts when it would reach 0.5° a second. Drift carries on under it, and the label is pursuit.
+  At the edge of the range, drift into the edge doesn't slow pursuit away from it.
 - The eye sees during its jumps, but not during any part of a blink. In a blink the true gaze holds
   still, and targets are remembered.
 - The samples on each side of a dropout, where the lid distorts the reading, are labeled as a blink.
+- Landings, the tracker's noise and other normal draws are cut off at 10 standard deviations.
 - The tracker has no calibration error, and no delay of its own.
 - A seed's samples may change in their last digits with a new version of the toolchain.

@@ -66,9 +66,13 @@ doesn't anticipate a repeating motion, make microsaccades of its own accord or w
 
 ## What's proved
 These hold for all settings and scenes (eye.stet, model/rules.stet and proved.stet).
-- **Every sample has one label, and it's true.** The gaze is where the labeled movement put it, and
-  the reason is one of that movement's. That each movement has a lifelike speed and shape, and which
-  of its reasons is given, are only tested.
+- **Every sample has one label, and it names the movement that the model applied.** The reason is one
+  of that movement's, a jump always names its target, and drift is `idle` exactly when it names none.
+  Which reason and target are given is otherwise only tested.
+- **No fast movement has the label of a slow one.** From one sample's gaze to the next, a blink doesn't
+  move at all. On each axis, and apart from rounding, drift is at most five times `drift_speed`, and
+  pursuit adds at most `pursuit_gain` times 100° a second. These are only ceilings. That pursuit really
+  moves the eye, the usual speeds, and a jump's path and duration are only tested.
 - **Nothing responds before the reaction delay.** Show the same observer two different futures, and
   its samples are identical until the delay has passed. That it does respond afterward is only tested.
 - **A jump can be canceled only before its commitment point.** From there it starts on time, and lands
@@ -76,13 +80,22 @@ These hold for all settings and scenes (eye.stet, model/rules.stet and proved.st
   interrupts one. Which plans get canceled, and where they aim, are only tested.
 - **True gaze stays within the range** that you set. The tracker's noise may fall outside it.
 - **The tracker drops out only in a blink.** That every blink has a dropout is only tested.
+- **The tracker's noise never changes the truth.** Change `gaze_noise` or `pupil_noise`, and a session's
+  samples differ only in `tracker`. The size of the noise is only tested.
+- **A session can be replayed.** With one build of the library, the same settings and scenes give the
+  same samples, to the last bit. That another seed gives other samples is only tested.
 - **A scene is refused exactly when** it has a number that's out of range or not finite, or a repeated
-  id, and the observer is then unchanged.
+  id, and the observer is then unchanged. Which fault is reported is only tested.
+- **A tick always returns, and never panics,** unless a count of ticks passes 2^56, which takes over
+  200,000 years. Nor does making an observer panic, if its settings are in range. This doesn't cover
+  running out of memory, which aborts the program, or a bad pointer from C.
 
-**Also only tested:** the urges, the pupil, the timing of blinks and what they hide, the size of the
-tracker's noise and that it leaves the truth alone, that a seed repeats its samples, and the C callers.
-The tests are in tests/ and model/, and test/hosts.sh runs the C programs.
+The proofs take Stet's own libraries on trust, and can't see into `exp` or its normal draws. So the
+model limits what those two return, and tests show that the limits leave ordinary values alone.
 
-**Checked at run time:** the settings' ranges, and a few of the model's own assumptions, such as that
-gaze is never NaN and that a planned target is one it can see. A failure of those would abort the
-program. No test has caused one.
+**Also only tested:** the urges, how targets' velocities are measured and predicted, the pupil, the
+timing of blinks and what they hide, and the C callers. Generated sessions judge the labels from the
+samples alone, at 10 to 10,000 Hz, with targets that move in any direction. The tests are in tests/ and
+model/, and test/hosts.sh runs the C programs.
+
+**Checked at run time:** the settings' ranges, when an observer is made.
