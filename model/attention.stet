@@ -48,7 +48,7 @@ pub type Attention {
   candidates: Map<Int, Candidate> = Map(),
   // The id of the target that the observer last chose, for as long as it stays visible.
   pub readonly focus: Int? = none,
-  // Where the focus was taken to be when it was chosen.
+  // Where the focus was taken to be when the eye was last on it, or last aimed at it.
   focus_position: Point = zero,
 }
   claim if @focus is some(id) { @candidates.has(id) }
@@ -110,8 +110,13 @@ pub fn Attention.compete(edit self, gaze: Point, settings: Settings) {
     speed = rise * candidate.eagerness * (1.0 - inhibition * min(rival, 1.0))
 
     if id == @focus {
-      is_content = candidate.is_looked_at(gaze, settings)
-      candidate.urge = if is_content { 0.0 } else { candidate.urge + speed * candidate.priority }
+      if candidate.is_looked_at(gaze, settings) {
+        candidate.urge = 0.0
+        @focus_position = candidate.track.predict(0.0, settings)
+      } else {
+        candidate.urge += speed * candidate.priority
+      }
+
       candidate.boredom += (most_boredom - candidate.boredom) * tiring
     } else {
       candidate.urge = max(candidate.urge + speed * (candidate.pull() - hold), 0.0)
@@ -139,6 +144,13 @@ pub fn Attention.attend(edit self, id: Int, position: Point) {
   for _, edit candidate in @candidates {
     (candidate.urge, candidate.eagerness) = (0.0, draw_eagerness(edit @rng))
   }
+}
+
+// Does the same for a visible target that needs no jump.
+pub fn Attention.attend_in_place(edit self, id: Int, settings: Settings) {
+  proved require @can_see(id)
+
+  @attend(id, @candidate(id).track.predict(0.0, settings))
 }
 
 // Empties the urge for a visible target, and leaves the others to carry on.
@@ -190,7 +202,7 @@ pub fn Attention.goal(
     :new_target
   } else if track.is_moving() {
     :catch_up
-  } else if aim.minus(@focus_position).length() > close_enough {
+  } else if aim != @focus_position {
     :target_moved
   } else {
     :correction

@@ -158,7 +158,7 @@ fn Body.choose(edit self) {
   @attention.compete(@gaze, @settings)
   target = @attention.winner() else return
   if @attention.is_looking_at(target, @gaze, @settings) {
-    @attention.attend(target, @gaze)
+    @attention.attend_in_place(target, @settings)
   } else {
     @plan(target, later(@now, @settings.ticks(@settings.cancelable_ms)))
   }
@@ -172,7 +172,7 @@ fn Body.reconsider(edit self, plan: Plan) -> Cancellation? {
   if not @attention.can_see(target) { return :target_gone }
 
   if @attention.is_looking_at(target, @gaze, @settings) {
-    @attention.attend(target, @gaze)
+    @attention.attend_in_place(target, @settings)
     return :not_needed
   }
 

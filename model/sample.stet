@@ -17,7 +17,7 @@ pub table Reason | movement: Movement {
   coasting       | :pursuit
   // The urge for a different target won.
   new_target     | :jump
-  // The chosen target is somewhere else now.
+  // The chosen target isn't where it was when the eye was last on it, or last aimed at it.
   target_moved   | :jump
   // The chosen target stayed put, but the eye landed or drifted off it.
   correction     | :jump
