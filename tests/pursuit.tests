@@ -170,3 +170,10 @@ test "drift against the edge doesn't hold back pursuit away from it" {
 
   expect departures > 0
 }
+
+test "a jump that falls well short doesn't go backward in pursuit" {
+  settings = Settings { ..exact(1), jump_gain: 0.2, committed_ms: 200 }
+  samples = ramp(settings, 1900, Point { x: 30.0, y: 0.0 })
+  made = jumps(samples)
+  expect made.size >= 3 and made.all(jump => jump.to.x > samples[jump.start - 1].gaze.x)
+}
