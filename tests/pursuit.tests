@@ -177,3 +177,36 @@ test "a jump that falls well short doesn't go backward in pursuit" {
   made = jumps(samples)
   expect made.size >= 3 and made.all(jump => jump.to.x > samples[jump.start - 1].gaze.x)
 }
+
+type Percent = Int where 10 <= it <= 120
+type Speed = Int where 15 <= it <= 30
+type Heading = Int where 0 <= it < 360
+type Wait = Int where 1 <= it <= 200
+
+test "in steady pursuit, a jump goes its gain's share of the way to its target" (
+  percent: Percent,
+  speed: Speed,
+  heading: Heading,
+  committed_ms: Wait,
+) {
+  settings = Settings {
+    ..exact(1),
+    range: Range { horizontal: 90.0, vertical: 90.0 },
+    jump_gain: F64(percent) / 100.0,
+    pursuit_gain: 0.7,
+    committed_ms,
+  }
+
+  angle = F64(heading).to_radians()
+  velocity = Point { x: angle.cos(), y: angle.sin() }.times(F64(speed))
+  samples = ramp(settings, 2900, velocity)
+  steady = jumps(samples).filter(jump => 1200 < jump.start < 2800)
+  expect not steady.is_empty()
+  for jump in steady {
+    from = samples[jump.start - 1].gaze
+    target = velocity.times(F64(jump.start + jump.ticks - 500) / 1000.0)
+
+    // The observer has to guess how long the jump will take, and the target moves meanwhile.
+    expect distance(jump.to, from.toward(target, settings.jump_gain)) < 0.01 * F64(speed)
+  }
+}
