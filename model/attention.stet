@@ -187,16 +187,16 @@ pub fn Attention.is_looking_at(self, id: Int, gaze: Point, settings: Settings) -
 pub fn Attention.goal(
   self,
   id: Int,
-  gaze: Point,
+  from: Point,
   seconds_to_start: F64,
   settings: Settings,
 ) -> Goal {
-  proved require @can_see(id) and gaze.is_within(90.0) and 0.0 <= seconds_to_start <= 1e19
+  proved require @can_see(id) and from.is_within(90.0) and 0.0 <= seconds_to_start <= 1e19
   claim never panics
   claim result.target == id and settings.range.has(result.aim)
 
   track = @candidate(id).track
-  flight = flight_seconds(gaze, track.predict(0.0, settings))
+  flight = flight_seconds(from, track.predict(seconds_to_start, settings))
   aim = track.predict(seconds_to_start + flight, settings)
   reason: Reason = if id != @focus {
     :new_target

@@ -48,7 +48,9 @@ pub type Body {
 
   // No stage of a jump is overdue, and it will land within the range.
   claim match @activity {
-    :planning(plan) => @now <= plan.commits_at and @settings.range.has(plan.goal.aim)
+    :planning(plan) => @now <= plan.commits_at
+      and @settings.range.has(plan.from)
+      and @settings.range.has(plan.goal.aim)
     :committed(jump) => @now <= jump.starts_at and @settings.range.has(jump.landing)
     :jumping(flight) => @settings.range.has(flight.jump.landing) and flight.is_under_way(@now)
     :free | :blinking(_) => true
@@ -133,7 +135,7 @@ fn Body.decide(edit self) -> Planning {
       @choose()
     }
     :planning(plan) => if @now >= plan.commits_at {
-      @activity = :committed(plan.commit(@gaze, edit @landing_rng, @settings))
+      @activity = :committed(plan.commit(edit @landing_rng, @settings))
     } else if @reconsider(plan) is some(cancellation) {
       @activity = :free
       return :canceled(cancellation)
@@ -190,8 +192,10 @@ fn Body.plan(edit self, target: Int, commits_at: Size) {
   proved require commits_at > @now and @attention.can_see(target)
 
   ticks_to_start = commits_at - @now + @settings.ticks(@settings.committed_ms)
-  goal = @attention.goal(target, @gaze, @settings.seconds(ticks_to_start), @settings)
-  @activity = :planning(Plan { goal, commits_at })
+  seconds_to_start = @settings.seconds(ticks_to_start)
+  from = @settings.range.nearest(@gaze.plus(@pursuit.velocity.times(seconds_to_start)))
+  goal = @attention.goal(target, from, seconds_to_start, @settings)
+  @activity = :planning(Plan { goal, from, commits_at })
 }
 
 // Chooses this tick's one movement. Drift carries on under pursuit, which makes that a little

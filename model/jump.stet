@@ -9,7 +9,9 @@ import ./settings { Settings, later }
 // What a jump is for. `aim` is where the target is expected to be when the jump lands.
 pub data Goal { target: Int, reason: Reason, aim: Point } where reason.movement == :jump
 
-pub data Plan { goal: Goal, commits_at: Size }
+// `from` is where the eye is expected to be when the jump starts, since pursuit goes on until then.
+pub data Plan { goal: Goal, from: Point, commits_at: Size }
+
 pub data Jump { goal: Goal, landing: Point, starts_at: Size }
 pub data Flight { jump: Jump, from: Point, lands_at: Size }
 
@@ -21,15 +23,15 @@ pub fn flight_seconds(from: Point, to: Point) -> F64 {
 }
 
 // Fixes where the jump will land, which is usually a little short and a little off.
-pub fn Plan.commit(self, gaze: Point, edit rng: Rng, settings: Settings) -> Jump {
-  proved require gaze.is_within(90.0) and @goal.aim.is_within(90.0)
+pub fn Plan.commit(self, edit rng: Rng, settings: Settings) -> Jump {
+  proved require @from.is_within(90.0) and @goal.aim.is_within(90.0)
   claim never panics except [later]
 
-  offset = @goal.aim.minus(gaze)
+  offset = @goal.aim.minus(@from)
   error = scatter(edit rng, settings.jump_scatter * offset.length())
   Jump {
     goal: @goal,
-    landing: settings.range.nearest(gaze.plus(offset.times(settings.jump_gain)).plus(error)),
+    landing: settings.range.nearest(@from.plus(offset.times(settings.jump_gain)).plus(error)),
     starts_at: later(@commits_at, settings.ticks(settings.committed_ms)),
   }
 }

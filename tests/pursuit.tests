@@ -111,7 +111,8 @@ test "pursuit carries on to each edge of the range, and ends there" {
 }
 
 test "a jump to a still target ends pursuit" {
-  samples = run(exact(1), 1600, tick => if tick < 1000 {
+  // At full gain, no jump to catch up can be under way when the first target goes.
+  samples = run(Settings { ..exact(1), pursuit_gain: 1.0 }, 1600, tick => if tick < 1000 {
     [dot(1, F64(tick) / 40.0)]
   } else {
     [dot(2, 0.0)]
@@ -178,7 +179,7 @@ test "a jump that falls well short doesn't go backward in pursuit" {
   expect made.size >= 3 and made.all(jump => jump.to.x > samples[jump.start - 1].gaze.x)
 }
 
-type Percent = Int where 10 <= it <= 120
+type Percent = Int where 10 <= it <= 150
 type Speed = Int where 15 <= it <= 30
 type Heading = Int where 0 <= it < 360
 type Wait = Int where 1 <= it <= 200
@@ -204,9 +205,10 @@ test "in steady pursuit, a jump goes its gain's share of the way to its target" 
   expect not steady.is_empty()
   for jump in steady {
     from = samples[jump.start - 1].gaze
-    target = velocity.times(F64(jump.start + jump.ticks - 500) / 1000.0)
+    at_start = velocity.times(F64(jump.start - 500) / 1000.0)
 
-    // The observer has to guess how long the jump will take, and the target moves meanwhile.
+    // The target moves on for as long as a jump all the way to it would take.
+    target = at_start.plus(velocity.times(0.021 + 0.0022 * distance(from, at_start)))
     expect distance(jump.to, from.toward(target, settings.jump_gain)) < 0.01 * F64(speed)
   }
 }
