@@ -149,3 +149,18 @@ test "the eye stays on a target if the others have less than 0.3 of its priority
 
   expect jumps(samples).is_empty() != leaves
 }
+
+test "an eye at the edge makes no jump on the spot for a target that's on its way there" {
+  samples = run(Settings { ..exact(1), committed_ms: 100 }, 1500, tick => {
+    if tick < 1000 { [dot(1, 45.0)] } else { [dot(2, 39.0 + F64(tick - 1000) / 40.0)] }
+  })
+
+  expect jumps(samples).all(jump => jump.to != samples[jump.start - 1].gaze)
+  expect samples[1499].reason == :fixating and samples[1499].target == 2
+}
+
+test "a jump that scatters into the corner where the eye already is still moves it" {
+  settings = Settings { ..exact(u64(each(0..20))), ticks_per_second: 100, jump_gain: 0.5 }
+  samples = run(Settings { ..settings, jump_scatter: 1.0 }, 1000, _ => [dot(1, 44.0, 34.0)])
+  expect jumps(samples).all(jump => jump.to != samples[jump.start - 1].gaze)
+}
