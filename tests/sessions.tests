@@ -4,7 +4,7 @@ import /model/geometry { Point, Range, zero }
 import /model/sample { Movement, Sample }
 import /model/scene { Scene, Target }
 import /model/settings { Settings }
-import ./lab { distance, dot, run_scenes }
+import ./lab { distance, dot, jumps, run_scenes }
 
 // There are only three ids, so that events often concern the same target.
 type Id = Int where 1 <= it <= 3
@@ -100,10 +100,12 @@ fn expect_true_labels(samples: [Sample], rate: Int) {
   }
 }
 
-// A jump takes the time that suits its size, and goes straight to its end without turning back.
+// A jump moves the eye, takes the time that suits its size, and goes straight to its end without
+// turning back.
 fn expect_a_jump(from: Point, jump: [Sample], rate: Int) {
   to = jump[jump.size - 1].gaze
   size = distance(from, to)
+  expect size > 0.0
   expect -1e-6 < F64(jump.size) - (0.021 + 0.0022 * size) * F64(rate) < 1.0 + 1e-6
 
   var before = from, path = 0.0
@@ -221,6 +223,31 @@ test "any settings give sane samples" (
 
   for settings in [drawn, quick] {
     expect_sane(watch(settings, play(script, settings.ticks_per_second)), settings.range)
+  }
+}
+
+// A target can be half a degree away, and a jump's gain a tenth.
+test "an eye that only moves by jumps goes at least 0.05 degrees in each" (
+  drawn: Settings,
+  committed_ms: Pause,
+  script: Script,
+) {
+  settings = Settings {
+    seed: drawn.seed,
+    ticks_per_second: 100,
+    committed_ms: 5 * committed_ms,
+    jump_gain: drawn.jump_gain,
+    jump_scatter: drawn.jump_scatter,
+    range: drawn.range,
+    pursuit_gain: 0.0,
+    drift_speed: 0.0,
+  }
+
+  samples = watch(settings, play(script, 100))
+  for jump in jumps(samples) {
+    if jump.start + jump.ticks == samples.size { continue }
+
+    expect distance(samples[jump.start - 1].gaze, jump.to) > 0.05 - 1e-9
   }
 }
 
