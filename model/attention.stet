@@ -2,7 +2,7 @@
 
 import random { Rng }
 import ./geometry { Point, zero }
-import ./jump { Goal, flight_seconds }
+import ./jump { Goal, Plan, flight_seconds }
 import ./noise { Source, normal }
 import ./sample { Reason }
 import ./scene { Target }
@@ -176,10 +176,12 @@ pub fn Attention.focus_velocity(self) -> Point {
 
 pub fn Attention.can_see(self, id: Int) -> Bool { @candidates.has(id) }
 
-pub fn Attention.is_looking_at(self, id: Int, gaze: Point, settings: Settings) -> Bool {
-  proved require @can_see(id)
+// A jump isn't needed if the eye is on its target, or if the two are going to meet anyway.
+pub fn Attention.needs(self, plan: Plan, gaze: Point, settings: Settings) -> Bool {
+  proved require @can_see(plan.goal.target)
 
-  @candidate(id).is_looked_at(gaze, settings)
+  not @candidate(plan.goal.target).is_looked_at(gaze, settings)
+    and plan.goal.aim.minus(plan.from).length() > close_enough
 }
 
 // Returns the goal for a jump to a visible target. The aim leads a moving target, by the time until

@@ -159,10 +159,11 @@ fn Body.decide(edit self) -> Planning {
 fn Body.choose(edit self) {
   @attention.compete(@gaze, @settings)
   target = @attention.winner() else return
-  if @attention.is_looking_at(target, @gaze, @settings) {
-    @attention.attend_in_place(target, @settings)
+  plan = @plan(target, later(@now, @settings.ticks(@settings.cancelable_ms)))
+  if @attention.needs(plan, @gaze, @settings) {
+    @activity = :planning(plan)
   } else {
-    @plan(target, later(@now, @settings.ticks(@settings.cancelable_ms)))
+    @attention.attend_in_place(target, @settings)
   }
 }
 
@@ -173,7 +174,8 @@ fn Body.reconsider(edit self, plan: Plan) -> Cancellation? {
   target = plan.goal.target
   if not @attention.can_see(target) { return :target_gone }
 
-  if @attention.is_looking_at(target, @gaze, @settings) {
+  reaimed = @plan(target, plan.commits_at)
+  if not @attention.needs(reaimed, @gaze, @settings) {
     @attention.attend_in_place(target, @settings)
     return :not_needed
   }
@@ -184,18 +186,18 @@ fn Body.reconsider(edit self, plan: Plan) -> Cancellation? {
     return :outbid
   }
 
-  @plan(target, plan.commits_at)
+  @activity = :planning(reaimed)
   none
 }
 
-fn Body.plan(edit self, target: Int, commits_at: Size) {
+fn Body.plan(self, target: Int, commits_at: Size) -> Plan {
   proved require commits_at > @now and @attention.can_see(target)
 
   ticks_to_start = commits_at - @now + @settings.ticks(@settings.committed_ms)
   seconds_to_start = @settings.seconds(ticks_to_start)
   from = @settings.range.nearest(@gaze.plus(@pursuit.velocity.times(seconds_to_start)))
   goal = @attention.goal(target, from, seconds_to_start, @settings)
-  @activity = :planning(Plan { goal, from, commits_at })
+  Plan { goal, from, commits_at }
 }
 
 // Chooses this tick's one movement. Drift carries on under pursuit, which makes that a little

@@ -6,6 +6,9 @@ import ./noise { scatter }
 import ./sample { Reason }
 import ./settings { Settings, later }
 
+// In degrees. It's the least gain's share of the way to the nearest target that draws a jump.
+const shortest_jump = 0.05
+
 // What a jump is for. `aim` is where the target is expected to be when the jump lands.
 pub data Goal { target: Int, reason: Reason, aim: Point } where reason.movement == :jump
 
@@ -28,10 +31,15 @@ pub fn Plan.commit(self, edit rng: Rng, settings: Settings) -> Jump {
   claim never panics except [later]
 
   offset = @goal.aim.minus(@from)
+  usual = @from.plus(offset.times(settings.jump_gain))
   error = scatter(edit rng, settings.jump_scatter * offset.length())
+  scattered = settings.range.nearest(usual.plus(error))
+
+  // An error can undo the whole jump, above all in a corner of the range, and is then left out.
+  is_undone = scattered.minus(@from).length() < shortest_jump
   Jump {
     goal: @goal,
-    landing: settings.range.nearest(@from.plus(offset.times(settings.jump_gain)).plus(error)),
+    landing: if is_undone { settings.range.nearest(usual) } else { scattered },
     starts_at: later(@commits_at, settings.ticks(settings.committed_ms)),
   }
 }

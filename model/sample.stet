@@ -36,7 +36,7 @@ export fn Reason.word(self) -> Str { @name }
 pub type Cancellation =
   // Its target disappeared, or that target's priority fell to 0.
   | target_gone
-  // Its target came to the line of sight.
+  // Its target came to the line of sight, or would be there by the time that the jump landed.
   | not_needed
   // The urge for a target with a higher priority became full.
   | outbid
