@@ -64,3 +64,13 @@ test "a dropout has a false downward swing and a small pupil on each side" {
     expect reading(sample).pupil_mm < 0.6 * sample.pupil_mm
   }
 }
+
+// Returns each reading's error in the size of the pupil, as a share of the real one.
+fn pupil_errors(samples: [Sample]) -> List<F64> {
+  samples.map(sample => reading(sample).pupil_mm / sample.pupil_mm - 1.0)
+}
+
+test "a very noisy tracker doesn't make the pupil seem larger" {
+  samples = run_blank(Settings { seed: 1, blinks_per_minute: 0.0, pupil_noise: 0.5 }, 5000)
+  expect mean(pupil_errors(samples)).is_near(0.0, 0.025)
+}
