@@ -74,3 +74,27 @@ test "a very noisy tracker doesn't make the pupil seem larger" {
   samples = run_blank(Settings { seed: 1, blinks_per_minute: 0.0, pupil_noise: 0.5 }, 5000)
   expect mean(pupil_errors(samples)).is_near(0.0, 0.025)
 }
+
+type Percent = Int where 1 <= it <= 100
+
+test "noise of any size has the deviation that was asked for, and no bias" (percent: Percent) {
+  share = F64(percent) / 100.0
+  settings = Settings {
+    seed: 1,
+    blinks_per_minute: 0.0,
+    gaze_noise: 90.0 * share,
+    pupil_noise: share,
+  }
+
+  samples = run_blank(settings, 10_000)
+  across = samples.map(sample => reading(sample).gaze.x - sample.gaze.x)
+  up = samples.map(sample => reading(sample).gaze.y - sample.gaze.y)
+  for (errors, size) in [
+    (across, 90.0 * share),
+    (up, 90.0 * share),
+    (pupil_errors(samples), share),
+  ] {
+    expect root_mean_square(errors).is_near(size, size / 20.0)
+    expect mean(errors).is_near(0.0, size / 20.0)
+  }
+}
