@@ -21,3 +21,10 @@ pub fn normal(edit rng: Rng) -> F64 {
 pub fn scatter(edit rng: Rng, deviation: F64) -> Point {
   Point { x: normal(edit rng), y: normal(edit rng) }.times(deviation)
 }
+
+// Returns a factor whose mean is 1, with this standard deviation. It's log-normal, so that it's
+// never negative.
+pub fn positive_factor(edit rng: Rng, deviation: F64) -> F64 {
+  log_variance = (deviation * deviation).log1p()
+  (log_variance.sqrt() * normal(edit rng) - log_variance / 2.0).exp()
+}

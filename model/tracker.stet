@@ -2,7 +2,7 @@
 
 import random { Rng }
 import ./geometry { Point }
-import ./noise { Source, normal, scatter }
+import ./noise { Source, positive_factor, scatter }
 import ./sample { Reading }
 import ./settings { GazeNoise, Settings, Share }
 
@@ -26,6 +26,6 @@ pub fn Tracker.measure(edit self, gaze: Point, pupil_mm: F64, closure: F64) -> R
   if closure >= 1.0 { return none }
 
   error = scatter(edit @rng, @gaze_noise).plus(Point { x: 0.0, y: -lid_swing * closure })
-  scale = (@pupil_noise * normal(edit @rng)).exp() * (1.0 - lid_shrinkage * closure)
+  scale = positive_factor(edit @rng, @pupil_noise) * (1.0 - lid_shrinkage * closure)
   Reading { gaze: gaze.plus(error), pupil_mm: pupil_mm * scale }
 }
