@@ -24,5 +24,13 @@ dist/experiment 1 --csv > dist/samples.csv
 [ "$(awk -F, '$2 == "" { print $8 }' dist/samples.csv | sort -u)" = blink ]
 dist/experiment 1 --csv | cmp - dist/samples.csv
 
+# Results that can't be written are a failure, whether they fill a buffer or not.
+for option in '' --csv; do
+  status=0
+  dist/experiment 1 $option >&- 2> dist/error.txt || status=$?
+  [ "$status" -eq 1 ] || { echo "FAILED: lost output gave the status $status"; exit 1; }
+  grep -q "couldn't be written" dist/error.txt
+done
+
 compile load
 dist/load
