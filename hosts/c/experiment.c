@@ -127,4 +127,9 @@ int main(int count, char **arguments) {
     print_score(samples, 0);
     print_score(samples, 40);
   }
+
+  if (fflush(stdout) != 0 || ferror(stdout)) {
+    fputs("The results couldn't be written.\n", stderr);
+    return 1;
+  }
 }
