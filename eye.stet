@@ -26,7 +26,8 @@ pub type Observer {
 // Makes an observer who is looking straight ahead at a blank display.
 export fn Observer.new(settings: Settings) -> Observer uses nothing {
   claim never panics
-  claim identical(result.body.settings, settings.without_noise()) and result.body.now == 0
+  claim identical(result.body.settings, Settings { ..settings, gaze_noise: 0.0, pupil_noise: 0.0 })
+  claim result.body.now == 0
   claim every scene in result.unseen.items() {
     scene.targets.is_empty() and scene.luminance == settings.adapted_luminance
   }

@@ -4,7 +4,7 @@ import ./eye { Observer }
 import ./model/rules
 import ./model/sample { Sample }
 import ./model/scene { Scene }
-import ./model/settings { GazeNoise, Settings, Share }
+import ./model/settings { GazeNoise, Settings, Share, later }
 
 // The eye never responds to a change before its reaction delay has passed. Take an observer with
 // any past, and show it two different futures. Every sample that's taken less than a reaction delay
@@ -116,4 +116,12 @@ pub fn run_twice(settings: Settings, scenes: [Scene]) -> List<(Sample, Sample)> 
   }
 
   samples
+}
+
+// A tick's claims let `later` panic. It doesn't until the count passes 2^56.
+pub fn count_on(tick: Size, ticks: Size) -> Size {
+  require tick + ticks <= 1 << 56
+  claim never panics
+
+  later(tick, ticks)
 }
