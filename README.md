@@ -48,7 +48,10 @@ cc -O2 -iquote out hosts/c/experiment.c out/eye_rt.c out/libeye.a -pthread -lm -
 out/experiment                          # the score
 out/experiment 7 --csv > out/samples.csv    # every sample, for seed 7
 ```
-A tick took about 0.2 µs with 4 targets and 22 µs with 1,000. It allocates a little memory.
+A tick took about 0.3 µs with 4 targets and 25 µs with 1,000. The observer keeps each scene for the
+reaction delay, at 32 bytes a target, which is 2.5 MB for 1,000 targets at the typical settings.
+Running out of memory aborts the program, unless you make every call as `eye_TRY(&heap, …)`, and then
+only the observer is lost. hosts/c/checks.c shows how.
 
 ## The observer
 | Part | With the typical settings |
@@ -88,7 +91,7 @@ These hold for all settings and scenes (eye.stet, model/rules.stet and proved.st
   id, and the observer is then unchanged. Which fault is reported is only tested.
 - **A tick always returns, and never panics,** unless a count of ticks passes 2^56, which takes over
   200,000 years. Nor does making an observer panic, if its settings are in range. This doesn't cover
-  running out of memory, which aborts the program, or a bad pointer from C.
+  running out of memory, or a bad pointer from C.
 
 The proofs take Stet's own libraries on trust, and can't see into `exp` or its normal draws. So the
 model limits what those two return, and tests show that the limits leave ordinary values alone.

@@ -70,9 +70,25 @@ static void a_scene_can_be_overwritten(void) {
   eye_drop_Observer(&observer);
 }
 
+// The scenes that are on their way take 2.5 MB here. The heap frees the observer when it runs out.
+static void running_out_of_memory_can_be_survived(void) {
+  static eye_Target targets[1000];
+  for (int i = 0; i < 1000; i++) targets[i].id = i;
+  eye_Scene scene = {.targets = {.data = targets, .size = 1000}, .luminance = 50};
+
+  eye_Settings settings = eye_Settings_typical(1);
+  eye_Heap heap = {.limit = 1 << 20};
+  eye_Observer observer;
+  EXPECT(eye_TRY(&heap, eye_Observer_new(&settings, &observer)) == eye_RETURNED);
+  volatile int ticks = 0;
+  while (eye_TRY(&heap, eye_Observer_tick(&observer, &scene)) == eye_RETURNED) EXPECT(++ticks < 80);
+  EXPECT(strstr(eye_stopped(), "Memory"));
+}
+
 int main(void) {
   samples_arrive();
   bad_settings_are_refused();
   bad_scenes_are_refused();
   a_scene_can_be_overwritten();
+  running_out_of_memory_can_be_survived();
 }
