@@ -8,6 +8,17 @@
 - **What is the label of a blink during a jump?** The two never overlap. A blink waits for a planned
   jump to land or be canceled, and no jump is planned during a blink.
 - **What shape is the eye's range?** A rectangle around straight ahead.
+- **What if the eye reaches the landing by itself, after the commitment point?** The jump can't be
+  canceled, so it's made and labeled, though it moves the eye little or not at all. That's very rare
+  with the typical settings. The alternative is to drop it, which would bend rule 3.
+- **Should pursuit carry on through a jump?** It doesn't: a jump starts and ends at rest, so the eye's
+  speed dips on each side of a catch-up. The alternative is to add the two, as a real eye does.
+- **How exact does `pursuit_gain` have to be?** Velocity is judged from a target's last few hops, so
+  uneven hops shift it (README.md has figures). A longer average would be slower to follow a turn.
+- **What light does the pupil get in a blink?** The last that was seen, so a flash that's on as the lids
+  close lasts for the whole blink. The alternatives are darkness, or the recent average.
+- **Should a bad setting or a lack of memory be an ordinary failure?** Both abort the caller unless it
+  uses `eye_TRY`. The alternative is a `new` that can fail, and a limit on the targets in a scene.
 
 ## Rules that must always hold
 1. Every sample has exactly one true movement label, and it says what really moved the eye.
@@ -18,19 +29,24 @@
 5. The tracker loses the eye only in a blink, and its noise never changes the true gaze.
 6. The same settings and scenes give the same samples, so a bug in an experiment can be replayed.
 7. A tick that's refused changes nothing.
-8. No scene can make a tick end the caller's program.
+8. No scene can make a tick end the caller's program, as long as there's memory to hold it.
 
 ## Other rules that a user would notice
 - An observer starts out looking straight ahead, as if at a blank display of `adapted_luminance`.
 - Times in the settings are rounded up to whole ticks, and each is at least one tick.
 - A target is known by its id. One that's missing for even a tick is a new target when it comes back.
 - A target that's out of range is treated as being at the nearest point in range.
-- The eye doesn't jump to a target that's within 0.5° of gaze, or a little more if it's moving. It
-  just makes that the chosen target.
-- A plan is canceled if its target goes, comes to the line of sight, or is outbid by a full urge for
+- The eye doesn't jump to a target that's within 0.5° of gaze, plus as far as that moves in 50 ms. Nor
+  does it if the jump would be aimed within 0.5° of where it starts. It just makes that the chosen target.
+- A jump's gain and scatter are measured from where the eye will be at its start, if pursuit keeps
+  its velocity. The scatter is left out if it would leave a jump of less than 0.05°.
+- A plan is canceled if its target goes, no longer needs a jump, or is outbid by a full urge for
   a target of higher priority. If its target only moves, it's re-aimed.
+- A jump to a chosen target that's at rest is `target_moved` if that has moved at all since the eye was
+  last on it or aimed at it, and otherwise a `correction`.
 - A target counts as moving from its third change of position, and as stopped after 50 ms without one.
   So motion on a display slower than 20 Hz is followed by jumps alone, as is any over 100° a second.
+  Both limits are rough at low tick rates, since the 50 ms and each hop are timed in whole ticks.
 - Pursuit starts when it would reach 0.5° a second. Drift carries on under it, and the label is pursuit.
   At the edge of the range, drift into the edge doesn't slow pursuit away from it.
 - The eye sees during its jumps, but not during any part of a blink. In a blink the true gaze holds

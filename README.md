@@ -36,6 +36,9 @@ out/first
 out/eye.h describes every setting, field and reason.
 - **One tick is one sample,** at 1,000 Hz unless you set `ticks_per_second`. If your display is
   slower, report the same scene until its next frame. The observer works out velocities by itself.
+- **Report positions before they're rounded to pixels.** Uneven hops mislead the observer. In place of a
+  gain of 0.95, pursuit had about 0.8 for 1.5° a second in whole pixels at 240 frames a second, and
+  1.0 for 75 frames a second at only 120 ticks. The labels and the true gaze are still right.
 - **Give each target a priority above 0,** and up to 1. One at 0 is ignored. The eye takes turns among
   targets of similar priority, so to have it stay on one, give the others less than 0.3 of that one's.
 - **A bad scene is refused,** and the observer carries on unharmed. A setting that's out of range
@@ -74,8 +77,8 @@ These hold for all settings and scenes (eye.stet, model/rules.stet and proved.st
   Which reason and target are given is otherwise only tested.
 - **No fast movement has the label of a slow one.** From one sample's gaze to the next, a blink doesn't
   move at all. On each axis, and apart from rounding, drift is at most five times `drift_speed`, and
-  pursuit adds at most `pursuit_gain` times 100° a second. These are only ceilings. That pursuit really
-  moves the eye, the usual speeds, and a jump's path and duration are only tested.
+  pursuit adds at most `pursuit_gain` times 100° a second. These are only ceilings. That pursuit and
+  jumps really move the eye, the usual speeds, and a jump's path and duration are only tested.
 - **Nothing responds before the reaction delay.** Show the same observer two different futures, and
   its samples are identical until the delay has passed. That it does respond afterward is only tested.
 - **A jump can be canceled only before its commitment point.** From there it starts on time, and lands

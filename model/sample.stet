@@ -13,7 +13,8 @@ pub table Reason | movement: Movement {
   fixating       | :drift
   // The chosen target is moving.
   following      | :pursuit
-  // The target has stopped or gone, and the eye is still slowing down.
+  // The eye is still slowing down, with nothing to follow. Its target has stopped, gone or come to
+  // the edge of the range, or a still one has been chosen.
   coasting       | :pursuit
   // The urge for a different target won.
   new_target     | :jump
