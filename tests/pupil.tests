@@ -1,6 +1,6 @@
 import /model/scene { Scene }
 import /model/settings { Settings }
-import ./lab { gray, run_scenes }
+import ./lab { dot, gray, run_scenes }
 
 // Returns the pupil's diameter at each tick, when the luminance changes at tick 10.
 fn diameters(settings: Settings, ticks: Size, luminance: F64) -> List<F64> {
@@ -37,4 +37,42 @@ test "the pupil holds still if the first scene is as bright as what it's adapted
   samples = run_scenes(settings, 500, _ => Scene { targets: [], luminance })
   expect samples[0].pupil_mm.is_near(expected, 0.001)
   expect samples.all(sample => sample.pupil_mm == samples[0].pupil_mm)
+}
+
+// Returns the pupil's diameter at each tick, when the luminance differs from tick `first` to tick
+// `last`. This observer's first blink is ticks 1775 to 1943.
+fn diameters_around_blink(luminance: F64, first: Int, last: Int) -> List<F64> {
+  samples = run_scenes(Settings { seed: 1 }, 5000, tick => {
+    Scene {
+      targets: [dot(1, 0.0)],
+      luminance: if first <= tick <= last { luminance } else { gray },
+    }
+  })
+
+  expect samples[..1945].filter(it => it.movement == :blink).map(it => it.tick)
+    == List.filled_by(169, i => 1775 + i)
+  expect samples[0].pupil_mm.is_near(3.1262, 0.0001)
+  samples.map(sample => sample.pupil_mm)
+}
+
+test "a flash or a dark frame that's on as the lids close doesn't last through the blink" {
+  (luminance, furthest) = each((300.0, 3.1003), (0.0, 3.1769))
+  sizes = diameters_around_blink(luminance, 1759, 1774)
+  expect sizes.find_max_by(size => (size - sizes[0]).abs()) == 2024
+  expect sizes[2024].is_near(furthest, 0.0001)
+  expect sizes[2024..=2193].all(size => size == sizes[2024])
+}
+
+test "only the part of a flash that comes before a blink moves the pupil" {
+  half_hidden = diameters_around_blink(300.0, 1767, 1782)
+  expect half_hidden.min() is some(smallest) and smallest.is_near(3.1131, 0.0001)
+
+  hidden = diameters_around_blink(300.0, 1775, 1943)
+  expect hidden.all(size => size == hidden[0])
+}
+
+test "a pupil that's closing waits out a blink, and carries on from there" {
+  sizes = diameters_around_blink(300.0, 1675, 4999)
+  expect sizes[2024..=2193].all(size => size.is_near(2.9847, 0.0001))
+  expect sizes[2194].is_near(2.9835, 0.0001) and sizes[4999].is_near(2.6269, 0.0001)
 }
