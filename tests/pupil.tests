@@ -1,3 +1,4 @@
+import /model/sample { Sample }
 import /model/scene { Scene }
 import /model/settings { Settings }
 import ./lab { dot, gray, run_scenes }
@@ -75,4 +76,60 @@ test "a pupil that's closing waits out a blink, and carries on from there" {
   sizes = diameters_around_blink(300.0, 1675, 4999)
   expect sizes[2024..=2193].all(size => size.is_near(2.9847, 0.0001))
   expect sizes[2194].is_near(2.9835, 0.0001) and sizes[4999].is_near(2.6269, 0.0001)
+}
+
+// A plain model of the pupil. It knows the light that was shown on each tick, and takes nothing
+// from the samples but which ticks were in a blink.
+fn modeled_diameters(settings: Settings, light: [F64], samples: [Sample]) -> List<F64> {
+  rate = settings.ticks_per_second
+  delay = (settings.reaction_delay_ms * rate).ceil_div(1000)
+    + (settings.pupil_lag_ms * rate).ceil_div(1000)
+
+  var size = modeled_rest(settings.adapted_luminance), sizes = List<F64>()
+  for tick in 0..light.size {
+    shown_at = tick - delay
+    if shown_at >= 0 and samples[shown_at].movement != :blink {
+      goal = modeled_rest(light[shown_at])
+      seconds = if goal < size { 0.3 } else { 1.5 }
+      size = goal + (size - goal) * (-1.0 / F64(rate) / seconds).exp()
+    }
+
+    sizes.push(size)
+  }
+
+  sizes
+}
+
+fn modeled_rest(luminance: F64) -> F64 { 4.9 - 3.0 * (0.4 * luminance.log10()).tanh() }
+
+type Rate = Int where 10 <= it <= 2000
+type ShortTime = Int where 1 <= it <= 300
+type Hold = Int where 1 <= it <= 100
+
+test "the pupil is moved by all the light that the eye saw, and by no other" (
+  seed: u64,
+  rate: Rate,
+  reaction_delay_ms: ShortTime,
+  pupil_lag_ms: ShortTime,
+  blink_ms: ShortTime,
+  frames: List<(u16, Hold)>,
+) {
+  settings = Settings {
+    seed,
+    ticks_per_second: rate,
+    reaction_delay_ms,
+    pupil_lag_ms,
+    blink_ms,
+    blinks_per_minute: 300.0,
+  }
+
+  // Each frame is held for some ticks, and they repeat for two seconds.
+  cycle = [0.0] + frames.flat_map(((luminance, ticks)) => List.filled(ticks, F64(luminance)))
+  light = List.filled_by(2 * rate, tick => cycle[tick % cycle.size])
+  samples = run_scenes(settings, light.size, tick => Scene { targets: [], luminance: light[tick] })
+  expect samples.any(sample => sample.movement == :blink)
+
+  for tick, size in modeled_diameters(settings, light, samples) {
+    expect samples[tick].pupil_mm.is_near(size, 1e-9)
+  }
 }
