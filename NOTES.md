@@ -15,8 +15,6 @@
   speed dips on each side of a catch-up. The alternative is to add the two, as a real eye does.
 - **How exact does `pursuit_gain` have to be?** Velocity is judged from a target's last few hops, so
   uneven hops shift it (README.md has figures). A longer average would be slower to follow a turn.
-- **What light does the pupil get in a blink?** The last that was seen, so a flash that's on as the lids
-  close lasts for the whole blink. The alternatives are darkness, or the recent average.
 - **Should a bad setting or a lack of memory be an ordinary failure?** Both abort the caller unless it
   uses `eye_TRY`. The alternative is a `new` that can fail, and a limit on the targets in a scene.
 
@@ -30,6 +28,7 @@
 6. The same settings and scenes give the same samples, so a bug in an experiment can be replayed.
 7. A tick that's refused changes nothing.
 8. No scene can make a tick end the caller's program, as long as there's memory to hold it.
+9. Only light that the eye saw moves the pupil.
 
 ## Other rules that a user would notice
 - An observer starts out looking straight ahead, as if at a blank display of `adapted_luminance`.

@@ -65,7 +65,7 @@ only the observer is lost. hosts/c/checks.c shows how.
 | Pursuit | The eye follows the chosen target at 95% of its speed, and jumps to catch up. |
 | Drift | A smooth random walk at 0.5° a second. |
 | Blinks | About 12 a minute, of 150 ms. The tracker shows a false downward swing, drops out, and swings back. |
-| Pupil | It starts to respond after 250 ms, closes quickly and opens slowly. |
+| Pupil | It starts to respond after 250 ms, closes quickly and opens slowly. Light that a blink hid does nothing: on the tick when it would have arrived, the pupil keeps its size, and then it carries on from there. |
 
 These are textbook figures, and haven't been fitted to recordings. There's one eye and no head. It
 doesn't anticipate a repeating motion, make microsaccades of its own accord or wobble after a jump.

@@ -36,8 +36,6 @@ pub type Body {
   pub readonly pursuit: Pursuit = Pursuit(),
   pub readonly drift: Drift,
   lids: Lids,
-  // The last luminance that was seen.
-  luminance: F64,
   pupil: Pupil,
 }
   // Gaze stays within the eye's range.
@@ -63,7 +61,6 @@ pub fn Body.new(settings: Settings) -> Body {
     landing_rng: Source.landing.stream(settings.seed),
     drift: Drift(settings),
     lids: Lids(settings),
-    luminance: settings.adapted_luminance,
     pupil: Pupil(settings),
   }
 }
@@ -81,11 +78,11 @@ pub fn Body.step(edit self, seen: Scene) -> Sample {
   claim rules.keeps_commitment(result, old self, self) and rules.lands_as_committed(result, self)
   claim result.tracker is none
 
-  @perceive(seen)
+  luminance = @perceive(seen)
   planning = @decide()
   motion = @move()
   @gaze = @settings.range.nearest(motion.to)
-  pupil_mm = @pupil.step(@luminance, @settings)
+  pupil_mm = @pupil.step(luminance, @settings)
 
   sample = Sample {
     tick: @now,
@@ -112,16 +109,18 @@ pub fn Body.after(self, seen: Scene) -> (Body, Sample) {
   (body, sample)
 }
 
-fn Body.perceive(edit self, scene: Scene) {
+// Takes in a scene and returns its luminance, unless a blink hid it.
+fn Body.perceive(edit self, scene: Scene) -> F64? {
   proved require scene.is_valid()
   claim never panics except [later]
 
   if @lids.hid_scene(@activity is :blinking(_)) {
     @attention.miss()
-  } else {
-    @attention.see(scene.targets, @settings)
-    @luminance = scene.luminance
+    return none
   }
+
+  @attention.see(scene.targets, @settings)
+  scene.luminance
 }
 
 // Sets the activity for this tick.

@@ -7,7 +7,7 @@ import ./settings { Settings }
 const constriction_seconds = 0.3
 const dilation_seconds = 1.5
 
-pub type Pupil { light: Delay<F64>, diameter_mm: F64 }
+pub type Pupil { light: Delay<F64?>, diameter_mm: F64 }
 
 pub fn Pupil.new(settings: Settings) -> Pupil {
   Pupil {
@@ -16,9 +16,10 @@ pub fn Pupil.new(settings: Settings) -> Pupil {
   }
 }
 
-// Takes the luminance that's being seen, and returns the new diameter.
-pub fn Pupil.step(edit self, luminance: F64, settings: Settings) -> F64 {
-  change = settled_diameter_mm(@light.pass(luminance)) - @diameter_mm
+// Takes the luminance that's being seen, or none if a blink hid it, and returns the new diameter.
+pub fn Pupil.step(edit self, seen: F64?, settings: Settings) -> F64 {
+  luminance = @light.pass(seen) else return @diameter_mm
+  change = settled_diameter_mm(luminance) - @diameter_mm
   seconds = if change < 0.0 { constriction_seconds } else { dilation_seconds }
   @diameter_mm += change * settings.approach(seconds)
   @diameter_mm
