@@ -14,6 +14,9 @@ pub fn exact(seed: u64) -> Settings {
   Settings { seed, jump_gain: 1.0, jump_scatter: 0.0, drift_speed: 0.0, blinks_per_minute: 0.0 }
 }
 
+// A typical observer, but for having no drift and no blinks.
+pub fn steady(seed: u64) -> Settings { Settings { seed, drift_speed: 0.0, blinks_per_minute: 0.0 } }
+
 // Runs a new observer, and asks `scene_at` what's on the display at each tick.
 pub fn run_scenes(settings: Settings, ticks: Size, scene_at: fn(Int) -> Scene) -> List<Sample> {
   var observer = Observer(settings)
@@ -58,6 +61,19 @@ pub fn only_jump(samples: [Sample]) -> SeenJump {
   found = jumps(samples)
   [jump] = found else panic("expected one jump, and got {found}")
   jump
+}
+
+// Returns where a jump from rest to rest is after this long. It goes straight, with the least jerk.
+pub fn straight_path(from: Point, to: Point, seconds: F64) -> Point {
+  t = min(seconds / (0.021 + 0.0022 * distance(from, to)), 1.0)
+  from.toward(to, 10.0 * t.powi(3) - 15.0 * t.powi(4) + 6.0 * t.powi(5))
+}
+
+pub fn expect_straight_path(from: Point, jump: [Sample], rate: Int) {
+  to = jump[jump.size - 1].gaze
+  for i, sample in jump {
+    expect distance(sample.gaze, straight_path(from, to, F64(i + 1) / F64(rate))) < 1e-9
+  }
 }
 
 pub fn distance(a: Point, b: Point) -> F64 { (a.x - b.x).hypot(a.y - b.y) }
