@@ -4,7 +4,7 @@ import /model/geometry { Point, Range, zero }
 import /model/sample { Movement, Sample }
 import /model/scene { Scene, Target }
 import /model/settings { Settings }
-import ./lab { distance, dot, jumps, run_scenes }
+import ./lab { distance, dot, expect_straight_path, jumps, run_scenes }
 
 // There are only three ids, so that events often concern the same target.
 type Id = Int where 1 <= it <= 3
@@ -120,6 +120,28 @@ fn expect_a_jump(from: Point, jump: [Sample], rate: Int) {
 test "each label fits the speed that the eye really had" (seed: u64, drawn: Rate, script: Script) {
   rate = drawn.hertz()
   expect_true_labels(watch(restless(seed, rate), play(script, rate)), rate)
+}
+
+test "a jump from rest to rest goes straight, with the least jerk" (
+  seed: u64,
+  drawn: Rate,
+  script: Script,
+) {
+  rate = drawn.hertz()
+  scenes = play(script, rate)
+  for pursuit_gain in [0.0, 0.95] {
+    samples = watch(Settings { ..restless(seed, rate), pursuit_gain }, scenes)
+    for jump in jumps(samples) {
+      before = samples[jump.start - 1]
+      end = jump.start + jump.ticks
+      if end == samples.size or before.movement == :pursuit { continue }
+
+      shown = scenes[..end].flat_map(scene => scene.targets.filter(it => it.id == jump.target))
+      if pursuit_gain == 0.0 or shown.all(it => it.position == shown[0].position) {
+        expect_straight_path(before.gaze, samples[jump.start..end], rate)
+      }
+    }
+  }
 }
 
 // A long search found this. Drift that pushed into the corner used to cancel the start of pursuit.
@@ -262,4 +284,14 @@ test "targets that fly between the largest and smallest numbers give sane sample
   })
 
   expect_sane(samples, restless(1, 500).range)
+}
+
+// These sums were recorded when every jump was straight.
+test "the labels, and gaze outside jumps, don't depend on the path that a jump takes" {
+  samples = watch(restless(1, 1000), swirl(1000))
+  expect samples.sum(sample => sample.tick * Int(sample.reason)) == 163_684_231
+
+  outside = samples.filter(sample => sample.movement != :jump)
+  expect outside.sum(sample => sample.gaze.x).is_near(28_192.550319, 1e-6)
+  expect outside.sum(sample => sample.gaze.y).is_near(23_652.518193, 1e-6)
 }
