@@ -1,6 +1,10 @@
 # Notes
 
 ## Open questions about the spec
+- **Should a target at the top speed of pursuit be followed steadily?** At exactly 100° a second, or
+  from about 98 to 102 on a 60 Hz display, it's judged too fast on some ticks and not on
+  others. If that flips on a jump's last tick, the eye's velocity steps by more than 5° a second as it
+  lands (4% of jumps at exactly 100). A steadier judgment would change gaze outside jumps, so it stays.
 - **Is a tick a display frame or a tracker sample?** It's taken to be a sample: one tick in, one
   sample out. A program with a slower display reports the same scene until its next frame.
 - **Is there one reaction delay, or one for each kind of response?** There's one, and nothing responds
@@ -11,8 +15,6 @@
 - **What if the eye reaches the landing by itself, after the commitment point?** The jump can't be
   canceled, so it's made and labeled, though it moves the eye little or not at all. That's very rare
   with the typical settings. The alternative is to drop it, which would bend rule 3.
-- **Should pursuit carry on through a jump?** It doesn't: a jump starts and ends at rest, so the eye's
-  speed dips on each side of a catch-up. The alternative is to add the two, as a real eye does.
 - **How exact does `pursuit_gain` have to be?** Velocity is judged from a target's last few hops, so
   uneven hops shift it (README.md has figures). A longer average would be slower to follow a turn.
 - **Should a bad setting or a lack of memory be an ordinary failure?** Both abort the caller unless it
@@ -23,12 +25,13 @@
 2. The eye never responds to a change before its reaction delay has passed.
 3. A planned jump can be canceled only before its commitment point. After that it starts on time, and
    lands on the spot that was fixed then.
-4. Gaze stays within the eye's range.
+4. Gaze stays within the eye's range, all the way through a jump too.
 5. The tracker loses the eye only in a blink, and its noise never changes the true gaze.
 6. The same settings and scenes give the same samples, so a bug in an experiment can be replayed.
 7. A tick that's refused changes nothing.
 8. No scene can make a tick end the caller's program, as long as there's memory to hold it.
 9. Only light that the eye saw moves the pupil.
+10. A jump's path has no effect on any label, or on true gaze outside jumps.
 
 ## Other rules that a user would notice
 - An observer starts out looking straight ahead, as if at a blank display of `adapted_luminance`.
@@ -39,6 +42,9 @@
   does it if the jump would be aimed within 0.5° of where it starts. It just makes that the chosen target.
 - A jump's gain and scatter are measured from where the eye will be at its start, if pursuit keeps
   its velocity. The scatter is left out if it would leave a jump of less than 0.05°.
+- Pursuit carries on through a jump, and drift doesn't. So a drifting eye counts as being at rest.
+- A jump's path follows what's seen in mid-flight, though its landing doesn't. If its target is seen to
+  stop or go, the eye lands at rest, and any curve that the path has taken by then stays.
 - A plan is canceled if its target goes, no longer needs a jump, or is outbid by a full urge for
   a target of higher priority. If its target only moves, it's re-aimed.
 - A jump to a chosen target that's at rest is `target_moved` if that has moved at all since the eye was

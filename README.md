@@ -62,13 +62,18 @@ only the observer is lost. hosts/c/checks.c shows how.
 | Seeing | Every scene arrives 80 ms late. What's shown during a blink is never seen. |
 | Urges | Each target builds an urge, at a random speed that grows with its priority. Urges slow each other, and the target that's being looked at holds them back until it gets boring. |
 | Jumps | A full urge becomes a plan. For 40 ms that can be re-aimed or canceled, and 30 ms after that commitment point the eye moves, about 200 ms after a target appears. A jump takes 21 ms plus 2.2 ms a degree, and tends to fall 5% short. |
-| Pursuit | The eye follows the chosen target at 95% of its speed, and jumps to catch up. |
+| Pursuit | The eye follows the chosen target at 95% of its speed, and jumps to catch up. Pursuit carries on through a jump, whose path may curve: the eye leaves at the velocity that it had, and lands at the one that it goes on with. A jump from rest to a still target is straight. |
 | Drift | A smooth random walk at 0.5° a second. |
 | Blinks | About 12 a minute, of 150 ms. The tracker shows a false downward swing, drops out, and swings back. |
 | Pupil | It starts to respond after 250 ms, closes quickly and opens slowly. Light that a blink hid does nothing: on the tick when it would have arrived, the pupil keeps its size, and then it carries on from there. |
 
 These are textbook figures, and haven't been fitted to recordings. There's one eye and no head. It
 doesn't anticipate a repeating motion, make microsaccades of its own accord or wobble after a jump.
+
+At 1,000 Hz, with no drift and targets in steady motion, the eye's velocity changes by at most 5° a
+second across either end of a jump. It can change by more at the edge of the range, which stops the
+eye, or if the target is seen to stop or go on the very tick that the jump lands. A target at the top
+speed of pursuit, 100° a second, seems to stop and start, so some jumps to it land that way too.
 
 ## What's proved
 These hold for all settings and scenes (eye.stet, model/rules.stet and proved.stet).
@@ -100,8 +105,9 @@ The proofs take Stet's own libraries on trust, and can't see into `exp` or its n
 model limits what those two return, and tests show that the limits leave ordinary values alone.
 
 **Also only tested:** the urges, how targets' velocities are measured and predicted, the pupil, the
-timing of blinks and what they hide, and the C callers. Generated sessions judge the labels from the
-samples alone, at 10 to 10,000 Hz, with targets that move in any direction. The tests are in tests/ and
-model/, and test/hosts.sh runs the C programs.
+timing of blinks and what they hide, the velocity at a jump's ends, and the C callers. Generated
+sessions judge the labels from the samples alone, at 10 to 10,000 Hz, with targets that move in any
+direction, and compare the pupil with a plain model. The tests are in tests/ and model/, and
+test/hosts.sh runs the C programs.
 
 **Checked at run time:** the settings' ranges, when an observer is made.

@@ -141,7 +141,7 @@ fn Body.decide(edit self) -> Planning {
     }
     :committed(jump) => if @now >= jump.starts_at {
       @attention.attend(jump.goal.target, jump.goal.aim)
-      @activity = :jumping(jump.launch(@gaze, @settings))
+      @activity = :jumping(jump.launch(@gaze, @pursuit.velocity, @settings))
     }
     :jumping(flight) => if @now > flight.lands_at { @activity = :free }
     :blinking(blink) => if @now > blink.ends_at { @activity = :free }
@@ -206,18 +206,23 @@ fn Body.move(edit self) -> Motion {
   claim result.to.is_within(1e40)  // This is only to rule out NaN.
   claim rules.has_speed_of_label(result.reason.movement, @gaze, result.to, @settings)
 
-  // Pursuit builds up during a jump too, so the eye lands already moving with its new target.
-  is_driven = @pursuit.step(@attention.focus_velocity(), @gaze, @settings)
+  target_velocity = @attention.focus_velocity()
+  if edit @activity is :jumping(flight) {
+    // Pursuit builds up during a jump too, so the eye lands already moving with its new target. It
+    // goes by the straight line, so that a curve that brushes the edge of the range doesn't stop
+    // it. A jump to something still ends any pursuit.
+    on_line = flight.straight_position_before(@now, @settings)
+    if not @pursuit.step(target_velocity, on_line, @settings) { @pursuit = Pursuit() }
 
-  if @activity is :blinking(_) {
-    return Motion { to: @gaze, reason: :blink_due, target: none }
-  }
-
-  if @activity is :jumping(flight) {
-    // A jump to something still ends any pursuit.
-    if not is_driven { @pursuit = Pursuit() }
+    ticks = flight.lands_at + 1 - @now
+    flight.steer(@pursuit.forecast(ticks, target_velocity, flight.jump.landing, @settings), @now)
     goal = flight.jump.goal
     return Motion { to: flight.position(@now, @settings), reason: goal.reason, target: goal.target }
+  }
+
+  is_driven = @pursuit.step(target_velocity, @gaze, @settings)
+  if @activity is :blinking(_) {
+    return Motion { to: @gaze, reason: :blink_due, target: none }
   }
 
   target = @attention.focus

@@ -3,6 +3,7 @@
 import random { Rng }
 import ./geometry { Point }
 import ./noise { scatter }
+import ./pursuit { approach_stays_within }
 import ./sample { Reason }
 import ./settings { Settings, later }
 
@@ -16,7 +17,15 @@ pub data Goal { target: Int, reason: Reason, aim: Point } where reason.movement 
 pub data Plan { goal: Goal, from: Point, commits_at: Size }
 
 pub data Jump { goal: Goal, landing: Point, starts_at: Size }
-pub data Flight { jump: Jump, from: Point, lands_at: Size }
+
+// The velocities are those of pursuit. `steer` brings the second to its value by the landing.
+pub data Flight {
+  jump: Jump,
+  from: Point,
+  lands_at: Size,
+  leaving_velocity: Point,
+  landing_velocity: Point,
+}
 
 // The "main sequence": a longer jump takes longer, by Carpenter's rule (1988).
 pub fn flight_seconds(from: Point, to: Point) -> F64 {
@@ -44,31 +53,64 @@ pub fn Plan.commit(self, edit rng: Rng, settings: Settings) -> Jump {
   }
 }
 
-pub fn Jump.launch(self, from: Point, settings: Settings) -> Flight {
+pub fn Jump.launch(self, from: Point, velocity: Point, settings: Settings) -> Flight {
   proved require from.is_within(90.0) and @landing.is_within(90.0)
   claim never panics except [later]
 
   ticks = (flight_seconds(from, @landing) / settings.seconds(1)).ceil().to_int(1, 10_000)
     else panic("a jump across the whole range takes less than a second")
-  Flight { jump: self, from, lands_at: later(@starts_at, ticks - 1) }
+  lands_at = later(@starts_at, ticks - 1)
+  Flight { jump: self, from, lands_at, leaving_velocity: velocity, landing_velocity: velocity }
 }
 
-// The flight has started, and is no longer than `launch` can make one.
+// The flight has started, and is no longer than `launch` can make one. Its velocities are only
+// limited to rule out NaN.
 pub spec fn Flight.is_under_way(self, now: Int) -> Bool {
   @from.is_within(90.0)
     and @jump.landing.is_within(90.0)
+    and @leaving_velocity.is_within(300.0)
+    and @landing_velocity.is_within(300.0)
     and @jump.starts_at <= now
     and @lands_at < @jump.starts_at + 10_000
 }
 
-// Returns where the eye is at a tick. It goes in a straight line, with the least possible jerk.
+// Takes the velocity that the eye is now expected to go on with. A change is spread over the
+// ticks that are left, since all at once it would throw the eye onto another path.
+pub fn Flight.steer(edit self, velocity: Point, now: Size) {
+  proved require velocity.is_within(250.0) and @landing_velocity.is_within(300.0)
+  claim @landing_velocity.is_within(300.0)
+
+  share = 1.0 / F64(max(@lands_at - now, 1))
+  proof approach_stays_within(@landing_velocity.x, velocity.x, share, 300.0)
+  proof approach_stays_within(@landing_velocity.y, velocity.y, share, 300.0)
+  @landing_velocity = @landing_velocity.toward(velocity, share)
+}
+
+// Returns where the eye is at a tick. It crosses over from the glide that it left to the one that
+// it will land on, so it has their velocities at its ends.
 pub fn Flight.position(self, now: Size, settings: Settings) -> Point {
   claim if @is_under_way(now) { result.is_within(1e40) }  // This is only to rule out NaN.
 
   if now >= @lands_at { return @jump.landing }
 
-  t = settings.seconds(now - @jump.starts_at + 1) / flight_seconds(@from, @jump.landing)
-  progress = t * t * t * (10.0 - 15.0 * t + 6.0 * t * t)
-  prove if @is_under_way(now) { 0.0 <= t <= 1e6 }
-  @from.toward(@jump.landing, progress)
+  ticks = now - @jump.starts_at + 1
+  leaving = @from.plus(@leaving_velocity.times(settings.seconds(ticks)))
+  landing = @jump.landing.minus(@landing_velocity.times(settings.seconds(@lands_at - now)))
+  prove if @is_under_way(now) { leaving.is_within(1e7) and landing.is_within(1e7) }
+  leaving.toward(landing, @progress(ticks, settings))
+}
+
+// Returns where the eye would be just before a tick, if the jump went in a straight line.
+pub fn Flight.straight_position_before(self, now: Size, settings: Settings) -> Point {
+  @from.toward(@jump.landing, @progress(now - @jump.starts_at, settings))
+}
+
+// Returns the share of the way that's done after this many ticks, with the least possible jerk.
+fn Flight.progress(self, ticks: Int, settings: Settings) -> F64 {
+  claim if @from.is_within(90.0) and @jump.landing.is_within(90.0) and 0 <= ticks <= 10_000 {
+    -1e32 <= result <= 1e32
+  }
+
+  t = settings.seconds(ticks) / flight_seconds(@from, @jump.landing)
+  t * t * t * (10.0 - 15.0 * t + 6.0 * t * t)
 }

@@ -42,6 +42,28 @@ pub fn Pursuit.step(edit self, target_velocity: Point, gaze: Point, settings: Se
   is_driven
 }
 
+// Returns the velocity that an eye will have as it leaves a jump's landing, this many ticks from
+// now, if its target keeps its own. A jump to something still ends any pursuit.
+pub fn Pursuit.forecast(
+  self,
+  ticks: Int,
+  target_velocity: Point,
+  landing: Point,
+  settings: Settings,
+) -> Point {
+  proved require target_velocity.is_within(100.001) and @is_within_gain(settings)
+  claim result.is_within(250.0)
+
+  wanted = unblocked(target_velocity.times(settings.pursuit_gain), landing, settings)
+  if wanted.length() < slowest_pursuit { return zero }
+
+  // Several ticks go as far as one would with that much less lag.
+  share = settings.approach(lag_seconds / F64(ticks))
+  proof approach_stays_within(@velocity.x, wanted.x, share, 250.0)
+  proof approach_stays_within(@velocity.y, wanted.y, share, 250.0)
+  unblocked(@velocity.toward(wanted, share), landing, settings)
+}
+
 // Leaves out any part of a velocity that pushes against the edge of the range.
 fn unblocked(velocity: Point, gaze: Point, settings: Settings) -> Point {
   Point {
@@ -57,7 +79,7 @@ fn unblocked_axis(speed: F64, position: F64, limit: F64) -> F64 {
 
 // Rounding can carry a step a little past its goal, so the goal has to be a little inside the
 // limit.
-proof fn approach_stays_within(from: F64, goal: F64, share: F64, limit: F64) {
+pub proof fn approach_stays_within(from: F64, goal: F64, share: F64, limit: F64) {
   require 0.0 <= limit <= 300.0, 0.0 <= share <= 1.0
   require -limit <= from <= limit, -(limit - 0.0005) <= goal <= limit - 0.0005
   claim -limit <= from + (goal - from) * share <= limit

@@ -3,6 +3,7 @@
 
 import ./body { Body }
 import ./geometry { Point, Range }
+import ./jump { Flight }
 import ./sample { Movement, Sample }
 import ./settings { Settings }
 
@@ -71,7 +72,7 @@ spec fn is_near(a: Point, b: Point, degrees: F64) -> Bool {
 }
 
 // A plan can be canceled only before its commitment point, which never moves. From there on nothing
-// about the jump changes, whatever is seen.
+// about the jump changes, whatever is seen, but for the velocity that it lands at.
 pub spec fn keeps_commitment(sample: Sample, before: Body, after: Body) -> Bool {
   now = sample.tick
   settings = before.settings
@@ -102,8 +103,9 @@ pub spec fn keeps_commitment(sample: Sample, before: Body, after: Body) -> Bool 
       and identical(flight.jump, jump)
       and identical(flight.from, before.gaze)
       and flight.lands_at >= now
-    :jumping(flight) if now <= flight.lands_at =>
-      sample.planning == :no_plan and identical(after.activity, before.activity)
+    :jumping(flight) if now <= flight.lands_at => sample.planning == :no_plan
+      and after.activity is :jumping(next)
+      and identical(next, Flight { ..flight, landing_velocity: next.landing_velocity })
     :jumping(_) => sample.planning == :no_plan and after.activity is :free
     :blinking(_) => sample.planning == :no_plan and after.activity is :free | :blinking(_)
   }

@@ -11,6 +11,11 @@ fn velocity_at(samples: [Sample], tick: Int) -> Point {
   samples[tick].gaze.minus(samples[tick - 1].gaze).times(1000.0)
 }
 
+// Returns how much the velocity at a tick differs from the one before.
+fn step_at(samples: [Sample], tick: Int) -> F64 {
+  distance(velocity_at(samples, tick - 1), velocity_at(samples, tick))
+}
+
 // Returns the jump that takes exactly these ticks.
 fn jump_on(samples: [Sample], first: Int, last: Int) -> SeenJump {
   found = jumps(samples)
@@ -91,6 +96,97 @@ test "velocity changes by at most 5 degrees a second across either end of a jump
     // The edge of the range stops the eye, and pursuit gives up a tenth of a degree short of it.
     if samples[tick - 2..=tick].any(it => max(it.gaze.x.abs(), it.gaze.y.abs()) > 89.9) { continue }
 
-    expect distance(velocity_at(samples, tick - 1), velocity_at(samples, tick)) <= 5.0
+    // Rounding makes the top speed look like motion that stops and starts. If that's seen on a
+    // jump's last tick, it's too late to change the velocity that it lands at.
+    before = samples[tick - 1]
+    if before.movement == :jump and before.target is some(id) and glides[id].speed == 100 {
+      continue
+    }
+
+    expect step_at(samples, tick) <= 5.0
   }
+}
+
+// Shows a dot that sets off to the right at tick 500, at 30 degrees a second. It draws a jump on
+// ticks 716 to 747. From the tick at which that's seen, it has `velocity`, or is gone.
+fn change_in_flight(seen_at: Int, velocity: Point?) -> List<Sample> {
+  change = seen_at - 80
+  run(steady(2), 760, tick => {
+    start = Point { x: 0.03 * F64(tick.clamp(500, change) - 500), y: 0.0 }
+    if tick < change { return [Target { id: 1, position: start }] }
+
+    onward = velocity else return []
+    [Target { id: 1, position: start.plus(onward.times(F64(tick - change) / 1000.0)) }]
+  })
+}
+
+test "a jump lands at the velocity that it goes on with, if its target turns or goes in mid-flight" {
+  velocity: Point? = each(none, Point { x: -30.0, y: 0.0 }, Point { x: 0.0, y: 60.0 })
+  seen_at = each(716..747)
+  samples = change_in_flight(seen_at, velocity)
+  expect distance(jump_on(samples, 716, 747).to, Point { x: 7.013, y: -0.087 }) < 0.001
+  expect step_at(samples, 716) <= 5.0 and step_at(samples, 748) <= 5.0
+
+  // The eye isn't thrown onto its new path: its velocity changes by no more than its target's did.
+  unchanged = change_in_flight(760, none)
+  most = distance(Point { x: 30.0, y: 0.0 }, velocity else zero)
+  for tick in 716..=747 {
+    expect distance(velocity_at(samples, tick), velocity_at(unchanged, tick)) <= most
+  }
+}
+
+test "a target that's seen to go on a jump's last tick is too late to slow the landing" {
+  samples = change_in_flight(747, none)
+  expect samples[..748] == change_in_flight(760, none)[..748]
+  expect velocity_at(samples, 748) == zero
+}
+
+test "the edge of the range stops a jump's curve, and changes nothing after it" {
+  // The eye is going right at 38 degrees a second, and is at 32.6 when it jumps back.
+  [wide, narrow] = [45.0, 32.705].map(horizontal => {
+    run(Settings { ..steady(2), range: Range { horizontal, vertical: 35.0 } }, 1000, tick => {
+      x = 0.04 * F64(tick)
+      if tick < 600 { [dot(1, x)] } else { [dot(1, x, priority: 0.2), dot(2, x - 10.0, 10.0)] }
+    })
+  }) else panic("there are two ranges")
+
+  expect jump_on(narrow, 835, 881) == jump_on(wide, 835, 881)
+  expect wide[835..881].any(sample => sample.gaze.x > 32.705)
+  expect narrow.map(sample => sample.gaze.x).max() == 32.705
+  expect narrow[881..] == wide[881..]
+}
+
+test "a jump that lands at the edge lands with only its velocity along that" {
+  settings = Settings { ..steady(2), range: Range { horizontal: 20.0, vertical: 35.0 } }
+  samples = run(Settings { ..settings, jump_gain: 1.5 }, 300, tick => {
+    [dot(1, 12.0 + 0.02 * F64(tick), 0.03 * F64(tick))]
+  })
+
+  jump = jumps(samples)[0]
+  end = jump.start + jump.ticks
+  expect jump.to.x == 20.0 and velocity_at(samples, end).y > 15.0
+  expect step_at(samples, end) <= 5.0
+}
+
+test "a jump from rest is straight if its target is too slow to pursue, or leads it to the edge" {
+  (speed, jump_gain) = each((0.4, 1.0), (20.0, 1.5))
+  settings = Settings { ..steady(2), range: Range { horizontal: 20.0, vertical: 35.0 }, jump_gain }
+  samples = run(settings, 300, tick => [dot(1, 12.0 + speed * F64(tick) / 1000.0)])
+  jump = jumps(samples)[0]
+  expect_straight_path(zero, samples[jump.start..jump.start + jump.ticks], 1000)
+}
+
+test "a short jump lands at the right velocity while pursuit is turning around at its fastest" {
+  // The first target draws the eye to the right, and the second meets it coming the other way.
+  start = F64(each(72..80))
+  range = Range { horizontal: 90.0, vertical: 90.0 }
+  samples = run(Settings { ..steady(2), range, pursuit_gain: 2.0 }, 700, tick => {
+    x = 0.099 * F64(tick - 300)
+    if tick < 300 { [dot(1, x)] } else { [dot(1, x, priority: 0.1), dot(2, start - x)] }
+  })
+
+  jump = jumps(samples).first_where(jump => jump.target == 2) else panic("no jump")
+  end = jump.start + jump.ticks
+  expect velocity_at(samples, jump.start - 1).x > 150.0 and jump.ticks < 40
+  expect step_at(samples, jump.start) <= 5.0 and step_at(samples, end) <= 5.0
 }

@@ -4,7 +4,7 @@ import /model/geometry { Point, Range, zero }
 import /model/sample { Movement, Sample }
 import /model/scene { Scene, Target }
 import /model/settings { Settings }
-import ./lab { distance, dot, expect_straight_path, jumps, run_scenes }
+import ./lab { distance, dot, expect_straight_path, jumps, run_scenes, straight_path }
 
 // There are only three ids, so that events often concern the same target.
 type Id = Int where 1 <= it <= 3
@@ -100,21 +100,19 @@ fn expect_true_labels(samples: [Sample], rate: Int) {
   }
 }
 
-// A jump moves the eye, takes the time that suits its size, and goes straight to its end without
-// turning back.
+// A jump moves the eye, and takes the time that suits its size. It strays from the straight path
+// by no more than the fastest pursuit goes in half that time.
 fn expect_a_jump(from: Point, jump: [Sample], rate: Int) {
   to = jump[jump.size - 1].gaze
   size = distance(from, to)
   expect size > 0.0
   expect -1e-6 < F64(jump.size) - (0.021 + 0.0022 * size) * F64(rate) < 1.0 + 1e-6
 
-  var before = from, path = 0.0
-  for sample in jump {
+  for i, sample in jump {
     expect sample.reason == jump[0].reason and sample.target == jump[0].target
-    (path, before) = (path + distance(before, sample.gaze), sample.gaze)
+    straight = straight_path(from, to, F64(i + 1) / F64(rate))
+    expect distance(sample.gaze, straight) <= 100.0 * F64(jump.size) / F64(rate) / 2.0
   }
-
-  expect path.is_near(size, 1e-6)
 }
 
 test "each label fits the speed that the eye really had" (seed: u64, drawn: Rate, script: Script) {
