@@ -1,7 +1,7 @@
 import /model/geometry { Point, Range }
 import /model/sample { Sample }
 import /model/settings { Settings }
-import ./lab { distance, dot, exact, jumps, mean, only_jump, run, speeds }
+import ./lab { distance, dot, exact, jumps, mean, only_jump, run, speeds, steady }
 
 // Shows a dot straight ahead, and at tick 500 another at `x` in its place.
 fn step_trial(settings: Settings, x: F64, ticks: Size = 1300) -> List<Sample> {
@@ -163,4 +163,27 @@ test "a jump that scatters into the corner where the eye already is still moves 
   settings = Settings { ..exact(u64(each(0..20))), ticks_per_second: 100, jump_gain: 0.5 }
   samples = run(Settings { ..settings, jump_scatter: 1.0 }, 1000, _ => [dot(1, 44.0, 34.0)])
   expect jumps(samples).all(jump => jump.to != samples[jump.start - 1].gaze)
+}
+
+// Shows a dot that sets off from `x` toward the eye, at 20 degrees a second.
+fn approach_trial(x: F64) -> List<Sample> {
+  settings = Settings { ..steady(1), jump_scatter: 0.0, committed_ms: 100 }
+  run(settings, 320, tick => [dot(1, x - 0.02 * F64(tick))])
+}
+
+test "no jump is made to a target that will be within half a degree when it lands" {
+  near = approach_trial(6.4)
+  expect near.find_where(sample => sample.target == 1) == 141
+  expect jumps(near).is_empty()
+
+  jump = only_jump(approach_trial(6.8))
+  expect jump.start == 281 and jump.to.x.is_near(0.67, 0.005)
+}
+
+test "the shortest jump to a target that's heading for the eye is aimed half a degree away" {
+  aims = List
+    .filled_by(100, i => 6.0 + F64(i) / 100.0)
+    .flat_map(x => { jumps(approach_trial(x)).map(jump => jump.to.x.abs() / 0.95) })
+
+  expect aims.min() is some(shortest) and 0.5 < shortest < 0.51
 }
