@@ -1,6 +1,6 @@
-import /model/geometry { Point, Range }
+import /model/geometry { Point, Range, zero }
 import /model/sample { Sample }
-import /model/settings { Settings }
+import /model/settings { JumpGain, Settings, Share }
 import ./lab { distance, dot, exact, jumps, mean, only_jump, run, speeds, steady }
 
 // Shows a dot straight ahead, and at tick 500 another at `x` in its place.
@@ -186,4 +186,30 @@ test "the shortest jump to a target that's heading for the eye is aimed half a d
     .flat_map(x => { jumps(approach_trial(x)).map(jump => jump.to.x.abs() / 0.95) })
 
   expect aims.min() is some(shortest) and 0.5 < shortest < 0.51
+}
+
+// Returns where each of 200 observers first lands, when it's shown a still dot at `x`.
+fn first_landings(jump_gain: JumpGain, jump_scatter: Share, x: F64) -> List<Point> {
+  List.filled_by(200, seed => {
+    settings = Settings { ..steady(u64(seed)), jump_gain, jump_scatter }
+    jumps(run(settings, 400, _ => [dot(1, x)]))[0].to
+  })
+}
+
+test "a jump of less than half a degree still scatters" {
+  landings = first_landings(0.5, 0.03, 0.8)
+  (values, expected) = each((landings.map(it => it.x), 0.4), (landings.map(it => it.y), 0.0))
+  center = mean(values)
+  expect center.is_near(expected, 0.005)
+  expect 0.02 <= mean(values.map(value => (value - center).powi(2))).sqrt() <= 0.03
+}
+
+test "scatter is left out only if it would leave a jump of under 0.05 degrees" {
+  // The jump is 0.06 degrees without its scatter, whose deviation is half of that.
+  landings = first_landings(0.1, 0.05, 0.6)
+  unscattered = landings.filter(landing => landing.y == 0.0)
+  expect not unscattered.is_empty() and unscattered.all(landing => landing.x.is_near(0.06, 1e-9))
+
+  sizes = landings.map(landing => distance(zero, landing))
+  expect sizes.min() is some(shortest) and 0.05 <= shortest < 0.051
 }
