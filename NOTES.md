@@ -5,20 +5,6 @@
   from about 98 to 102 on a 60 Hz display, it's judged too fast on some ticks and not on
   others. If that flips on a jump's last tick, the eye's velocity steps by more than 5° a second as it
   lands (4% of jumps at exactly 100). A steadier judgment would change gaze outside jumps, so it stays.
-- **Is a tick a display frame or a tracker sample?** It's taken to be a sample: one tick in, one
-  sample out. A program with a slower display reports the same scene until its next frame.
-- **Is there one reaction delay, or one for each kind of response?** There's one, and nothing responds
-  sooner. Jumps and the pupil add time of their own to it.
-- **What is the label of a blink during a jump?** The two never overlap. A blink waits for a planned
-  jump to land or be canceled, and no jump is planned during a blink.
-- **What shape is the eye's range?** A rectangle around straight ahead.
-- **What if the eye reaches the landing by itself, after the commitment point?** The jump can't be
-  canceled, so it's made and labeled, though it moves the eye little or not at all. That's very rare
-  with the typical settings. The alternative is to drop it, which would bend rule 3.
-- **How exact does `pursuit_gain` have to be?** Velocity is judged from a target's last few hops, so
-  uneven hops shift it (README.md has figures). A longer average would be slower to follow a turn.
-- **Should a bad setting or a lack of memory be an ordinary failure?** Both abort the caller unless it
-  uses `eye_TRY`. The alternative is a `new` that can fail, and a limit on the targets in a scene.
 
 ## Rules that must always hold
 1. Every sample has exactly one true movement label, and it says what really moved the eye.
@@ -34,6 +20,14 @@
 10. A jump's path has no effect on any label, or on true gaze outside jumps.
 
 ## Other rules that a user would notice
+- A tick is a tracker's sample, and not a display's frame: one tick in, one sample out.
+- There's one reaction delay. Jumps and the pupil add time of their own to it.
+- Blinks and jumps never overlap. A blink waits for a planned jump to land or be canceled, and no jump
+  is planned during a blink.
+- The eye's range is a rectangle around straight ahead.
+- A committed jump is made and labeled, even if the eye has reached its landing by itself.
+- Uneven hops may shift pursuit's gain, and README.md gives the limit.
+- A bad setting or a lack of memory aborts the caller outside `eye_TRY`, and README.md says so.
 - An observer starts out looking straight ahead, as if at a blank display of `adapted_luminance`.
 - Times in the settings are rounded up to whole ticks, and each is at least one tick.
 - A target is known by its id. One that's missing for even a tick is a new target when it comes back.

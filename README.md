@@ -38,7 +38,9 @@ out/eye.h describes every setting, field and reason.
   slower, report the same scene until its next frame. The observer works out velocities by itself.
 - **Report positions before they're rounded to pixels.** Uneven hops mislead the observer. In place of a
   gain of 0.95, pursuit had about 0.8 for 1.5° a second in whole pixels at 240 frames a second, and
-  1.0 for 75 frames a second at only 120 ticks. The labels and the true gaze are still right.
+  1.0 for 75 frames a second at only 120 ticks. It stayed between 0.78 and 1.05 for 1° to 20° a second,
+  at 60 to 240 frames and 60 to 2,000 ticks, with 35 pixels a degree or with no rounding. The labels
+  and the true gaze are still right.
 - **Give each target a priority above 0,** and up to 1. One at 0 is ignored. The eye takes turns among
   targets of similar priority, so to have it stay on one, give the others less than 0.3 of that one's.
 - **A bad scene is refused,** and the observer carries on unharmed. A setting that's out of range
