@@ -2,9 +2,9 @@
 
 ## Open questions about the spec
 - **Should a target at the top speed of pursuit be followed steadily?** At exactly 100° a second, or
-  from about 98 to 102 on a 60 Hz display, it's judged too fast on some ticks and not on
-  others. If that flips on a jump's last tick, the eye's velocity steps by more than 5° a second as it
-  lands (4% of jumps at exactly 100). A steadier judgment would change gaze outside jumps, so it stays.
+  from about 98 to 102 on a 60 Hz display, it's judged too fast on some ticks and not on others. If
+  that flips as a jump lands, the eye's velocity can step by more than 5° a second (4% of jumps at
+  exactly 100). A steadier judgment would change gaze outside jumps, so it's left as it is.
 
 ## Rules that must always hold
 1. Every sample has exactly one true movement label, and it says what really moved the eye.

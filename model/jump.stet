@@ -81,6 +81,8 @@ pub fn Flight.steer(edit self, velocity: Point, now: Size) {
   claim @landing_velocity.is_within(300.0)
 
   share = 1.0 / F64(max(@lands_at - now, 1))
+
+  // Each axis moves toward a value that's within the limit, so it stays within it.
   proof approach_stays_within(@landing_velocity.x, velocity.x, share, 300.0)
   proof approach_stays_within(@landing_velocity.y, velocity.y, share, 300.0)
   @landing_velocity = @landing_velocity.toward(velocity, share)
