@@ -1,10 +1,12 @@
 # Notes
 
 ## Open questions about the spec
-- **Should a target at the top speed of pursuit be followed steadily?** At exactly 100° a second, or
-  from about 98 to 102 on a 60 Hz display, it's judged too fast on some ticks and not on others. If
-  that flips as a jump lands, the eye's velocity can step by more than 5° a second (4% of jumps at
-  exactly 100). A steadier judgment would change gaze outside jumps, so it's left as it is.
+- **Does a forbidden target that's already in view tempt the observer when an instruction arrives?**
+  As built it doesn't. It has to come into view on the instruction's first tick or later.
+- **After a lapse, does the eye go back for a `look_at` target that went while it was chosen?** As
+  built it doesn't, until the instruction changes or that target comes into view again.
+- **Does the urge to look away wait for `look_away_ms` again after a lapse?** As built it does. It
+  always starts that long after the urge for `look_at` would have.
 
 ## Rules that must always hold
 1. Every sample has exactly one true movement label, and it says what really moved the eye.
@@ -18,6 +20,12 @@
 8. No scene can make a tick end the caller's program, as long as there's memory to hold it.
 9. Only light that the eye saw moves the pupil.
 10. A jump's path has no effect on any label, or on true gaze outside jumps.
+11. Every jump obeys the last instruction that arrived before its commitment point, or is labeled
+    `lapse`. No jump that obeys is labeled so, and at a `lapse_rate` of 0 none is.
+12. The eye acts only on targets and instructions that it saw.
+13. A session with no instruction gives the samples that it gave before there were instructions, to
+    the last bit, whatever `memory_ms`, `look_away_ms`, `unseen_scatter` and `lapse_rate` are.
+14. Remembering doesn't make a long session grow without limit.
 
 ## Other rules that a user would notice
 - A tick is a tracker's sample, and not a display's frame: one tick in, one sample out.
@@ -31,6 +39,7 @@
 - An observer starts out looking straight ahead, as if at a blank display of `adapted_luminance`.
 - Times in the settings are rounded up to whole ticks, and each is at least one tick.
 - A target is known by its id. One that's missing for even a tick is a new target when it comes back.
+  Only the urge and the plan that an instruction asks for carry on.
 - A target that's out of range is treated as being at the nearest point in range.
 - The eye doesn't jump to a target that's within 0.5° of gaze, plus as far as that moves in 50 ms. Nor
   does it if the jump would be aimed within 0.5° of where it starts. It just makes that the chosen target.
@@ -40,12 +49,14 @@
 - A jump's path follows what's seen in mid-flight, though its landing doesn't. If its target is seen to
   stop or go, the eye lands at rest, and any curve that the path has taken by then stays.
 - A plan is canceled if its target goes, no longer needs a jump, or is outbid by a full urge for
-  a target of higher priority. If its target only moves, it's re-aimed.
+  a target of higher priority. If its target only moves, it's re-aimed. A plan that an instruction
+  asks for counts as having a priority of 1, and lasts as long as its target is remembered.
 - A jump to a chosen target that's at rest is `target_moved` if that has moved at all since the eye was
   last on it or aimed at it, and otherwise a `correction`.
 - A target counts as moving from its third change of position, and as stopped after 50 ms without one.
   So motion on a display slower than 20 Hz is followed by jumps alone, as is any over 100° a second.
   Both limits are rough at low tick rates, since the 50 ms and each hop are timed in whole ticks.
+- A target at 100° a second, or from about 98 to 102 on a 60 Hz display, may seem to stop and start.
 - Pursuit starts when it would reach 0.5° a second. Drift carries on under it, and the label is pursuit.
   At the edge of the range, drift into the edge doesn't slow pursuit away from it.
 - The eye sees during its jumps, but not during any part of a blink. In a blink the true gaze holds
@@ -54,3 +65,13 @@
 - Landings, the tracker's noise and other normal draws are cut off at 10 standard deviations.
 - The tracker has no calibration error, and no delay of its own.
 - A seed's samples may change in their last digits with a new version of the toolchain.
+- A scene that has both `look_at` and `look_away` is refused, as `two_instructions`.
+- A change of instruction empties the urges that the new one doesn't allow, and leaves the others.
+- Having no instruction allows any jump to a target in view, and none to an unseen place.
+- A target is remembered for `memory_ms` after the last scene in which it was seen, and that time runs
+  on in a blink. Neither a remembered place nor an opposite one allows for the target's motion.
+- The eye doesn't go back for a `look_at` target that goes after a jump to it was committed, either.
+- A named target that comes into view from a jump's commitment point on counts as coming anew, so the
+  eye may then correct that jump.
+- A tempting target has to stay in view until the jump to it is committed, even if `look_away` names it.
+- Choosing a tempting target that needs no jump is a lapse too, though no sample is labeled so.
