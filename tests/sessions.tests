@@ -293,3 +293,21 @@ test "the labels, and gaze outside jumps, don't depend on the path that a jump t
   expect outside.sum(sample => sample.gaze.x).is_near(28_192.550319, 1e-6)
   expect outside.sum(sample => sample.gaze.y).is_near(23_652.518193, 1e-6)
 }
+
+// Depends on every bit of every sample, since a float is printed with all the digits that it needs.
+fn checksum(samples: [Sample]) -> u64 {
+  var sum: u64 = 0
+  for sample in samples {
+    for byte in "{sample}".bytes { sum = sum *% 1_000_003 +% u64(byte) }
+  }
+
+  sum
+}
+
+// These were recorded before there were instructions. A new version of the toolchain may change the
+// last digits of a sample, and only then should they be recorded again.
+test "a session with no instruction gives the samples that it always did, to the last bit" {
+  expect checksum(watch(restless(1, 1000), swirl(1000))) == 0x188_9d03_a70b_b2f8
+  expect checksum(watch(restless(2, 250), swirl(250))) == 0x5d6c_1bfc_c7e4_7f86
+  expect checksum(watch(restless(3, 60), swirl(60))) == 0x3c4a_31eb_1e26_5c6b
+}
