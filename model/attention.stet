@@ -7,6 +7,7 @@ import ./noise { Source, normal }
 import ./sample { Reason }
 import ./scene { Target }
 import ./settings { Settings, later }
+import ./task { Task }
 import ./track { Track }
 
 // Gaze that's this many degrees from a still target is close enough.
@@ -50,11 +51,22 @@ pub type Attention {
   pub readonly focus: Int? = none,
   // Where the focus was taken to be when the eye was last on it, or last aimed at it.
   focus_position: Point = zero,
+  pub readonly task: Task = Task(),
 }
   claim if @focus is some(id) { @candidates.has(id) }
 
 pub fn Attention.new(settings: Settings) -> Attention {
   Attention { rng: Source.urges.stream(settings.seed) }
+}
+
+// Takes in the instruction that's seen on this tick. Call it before `see`.
+pub fn Attention.instruct(edit self, instruction: Int?) {
+  if instruction == @task.instruction { return }
+
+  @task.change(instruction)
+  for id, edit candidate in @candidates {
+    if @task.forbids(id) { candidate.urge = 0.0 }
+  }
 }
 
 // Takes in the targets that are seen on this tick, and forgets any others.
@@ -109,17 +121,20 @@ pub fn Attention.compete(edit self, gaze: Point, settings: Settings) {
     rival = if candidate.urge == strongest { runner_up } else { strongest }
     speed = rise * candidate.eagerness * (1.0 - inhibition * min(rival, 1.0))
 
-    if id == @focus {
-      if candidate.is_looked_at(gaze, settings) {
-        candidate.urge = 0.0
-        @focus_position = candidate.track.predict(0.0, settings)
-      } else {
-        candidate.urge += speed * candidate.priority
-      }
+    is_focus = id == @focus
+    if is_focus and candidate.is_looked_at(gaze, settings) {
+      candidate.urge = 0.0
+      @focus_position = candidate.track.predict(0.0, settings)
+    } else if @task.asks_for(id) {
+      candidate.urge += rise * candidate.eagerness
+    } else if not @task.forbids(id) {
+      drive = if is_focus { candidate.priority } else { candidate.pull() - hold }
+      candidate.urge = max(candidate.urge + speed * drive, 0.0)
+    }
 
+    if is_focus {
       candidate.boredom += (most_boredom - candidate.boredom) * tiring
     } else {
-      candidate.urge = max(candidate.urge + speed * (candidate.pull() - hold), 0.0)
       candidate.boredom -= candidate.boredom * recovering
     }
   }

@@ -119,6 +119,7 @@ fn Body.perceive(edit self, scene: Scene) -> F64? {
     return none
   }
 
+  @attention.instruct(scene.look_at)
   @attention.see(scene.targets, @settings)
   scene.luminance
 }
@@ -171,6 +172,7 @@ fn Body.reconsider(edit self, plan: Plan) -> Cancellation? {
   proved require @now < plan.commits_at
 
   target = plan.goal.target
+  if @attention.task.forbids(target) { return :countermanded }
   if not @attention.can_see(target) { return :target_gone }
 
   reaimed = @plan(target, plan.commits_at)

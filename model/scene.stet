@@ -15,6 +15,9 @@ pub data Scene {
   targets: List<Target>,
   // The display's brightness, in candelas per square meter.
   luminance: F64,
+  // Tells the observer to look at the target with this id, and at no other. An instruction lasts
+  // for as long as each scene repeats it.
+  look_at: Int? = none,
 }
 
 // Why a scene was refused. A number is the index of the target at fault.

@@ -1,7 +1,7 @@
-import /model/sample { Cancellation, Sample }
+import /model/sample { Sample }
 import /model/scene { Target }
 import /model/settings { Settings }
-import ./lab { dot, exact, jumps, only_jump, run }
+import ./lab { cancellations, dot, exact, jumps, only_jump, run }
 
 const delay = 80
 
@@ -14,10 +14,6 @@ fn change_at(change: Int, later: [Target], first: Target = dot(1, 10.0)) -> List
 fn commitment(first: Target = dot(1, 10.0)) -> Int {
   change_at(700, [], first).find_where(sample => sample.planning == :committed)
     else panic("the dot drew no jump")
-}
-
-fn cancellations(samples: [Sample]) -> List<Cancellation> {
-  samples.filter_map(sample => if sample.planning is :canceled(why) { why } else { none })
 }
 
 test "a jump is canceled if its target is seen to go before the commitment point" {

@@ -2,7 +2,7 @@
 
 import /eye { Observer }
 import /model/geometry { Point }
-import /model/sample { Reason, Sample }
+import /model/sample { Cancellation, Reason, Sample }
 import /model/scene { Scene, Target }
 import /model/settings { Settings }
 
@@ -17,6 +17,9 @@ pub fn exact(seed: u64) -> Settings {
 // A typical observer, but for having no drift and no blinks.
 pub fn steady(seed: u64) -> Settings { Settings { seed, drift_speed: 0.0, blinks_per_minute: 0.0 } }
 
+// The seeds that each kind of trial with an instruction is run for.
+pub const seeds = List.filled_by(500, seed => u64(seed))
+
 // Runs a new observer, and asks `scene_at` what's on the display at each tick.
 pub fn run_scenes(settings: Settings, ticks: Size, scene_at: fn(Int) -> Scene) -> List<Sample> {
   var observer = Observer(settings)
@@ -29,6 +32,10 @@ pub fn run(settings: Settings, ticks: Size, targets_at: fn(Int) -> List<Target>)
 
 pub fn run_blank(settings: Settings, ticks: Size) -> List<Sample> {
   run_scenes(settings, ticks, _ => Scene { targets: [], luminance: gray })
+}
+
+pub fn look_at(id: Int?, take targets: List<Target>) -> Scene {
+  Scene { targets, luminance: gray, look_at: id }
 }
 
 pub fn dot(id: Int, x: F64, y: F64 = 0.0, priority: F64 = 1.0) -> Target {
@@ -63,6 +70,10 @@ pub fn only_jump(samples: [Sample]) -> SeenJump {
   jump
 }
 
+pub fn cancellations(samples: [Sample]) -> List<Cancellation> {
+  samples.filter_map(sample => if sample.planning is :canceled(why) { why } else { none })
+}
+
 // Returns where a jump from rest to rest is after this long. It goes straight, with the least jerk.
 pub fn straight_path(from: Point, to: Point, seconds: F64) -> Point {
   t = min(seconds / (0.021 + 0.0022 * distance(from, to)), 1.0)
@@ -86,3 +97,5 @@ pub fn speeds(samples: [Sample]) -> List<F64> {
 }
 
 pub fn mean(values: [F64]) -> F64 { values.sum() / F64(values.size) }
+
+pub fn median(values: [Int]) -> Int { values.sorted()[values.size / 2] }
