@@ -1,8 +1,10 @@
 // The competing urges to look. Each visible target builds an urge, and the first to reach 1 wins.
+// An instruction limits which of them do, and may add an urge for a place where nothing is seen.
 
 import random { Rng }
 import ./geometry { Point, zero }
 import ./jump { Goal, Plan, flight_seconds }
+import ./memory { Memory }
 import ./noise { Source, normal }
 import ./sample { Reason }
 import ./scene { Target }
@@ -32,9 +34,9 @@ type Candidate {
   priority: F64,
   // Multiplies the speed of the urge. It's drawn again for each contest.
   eagerness: F64,
-  urge: F64 = 0.0,
+  urge: F64,
   boredom: F64 = 0.0,
-  is_visible: Bool = true,
+  seen_at: Size,
 }
 
 fn Candidate.pull(self) -> F64 { @priority * (1.0 - @boredom) }
@@ -44,14 +46,21 @@ fn Candidate.is_looked_at(self, gaze: Point, settings: Settings) -> Bool {
   @track.predict(0.0, settings).minus(gaze).length() <= tolerance
 }
 
+// The urge for the jump that an instruction asks for, when that goes to an unseen place.
+type Errand { goal: Goal, eagerness: F64, urge: F64 = 0.0 }
+
 pub type Attention {
   rng: Rng,
+  // How many scenes have been seen or missed.
+  now: Size = 0,
   candidates: Map<Int, Candidate> = Map(),
   // The id of the target that the observer last chose, for as long as it stays visible.
   pub readonly focus: Int? = none,
   // Where the focus was taken to be when the eye was last on it, or last aimed at it.
   focus_position: Point = zero,
   pub readonly task: Task = Task(),
+  memory: Memory = Memory(),
+  errand: Errand? = none,
 }
   claim if @focus is some(id) { @candidates.has(id) }
 
@@ -64,18 +73,18 @@ pub fn Attention.instruct(edit self, instruction: Int?) {
   if instruction == @task.instruction { return }
 
   @task.change(instruction)
+  @errand = none
   for id, edit candidate in @candidates {
     if @task.forbids(id) { candidate.urge = 0.0 }
   }
 }
 
-// Takes in the targets that are seen on this tick, and forgets any others.
+// Takes in the targets that are seen on this tick, and keeps only the places of any others.
 pub fn Attention.see(edit self, targets: [Target], settings: Settings) {
   proved require every target in targets { target.position.is_finite() }
   claim never panics except [later]
 
-  for _, edit candidate in @candidates { candidate.is_visible = false }
-
+  @now = later(@now, 1)
   for target in targets {
     if target.priority == 0.0 { continue }
 
@@ -83,24 +92,77 @@ pub fn Attention.see(edit self, targets: [Target], settings: Settings) {
     position = settings.range.nearest(target.position)
     if edit @candidates.get(target.id) is some(candidate) {
       candidate.track.see(position, settings)
-      (candidate.priority, candidate.is_visible) = (target.priority, true)
+      (candidate.priority, candidate.seen_at) = (target.priority, @now)
     } else {
-      eagerness = draw_eagerness(edit @rng)
-      @candidates[target.id] = Candidate {
-        track: Track(position),
-        priority: target.priority,
-        eagerness,
-      }
+      @admit(target.id, position, target.priority)
     }
   }
 
-  @candidates.retain((_, candidate) => candidate.is_visible)
+  @drop_unseen()
+  @recall(settings)
+}
+
+// Takes in a target that has come into view.
+fn Attention.admit(edit self, id: Int, position: Point, priority: F64) {
+  proved require position.is_within(90.0)
+
+  (urge, eagerness) = if @task.asks_for(id) and @errand is some(errand) {
+    (errand.urge, errand.eagerness)
+  } else {
+    (0.0, draw_eagerness(edit @rng))
+  }
+
+  @candidates[id] = Candidate { track: Track(position), priority, eagerness, urge, seen_at: @now }
+  @task.notice(id)
+}
+
+// Moves the targets that weren't seen on this tick to memory.
+fn Attention.drop_unseen(edit self) {
+  for id, candidate in @candidates {
+    if candidate.seen_at == @now { continue }
+
+    place = candidate.track.position
+    @memory.keep(id, place, candidate.seen_at)
+    if id == @focus {
+      @task.lose_focus(id)
+    } else if @task.asks_for(id) {
+      goal = Goal { target: id, reason: :remembered, aim: place }
+      @errand = Errand { goal, eagerness: candidate.eagerness, urge: candidate.urge }
+    }
+  }
+
+  @candidates.retain((_, candidate) => candidate.seen_at == @now)
   if @focus is some(id) and not @candidates.has(id) { @focus = none }
 }
 
 // Lets a tick go by unseen, and keeps the targets in mind.
-pub fn Attention.miss(edit self) {
+pub fn Attention.miss(edit self, settings: Settings) {
+  @now = later(@now, 1)
   for _, edit candidate in @candidates { candidate.track.miss() }
+  @recall(settings)
+}
+
+// Starts, re-aims or ends the errand, by what's known after this tick's scene.
+fn Attention.recall(edit self, settings: Settings) {
+  @memory.tidy(@now, settings)
+  goal = @errand_goal(settings) else {
+    @errand = none
+    return
+  }
+
+  if edit @errand is some(errand) {
+    errand.goal = goal
+  } else {
+    @errand = Errand { goal, eagerness: draw_eagerness(edit @rng) }
+  }
+}
+
+// Returns the jump to an unseen place that the instruction calls for, if any.
+fn Attention.errand_goal(self, settings: Settings) -> Goal? {
+  id = try @task.instruction
+  if not @task.is_due() or @can_see(id) { return none }
+
+  Goal { target: id, reason: :remembered, aim: try @memory.place(id, @now, settings) }
 }
 
 // Builds the urges for one tick.
@@ -138,13 +200,16 @@ pub fn Attention.compete(edit self, gaze: Point, settings: Settings) {
       candidate.boredom -= candidate.boredom * recovering
     }
   }
+
+  if edit @errand is some(errand) { errand.urge += rise * errand.eagerness }
 }
 
 // Returns the target with the strongest urge, if that's full.
 pub fn Attention.winner(self) -> Int? {
-  claim if result is some(id) { @can_see(id) }
+  claim if result is some(id) { @can_aim(id) }
 
   var winner: Int? = none, strongest = 0.0
+  if @errand is some(errand) { (winner, strongest) = (errand.goal.target, errand.urge) }
   for id, candidate in @candidates {
     if candidate.urge > strongest { (winner, strongest) = (id, candidate.urge) }
   }
@@ -152,20 +217,28 @@ pub fn Attention.winner(self) -> Int? {
   if strongest >= 1.0 { winner } else { none }
 }
 
-// Makes a target the focus, unless it has gone, and starts a new contest.
-pub fn Attention.attend(edit self, id: Int, position: Point) {
-  @focus_position = position
-  @focus = if @candidates.has(id) { id } else { none }
+// Notes that a jump can no longer be canceled.
+pub fn Attention.commit(edit self) { @task.finish() }
+
+// Makes a goal's target the focus, unless it has gone or isn't what the eye is aimed at, and starts
+// a new contest.
+pub fn Attention.attend(edit self, goal: Goal) {
+  @focus_position = goal.aim
+  @focus = if @can_see(goal.target) and not goal.reason.is_unseen() { goal.target } else { none }
+  @errand = none
   for _, edit candidate in @candidates {
     (candidate.urge, candidate.eagerness) = (0.0, draw_eagerness(edit @rng))
   }
 }
 
-// Does the same for a visible target that needs no jump.
-pub fn Attention.attend_in_place(edit self, id: Int, settings: Settings) {
-  proved require @can_see(id)
+// Does the same for a goal that needs no jump.
+pub fn Attention.attend_in_place(edit self, goal: Goal, settings: Settings) {
+  proved require goal.reason.is_unseen() or @can_see(goal.target)
 
-  @attend(id, @candidate(id).track.predict(0.0, settings))
+  @commit()
+  if goal.reason.is_unseen() { return @attend(goal) }
+
+  @attend(Goal { ..goal, aim: @candidate(goal.target).track.predict(0.0, settings) })
 }
 
 // Empties the urge for a visible target, and leaves the others to carry on.
@@ -177,7 +250,11 @@ pub fn Attention.give_up(edit self, id: Int) {
 }
 
 pub fn Attention.is_outbid(self, id: Int) -> Bool {
-  proved require @can_see(id)
+  proved require @can_aim(id)
+  claim if result { @can_see(id) }
+
+  // What an instruction asks for has a priority of 1, so nothing outbids it.
+  if @task.asks_for(id) { return false }
 
   priority = @candidate(id).priority
   @candidates.any((_, rival) => rival.urge >= 1.0 and rival.priority > priority)
@@ -191,16 +268,35 @@ pub fn Attention.focus_velocity(self) -> Point {
 
 pub fn Attention.can_see(self, id: Int) -> Bool { @candidates.has(id) }
 
-// A jump isn't needed if the eye is on its target, or if the two are going to meet anyway.
-pub fn Attention.needs(self, plan: Plan, gaze: Point, settings: Settings) -> Bool {
-  proved require @can_see(plan.goal.target)
+// The observer knows where a jump for this target would go.
+pub fn Attention.can_aim(self, id: Int) -> Bool { @can_see(id) or @errand?.goal.target == id }
 
-  not @candidate(plan.goal.target).is_looked_at(gaze, settings)
-    and plan.goal.aim.minus(plan.from).length() > close_enough
+// The instruction has changed, and the new one doesn't allow the same jump.
+pub fn Attention.countermands(self, plan: Plan) -> Bool {
+  if plan.instruction == @task.instruction { return false }
+
+  // Only instructions use memory.
+  goal = plan.goal
+  if @task.instruction is none { return goal.reason.is_unseen() and not @can_see(goal.target) }
+
+  @task.forbids(goal.target)
 }
 
-// Returns the goal for a jump to a visible target. The aim leads a moving target, by the time until
-// the jump starts and the time that it takes.
+// A jump isn't needed if the eye is on its target, or if the two are going to meet anyway.
+pub fn Attention.needs(self, plan: Plan, gaze: Point, settings: Settings) -> Bool {
+  proved require plan.goal.reason.is_unseen() or @can_see(plan.goal.target)
+
+  is_there = if plan.goal.reason.is_unseen() {
+    plan.goal.aim.minus(gaze).length() <= close_enough
+  } else {
+    @candidate(plan.goal.target).is_looked_at(gaze, settings)
+  }
+
+  not is_there and plan.goal.aim.minus(plan.from).length() > close_enough
+}
+
+// Returns the goal for a jump. The aim leads a moving target that's in view, by the time until the
+// jump starts and the time that it takes.
 pub fn Attention.goal(
   self,
   id: Int,
@@ -208,9 +304,11 @@ pub fn Attention.goal(
   seconds_to_start: F64,
   settings: Settings,
 ) -> Goal {
-  proved require @can_see(id) and from.is_within(90.0) and 0.0 <= seconds_to_start <= 1e19
+  proved require @can_aim(id) and from.is_within(90.0) and 0.0 <= seconds_to_start <= 1e19
   claim never panics
   claim result.target == id and settings.range.has(result.aim)
+
+  if @errand is some(errand) and errand.goal.target == id { return errand.goal }
 
   track = @candidate(id).track
   flight = flight_seconds(from, track.predict(seconds_to_start, settings))

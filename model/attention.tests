@@ -2,6 +2,8 @@ fn dot(id: Int, x: F64, priority: F64 = 1.0) -> Target {
   Target { id, position: Point { x, y: 0.0 }, priority }
 }
 
+const straight_ahead = Goal { target: 1, reason: :new_target, aim: zero }
+
 data Win { id: Int, tick: Int }
 
 // Shows the targets to an eye that looks straight ahead, until one wins or a second has passed.
@@ -49,7 +51,7 @@ test "a target with no priority never wins" {
 test "the focus holds the eye against a weak rival, until it goes" {
   var attention = Attention(Settings { seed: 1 })
   expect attention.contest([dot(1, 0.0)])?.id == 1
-  attention.attend(1, zero)
+  attention.attend(straight_ahead)
   for _ in 0..5 {
     expect attention.contest([dot(1, 0.0), dot(2, 10.0, 0.25)]) is none
   }
@@ -61,7 +63,7 @@ test "the focus holds the eye against a weak rival, until it goes" {
 test "the focus builds an urge of its own once it's off the line of sight" {
   var attention = Attention(Settings { seed: 1 })
   _ = attention.contest([dot(1, 0.0)])
-  attention.attend(1, zero)
+  attention.attend(straight_ahead)
   expect attention.contest([dot(1, 0.45)]) is none
   expect attention.contest([dot(1, 0.55)])?.id == 1
 }
@@ -71,7 +73,7 @@ test "the focus builds its urge at its priority, and loses it on coming back int
   ticks = [1.0, 0.5].map(priority => {
     var attention = Attention(typical)
     attention.see([dot(1, 10.0, priority)], typical)
-    attention.attend(1, zero)
+    attention.attend(straight_ahead)
     win = attention.contest([dot(1, 10.0, priority)]) else panic("nothing won")
     attention.compete(Point { x: 10.0, y: 0.0 }, typical)
     expect attention.winner() is none

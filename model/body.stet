@@ -115,7 +115,7 @@ fn Body.perceive(edit self, scene: Scene) -> F64? {
   claim never panics except [later]
 
   if @lids.hid_scene(@activity is :blinking(_)) {
-    @attention.miss()
+    @attention.miss(@settings)
     return none
   }
 
@@ -141,7 +141,7 @@ fn Body.decide(edit self) -> Planning {
       return :canceled(cancellation)
     }
     :committed(jump) => if @now >= jump.starts_at {
-      @attention.attend(jump.goal.target, jump.goal.aim)
+      @attention.attend(jump.goal)
       @activity = :jumping(jump.launch(@gaze, @pursuit.velocity, @settings))
     }
     :jumping(flight) => if @now > flight.lands_at { @activity = :free }
@@ -161,9 +161,9 @@ fn Body.choose(edit self) {
   target = @attention.winner() else return
   plan = @plan(target, later(@now, @settings.ticks(@settings.cancelable_ms)))
   if @attention.needs(plan, @gaze, @settings) {
-    @activity = :planning(plan)
+    @adopt(plan)
   } else {
-    @attention.attend_in_place(target, @settings)
+    @attention.attend_in_place(plan.goal, @settings)
   }
 }
 
@@ -172,12 +172,12 @@ fn Body.reconsider(edit self, plan: Plan) -> Cancellation? {
   proved require @now < plan.commits_at
 
   target = plan.goal.target
-  if @attention.task.forbids(target) { return :countermanded }
-  if not @attention.can_see(target) { return :target_gone }
+  if @attention.countermands(plan) { return :countermanded }
+  if not @attention.can_aim(target) { return :target_gone }
 
   reaimed = @plan(target, plan.commits_at)
   if not @attention.needs(reaimed, @gaze, @settings) {
-    @attention.attend_in_place(target, @settings)
+    @attention.attend_in_place(reaimed.goal, @settings)
     return :not_needed
   }
 
@@ -187,18 +187,25 @@ fn Body.reconsider(edit self, plan: Plan) -> Cancellation? {
     return :outbid
   }
 
-  @activity = :planning(reaimed)
+  @adopt(reaimed)
   none
 }
 
+// The scene that arrives at the commitment point is too late for the jump, and may call for
+// another. So attention hears of the commitment at the end of the tick before.
+fn Body.adopt(edit self, plan: Plan) {
+  @activity = :planning(plan)
+  if plan.commits_at == @now + 1 { @attention.commit() }
+}
+
 fn Body.plan(self, target: Int, commits_at: Size) -> Plan {
-  proved require commits_at > @now and @attention.can_see(target)
+  proved require commits_at > @now and @attention.can_aim(target)
 
   ticks_to_start = commits_at - @now + @settings.ticks(@settings.committed_ms)
   seconds_to_start = @settings.seconds(ticks_to_start)
   from = @settings.range.nearest(@gaze.plus(@pursuit.velocity.times(seconds_to_start)))
   goal = @attention.goal(target, from, seconds_to_start, @settings)
-  Plan { goal, from, commits_at }
+  Plan { goal, from, commits_at, instruction: @attention.task.instruction }
 }
 
 // Chooses this tick's one movement. Drift carries on under pursuit, which makes that a little

@@ -14,7 +14,8 @@ const shortest_jump = 0.05
 pub data Goal { target: Int, reason: Reason, aim: Point } where reason.movement == :jump
 
 // `from` is where the eye is expected to be when the jump starts, since pursuit goes on until then.
-pub data Plan { goal: Goal, from: Point, commits_at: Size }
+// `instruction` is the one that stood when the plan was last aimed.
+pub data Plan { goal: Goal, from: Point, commits_at: Size, instruction: Int? }
 
 pub data Jump { goal: Goal, landing: Point, starts_at: Size }
 
@@ -41,7 +42,8 @@ pub fn Plan.commit(self, edit rng: Rng, settings: Settings) -> Jump {
 
   offset = @goal.aim.minus(@from)
   usual = @from.plus(offset.times(settings.jump_gain))
-  error = scatter(edit rng, settings.jump_scatter * offset.length())
+  share = if @goal.reason.is_unseen() { settings.unseen_scatter } else { settings.jump_scatter }
+  error = scatter(edit rng, share * offset.length())
   scattered = settings.range.nearest(usual.plus(error))
 
   // An error can undo the whole jump, above all in a corner of the range, and is then left out.

@@ -26,7 +26,12 @@ pub table Reason | movement: Movement {
   catch_up       | :jump
   // A blink was due. The eye holds still behind its lids.
   blink_due      | :blink
+  // The target of `look_at` is out of view, and the eye goes to where it was last seen.
+  remembered     | :jump
 }
+
+// A jump for this reason goes to a place where there's nothing to see.
+pub fn Reason.is_unseen(self) -> Bool { self == :remembered }
 
 // These return a case's name, such as "pursuit" or "catch_up", for a log or a data file. The text
 // is a constant, and has no zero byte after it.
@@ -35,7 +40,8 @@ export fn Reason.word(self) -> Str { @name }
 
 // Why a planned jump was given up.
 pub type Cancellation =
-  // Its target disappeared, or that target's priority fell to 0.
+  // Its target disappeared, or that target's priority fell to 0. If an instruction asked for the
+  // jump, its target was forgotten, or went while it was chosen.
   | target_gone
   // Its target came to the line of sight, or would be there by the time that the jump landed.
   | not_needed

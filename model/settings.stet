@@ -49,6 +49,10 @@ pub data Settings {
   gaze_noise: GazeNoise = 0.02,
   // The standard deviation of the tracker's pupil size, as a share of the real one.
   pupil_noise: Share = 0.003,
+  // How long the observer remembers where it last saw a target. Only instructions use that.
+  memory_ms: Milliseconds = 5000,
+  // Takes the place of `jump_scatter` in a jump to a place where there's nothing to see.
+  unseen_scatter: Share = 0.1,
 }
 
 // Returns the settings of a healthy adult at a 1,000 Hz video tracker. Start from these.

@@ -1,15 +1,40 @@
-// What the observer has been told to do.
+// What the observer has been told to do, and how far it has got.
+
+// Only a jump to an unseen place depends on this. A target that's in view has the usual rules.
+type Progress =
+  // The instruction still calls for a jump.
+  | due
+  // The jump has been committed, or wasn't needed.
+  | done
+  // The target of `look_at` went while it was chosen.
+  | abandoned
 
 pub type Task {
   // The id in the last `look_at` that was seen, or none if that scene had no instruction.
   pub readonly instruction: Int? = none,
+  progress: Progress = :due,
 }
 
 pub fn Task.new() -> Task { Task {} }
 
-pub fn Task.change(edit self, instruction: Int?) { @instruction = instruction }
+pub fn Task.change(edit self, instruction: Int?) { (@instruction, @progress) = (instruction, :due) }
 
 pub fn Task.asks_for(self, id: Int) -> Bool { @instruction == id }
 
 // An instruction forbids jumps to every target, except the one that `look_at` names.
 pub fn Task.forbids(self, id: Int) -> Bool { @instruction is not none and not @asks_for(id) }
+
+pub fn Task.is_due(self) -> Bool { @progress == :due }
+
+// Notes that a target has come into view.
+pub fn Task.notice(edit self, id: Int) {
+  if @asks_for(id) { @progress = :due }
+}
+
+// Notes that the chosen target has gone.
+pub fn Task.lose_focus(edit self, id: Int) {
+  if @asks_for(id) { @progress = :abandoned }
+}
+
+// Notes that the eye is doing as it was told.
+pub fn Task.finish(edit self) { @progress = :done }

@@ -19,7 +19,8 @@ const memory_seconds = 0.02
 data Motion { velocity: Point, seconds: F64 }
 
 pub type Track {
-  position: Point,
+  // Where the target was last seen.
+  pub readonly position: Point,
   // How many ticks ago the target arrived at `position`.
   age: Size = 0,
   // This is none if the target is at rest.

@@ -99,3 +99,8 @@ pub fn speeds(samples: [Sample]) -> List<F64> {
 pub fn mean(values: [F64]) -> F64 { values.sum() / F64(values.size) }
 
 pub fn median(values: [Int]) -> Int { values.sorted()[values.size / 2] }
+
+pub fn deviation(values: [F64]) -> F64 {
+  middle = mean(values)
+  mean(values.map(value => (value - middle).powi(2))).sqrt()
+}
