@@ -9,7 +9,7 @@ import ./noise { Source, normal }
 import ./sample { Reason }
 import ./scene { Target }
 import ./settings { Settings, later }
-import ./task { Task }
+import ./task { Look, Task }
 import ./track { Track }
 
 // Gaze that's this many degrees from a still target is close enough.
@@ -47,7 +47,13 @@ fn Candidate.is_looked_at(self, gaze: Point, settings: Settings) -> Bool {
 }
 
 // The urge for the jump that an instruction asks for, when that goes to an unseen place.
-type Errand { goal: Goal, eagerness: F64, urge: F64 = 0.0 }
+type Errand {
+  goal: Goal,
+  eagerness: F64,
+  urge: F64 = 0.0,
+  // How many more ticks of the contest go by before the urge starts.
+  wait: Size = 0,
+}
 
 pub type Attention {
   rng: Rng,
@@ -69,7 +75,7 @@ pub fn Attention.new(settings: Settings) -> Attention {
 }
 
 // Takes in the instruction that's seen on this tick. Call it before `see`.
-pub fn Attention.instruct(edit self, instruction: Int?) {
+pub fn Attention.instruct(edit self, instruction: Look?) {
   if instruction == @task.instruction { return }
 
   @task.change(instruction)
@@ -106,7 +112,7 @@ pub fn Attention.see(edit self, targets: [Target], settings: Settings) {
 fn Attention.admit(edit self, id: Int, position: Point, priority: F64) {
   proved require position.is_within(90.0)
 
-  (urge, eagerness) = if @task.asks_for(id) and @errand is some(errand) {
+  (urge, eagerness) = if @task.asks_for(:at(id)) and @errand is some(errand) {
     (errand.urge, errand.eagerness)
   } else {
     (0.0, draw_eagerness(edit @rng))
@@ -125,7 +131,7 @@ fn Attention.drop_unseen(edit self) {
     @memory.keep(id, place, candidate.seen_at)
     if id == @focus {
       @task.lose_focus(id)
-    } else if @task.asks_for(id) {
+    } else if @task.asks_for(:at(id)) {
       goal = Goal { target: id, reason: :remembered, aim: place }
       @errand = Errand { goal, eagerness: candidate.eagerness, urge: candidate.urge }
     }
@@ -153,16 +159,28 @@ fn Attention.recall(edit self, settings: Settings) {
   if edit @errand is some(errand) {
     errand.goal = goal
   } else {
-    @errand = Errand { goal, eagerness: draw_eagerness(edit @rng) }
+    wait = if goal.reason == :away { settings.ticks(settings.look_away_ms) } else { 0 }
+    @errand = Errand { goal, eagerness: draw_eagerness(edit @rng), wait }
   }
 }
 
 // Returns the jump to an unseen place that the instruction calls for, if any.
 fn Attention.errand_goal(self, settings: Settings) -> Goal? {
-  id = try @task.instruction
-  if not @task.is_due() or @can_see(id) { return none }
+  if not @task.is_due() { return none }
 
-  Goal { target: id, reason: :remembered, aim: try @memory.place(id, @now, settings) }
+  match try @task.instruction {
+    :at(id) if @can_see(id) => none
+    :at(id) => Goal { target: id, reason: :remembered, aim: try @last_place(id, settings) }
+    :away_from(id) => Goal {
+      target: id,
+      reason: :away,
+      aim: zero.minus(try @last_place(id, settings)),
+    }
+  }
+}
+
+fn Attention.last_place(self, id: Int, settings: Settings) -> Point? {
+  @candidates.get(id)?.track.position else @memory.place(id, @now, settings)
 }
 
 // Builds the urges for one tick.
@@ -187,7 +205,7 @@ pub fn Attention.compete(edit self, gaze: Point, settings: Settings) {
     if is_focus and candidate.is_looked_at(gaze, settings) {
       candidate.urge = 0.0
       @focus_position = candidate.track.predict(0.0, settings)
-    } else if @task.asks_for(id) {
+    } else if @task.asks_for(:at(id)) {
       candidate.urge += rise * candidate.eagerness
     } else if not @task.forbids(id) {
       drive = if is_focus { candidate.priority } else { candidate.pull() - hold }
@@ -201,17 +219,19 @@ pub fn Attention.compete(edit self, gaze: Point, settings: Settings) {
     }
   }
 
-  if edit @errand is some(errand) { errand.urge += rise * errand.eagerness }
+  if edit @errand is some(errand) {
+    if errand.wait > 0 { errand.wait -= 1 } else { errand.urge += rise * errand.eagerness }
+  }
 }
 
-// Returns the target with the strongest urge, if that's full.
-pub fn Attention.winner(self) -> Int? {
-  claim if result is some(id) { @can_aim(id) }
+// Returns what the strongest urge is for, if that's full.
+pub fn Attention.winner(self) -> Look? {
+  claim if result is some(look) { @can_aim(look) }
 
-  var winner: Int? = none, strongest = 0.0
-  if @errand is some(errand) { (winner, strongest) = (errand.goal.target, errand.urge) }
+  var winner: Look? = none, strongest = 0.0
+  if @errand is some(errand) { (winner, strongest) = (errand.goal.look(), errand.urge) }
   for id, candidate in @candidates {
-    if candidate.urge > strongest { (winner, strongest) = (id, candidate.urge) }
+    if candidate.urge > strongest { (winner, strongest) = (:at(id), candidate.urge) }
   }
 
   if strongest >= 1.0 { winner } else { none }
@@ -249,14 +269,14 @@ pub fn Attention.give_up(edit self, id: Int) {
   candidate.urge = 0.0
 }
 
-pub fn Attention.is_outbid(self, id: Int) -> Bool {
-  proved require @can_aim(id)
-  claim if result { @can_see(id) }
+pub fn Attention.is_outbid(self, goal: Goal) -> Bool {
+  proved require @can_aim(goal.look())
+  claim if result { @can_see(goal.target) }
 
   // What an instruction asks for has a priority of 1, so nothing outbids it.
-  if @task.asks_for(id) { return false }
+  if @task.asks_for(goal.look()) { return false }
 
-  priority = @candidate(id).priority
+  priority = @candidate(goal.target).priority
   @candidates.any((_, rival) => rival.urge >= 1.0 and rival.priority > priority)
 }
 
@@ -268,18 +288,20 @@ pub fn Attention.focus_velocity(self) -> Point {
 
 pub fn Attention.can_see(self, id: Int) -> Bool { @candidates.has(id) }
 
-// The observer knows where a jump for this target would go.
-pub fn Attention.can_aim(self, id: Int) -> Bool { @can_see(id) or @errand?.goal.target == id }
+// The observer knows where such a jump would go.
+pub fn Attention.can_aim(self, look: Look) -> Bool {
+  (look is :at(id) and @can_see(id)) or (@errand is some(errand) and errand.goal.look() == look)
+}
 
 // The instruction has changed, and the new one doesn't allow the same jump.
 pub fn Attention.countermands(self, plan: Plan) -> Bool {
   if plan.instruction == @task.instruction { return false }
 
-  // Only instructions use memory.
-  goal = plan.goal
-  if @task.instruction is none { return goal.reason.is_unseen() and not @can_see(goal.target) }
+  look = plan.goal.look()
+  if @task.instruction is not none { return not @task.asks_for(look) }
 
-  @task.forbids(goal.target)
+  // Only an instruction sends the eye to an unseen place.
+  plan.goal.reason.is_unseen() and not @can_aim(look)
 }
 
 // A jump isn't needed if the eye is on its target, or if the two are going to meet anyway.
@@ -299,17 +321,18 @@ pub fn Attention.needs(self, plan: Plan, gaze: Point, settings: Settings) -> Boo
 // jump starts and the time that it takes.
 pub fn Attention.goal(
   self,
-  id: Int,
+  look: Look,
   from: Point,
   seconds_to_start: F64,
   settings: Settings,
 ) -> Goal {
-  proved require @can_aim(id) and from.is_within(90.0) and 0.0 <= seconds_to_start <= 1e19
+  proved require @can_aim(look) and from.is_within(90.0) and 0.0 <= seconds_to_start <= 1e19
   claim never panics
-  claim result.target == id and settings.range.has(result.aim)
+  claim result.look() == look and settings.range.has(result.aim)
 
-  if @errand is some(errand) and errand.goal.target == id { return errand.goal }
+  if @errand is some(errand) and errand.goal.look() == look { return errand.goal }
 
+  :at(id) = look else panic("only an errand looks away")
   track = @candidate(id).track
   flight = flight_seconds(from, track.predict(seconds_to_start, settings))
   aim = track.predict(seconds_to_start + flight, settings)

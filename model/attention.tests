@@ -12,7 +12,7 @@ fn Attention.contest(edit self, targets: [Target]) -> Win? {
   for tick in 0..1000 {
     @see(targets, typical)
     @compete(zero, typical)
-    if @winner() is some(id) { return Win { id, tick } }
+    if @winner() is some(:at(id)) { return Win { id, tick } }
   }
 
   none
@@ -89,7 +89,7 @@ test "of two full urges, the stronger wins, whichever was seen first" {
   var attention = Attention(typical)
   attention.see(each(copy targets[..], targets.reversed()), typical)
   for _ in 0..5000 { attention.compete(zero, typical) }
-  expect attention.winner() == 1
+  expect attention.winner() == :at(1)
   attention.give_up(1)
-  expect attention.winner() == 2
+  expect attention.winner() == :at(2)
 }

@@ -13,6 +13,7 @@ import ./rules
 import ./sample { Cancellation, Planning, Reason, Sample }
 import ./scene { Scene }
 import ./settings { Settings, later }
+import ./task { Look }
 
 // The observer does one of these at a time.
 pub type Activity = free | planning(Plan) | committed(Jump) | jumping(Flight) | blinking(Blink)
@@ -119,7 +120,7 @@ fn Body.perceive(edit self, scene: Scene) -> F64? {
     return none
   }
 
-  @attention.instruct(scene.look_at)
+  @attention.instruct(scene.instruction())
   @attention.see(scene.targets, @settings)
   scene.luminance
 }
@@ -158,8 +159,8 @@ fn Body.decide(edit self) -> Planning {
 // Acts on an urge, if one is full.
 fn Body.choose(edit self) {
   @attention.compete(@gaze, @settings)
-  target = @attention.winner() else return
-  plan = @plan(target, later(@now, @settings.ticks(@settings.cancelable_ms)))
+  look = @attention.winner() else return
+  plan = @plan(look, later(@now, @settings.ticks(@settings.cancelable_ms)))
   if @attention.needs(plan, @gaze, @settings) {
     @adopt(plan)
   } else {
@@ -171,19 +172,19 @@ fn Body.choose(edit self) {
 fn Body.reconsider(edit self, plan: Plan) -> Cancellation? {
   proved require @now < plan.commits_at
 
-  target = plan.goal.target
+  look = plan.goal.look()
   if @attention.countermands(plan) { return :countermanded }
-  if not @attention.can_aim(target) { return :target_gone }
+  if not @attention.can_aim(look) { return :target_gone }
 
-  reaimed = @plan(target, plan.commits_at)
+  reaimed = @plan(look, plan.commits_at)
   if not @attention.needs(reaimed, @gaze, @settings) {
     @attention.attend_in_place(reaimed.goal, @settings)
     return :not_needed
   }
 
   @attention.compete(@gaze, @settings)
-  if @attention.is_outbid(target) {
-    @attention.give_up(target)
+  if @attention.is_outbid(plan.goal) {
+    @attention.give_up(plan.goal.target)
     return :outbid
   }
 
@@ -198,13 +199,13 @@ fn Body.adopt(edit self, plan: Plan) {
   if plan.commits_at == @now + 1 { @attention.commit() }
 }
 
-fn Body.plan(self, target: Int, commits_at: Size) -> Plan {
-  proved require commits_at > @now and @attention.can_aim(target)
+fn Body.plan(self, look: Look, commits_at: Size) -> Plan {
+  proved require commits_at > @now and @attention.can_aim(look)
 
   ticks_to_start = commits_at - @now + @settings.ticks(@settings.committed_ms)
   seconds_to_start = @settings.seconds(ticks_to_start)
   from = @settings.range.nearest(@gaze.plus(@pursuit.velocity.times(seconds_to_start)))
-  goal = @attention.goal(target, from, seconds_to_start, @settings)
+  goal = @attention.goal(look, from, seconds_to_start, @settings)
   Plan { goal, from, commits_at, instruction: @attention.task.instruction }
 }
 

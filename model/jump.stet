@@ -6,16 +6,22 @@ import ./noise { scatter }
 import ./pursuit { approach_stays_within }
 import ./sample { Reason }
 import ./settings { Settings, later }
+import ./task { Look }
 
 // In degrees. It's the least gain's share of the way to the nearest target that draws a jump.
 const shortest_jump = 0.05
 
-// What a jump is for. `aim` is where the target is expected to be when the jump lands.
+// What a jump is for. `aim` is where the target is expected to be when the jump lands, unless the
+// jump goes to an unseen place.
 pub data Goal { target: Int, reason: Reason, aim: Point } where reason.movement == :jump
+
+pub fn Goal.look(self) -> Look {
+  if @reason == :away { :away_from(@target) } else { :at(@target) }
+}
 
 // `from` is where the eye is expected to be when the jump starts, since pursuit goes on until then.
 // `instruction` is the one that stood when the plan was last aimed.
-pub data Plan { goal: Goal, from: Point, commits_at: Size, instruction: Int? }
+pub data Plan { goal: Goal, from: Point, commits_at: Size, instruction: Look? }
 
 pub data Jump { goal: Goal, landing: Point, starts_at: Size }
 

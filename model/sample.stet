@@ -28,10 +28,12 @@ pub table Reason | movement: Movement {
   blink_due      | :blink
   // The target of `look_at` is out of view, and the eye goes to where it was last seen.
   remembered     | :jump
+  // The eye goes to the point opposite where it last saw the target of `look_away`.
+  away           | :jump
 }
 
 // A jump for this reason goes to a place where there's nothing to see.
-pub fn Reason.is_unseen(self) -> Bool { self == :remembered }
+pub fn Reason.is_unseen(self) -> Bool { self is :remembered | :away }
 
 // These return a case's name, such as "pursuit" or "catch_up", for a log or a data file. The text
 // is a constant, and has no zero byte after it.

@@ -1,6 +1,7 @@
 // What the caller reports for each tick.
 
 import ./geometry { Point }
+import ./task { Look }
 
 // Something on the display that the observer might look at.
 pub data Target {
@@ -18,13 +19,28 @@ pub data Scene {
   // Tells the observer to look at the target with this id, and at no other. An instruction lasts
   // for as long as each scene repeats it.
   look_at: Int? = none,
+  // Tells the observer to look at the point opposite the target with this id. A scene may have only
+  // one of the two instructions.
+  look_away: Int? = none,
+}
+
+// A scene has two fields for this and not a variant, because a bad tag from C would end the
+// program.
+pub fn Scene.instruction(self) -> Look? {
+  if @look_at is some(id) { :at(id) } else { :away_from(try @look_away) }
 }
 
 // Why a scene was refused. A number is the index of the target at fault.
-pub type BadScene = bad_luminance | bad_position(Size) | bad_priority(Size) | repeated_id(Size)
+pub type BadScene =
+  | bad_luminance
+  | bad_position(Size)
+  | bad_priority(Size)
+  | repeated_id(Size)
+  | two_instructions
 
 pub spec fn Scene.is_valid(self) -> Bool {
-  0.0 <= @luminance < F64.infinity() and every i, target in @targets {
+  has_two_instructions = @look_at is not none and @look_away is not none
+  0.0 <= @luminance < F64.infinity() and not has_two_instructions and every i, target in @targets {
     target.position.x.is_finite()
       and target.position.y.is_finite()
       and 0.0 <= target.priority <= 1.0
@@ -37,6 +53,7 @@ pub fn Scene.check(self) fails BadScene {
   claim succeeds == @is_valid()
 
   if not (@luminance.is_finite() and @luminance >= 0.0) { fail :bad_luminance }
+  if @look_at is not none and @look_away is not none { fail :two_instructions }
 
   var ids = Set<Int>()
   for index, target in @targets {

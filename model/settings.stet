@@ -51,6 +51,8 @@ pub data Settings {
   pupil_noise: Share = 0.003,
   // How long the observer remembers where it last saw a target. Only instructions use that.
   memory_ms: Milliseconds = 5000,
+  // How much later the urge to look away from a target starts than the urge to look at it would.
+  look_away_ms: Milliseconds = 100,
   // Takes the place of `jump_scatter` in a jump to a place where there's nothing to see.
   unseen_scatter: Share = 0.1,
 }

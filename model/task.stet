@@ -1,5 +1,8 @@
 // What the observer has been told to do, and how far it has got.
 
+// What an instruction can ask for, and what an urge can be for. Each holds a target's id.
+pub type Look = at(Int) | away_from(Int)
+
 // Only a jump to an unseen place depends on this. A target that's in view has the usual rules.
 type Progress =
   // The instruction still calls for a jump.
@@ -10,30 +13,32 @@ type Progress =
   | abandoned
 
 pub type Task {
-  // The id in the last `look_at` that was seen, or none if that scene had no instruction.
-  pub readonly instruction: Int? = none,
+  // That of the last scene that was seen.
+  pub readonly instruction: Look? = none,
   progress: Progress = :due,
 }
 
 pub fn Task.new() -> Task { Task {} }
 
-pub fn Task.change(edit self, instruction: Int?) { (@instruction, @progress) = (instruction, :due) }
+pub fn Task.change(edit self, instruction: Look?) {
+  (@instruction, @progress) = (instruction, :due)
+}
 
-pub fn Task.asks_for(self, id: Int) -> Bool { @instruction == id }
+pub fn Task.asks_for(self, look: Look) -> Bool { @instruction == look }
 
 // An instruction forbids jumps to every target, except the one that `look_at` names.
-pub fn Task.forbids(self, id: Int) -> Bool { @instruction is not none and not @asks_for(id) }
+pub fn Task.forbids(self, id: Int) -> Bool { @instruction is not none and not @asks_for(:at(id)) }
 
 pub fn Task.is_due(self) -> Bool { @progress == :due }
 
 // Notes that a target has come into view.
 pub fn Task.notice(edit self, id: Int) {
-  if @asks_for(id) { @progress = :due }
+  if @asks_for(:at(id)) or @asks_for(:away_from(id)) { @progress = :due }
 }
 
 // Notes that the chosen target has gone.
 pub fn Task.lose_focus(edit self, id: Int) {
-  if @asks_for(id) { @progress = :abandoned }
+  if @asks_for(:at(id)) { @progress = :abandoned }
 }
 
 // Notes that the eye is doing as it was told.

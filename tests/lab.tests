@@ -38,6 +38,10 @@ pub fn look_at(id: Int?, take targets: List<Target>) -> Scene {
   Scene { targets, luminance: gray, look_at: id }
 }
 
+pub fn look_away(id: Int, take targets: List<Target>) -> Scene {
+  Scene { targets, luminance: gray, look_away: id }
+}
+
 pub fn dot(id: Int, x: F64, y: F64 = 0.0, priority: F64 = 1.0) -> Target {
   Target { id, position: Point { x, y }, priority }
 }

@@ -8,7 +8,7 @@ const good = Target { id: 1, position: Point { x: 1.0, y: 2.0 } }
 
 fn beside_good(target: Target) -> Scene { Scene { targets: [good, target], luminance: gray } }
 
-test "a scene with a bad number or a repeated id is refused" {
+test "a scene with a bad number, a repeated id or two instructions is refused" {
   var observer = Observer(Settings { seed: 1 })
   bad = each(F64.nan(), F64.infinity(), -F64.infinity())
   position = each(Point { x: bad, y: 0.0 }, Point { x: 0.0, y: bad })
@@ -21,6 +21,9 @@ test "a scene with a bad number or a repeated id is refused" {
   for luminance in [bad, -1.0] {
     expect observer.tick(Scene { targets: [], luminance }) fails :bad_luminance
   }
+
+  both = Scene { targets: [good], luminance: gray, look_at: 1, look_away: 2 }
+  expect observer.tick(both) fails :two_instructions
 
   // It carries on as if those ticks had never been tried.
   for expected in run_blank(Settings { seed: 1 }, 300) {

@@ -11,7 +11,7 @@ test "the typical settings are those that README.md gives" {
   expect (typical.reaction_delay_ms, typical.cancelable_ms, typical.committed_ms) == (80, 40, 30)
   expect (typical.jump_gain, typical.pursuit_gain, typical.drift_speed) == (0.95, 0.95, 0.5)
   expect (typical.blinks_per_minute, typical.blink_ms, typical.pupil_lag_ms) == (12.0, 150, 170)
-  expect (typical.memory_ms, typical.unseen_scatter) == (5000, 0.1)
+  expect (typical.memory_ms, typical.look_away_ms, typical.unseen_scatter) == (5000, 100, 0.1)
 }
 
 test "the median urge takes the rise time that was asked for" {
