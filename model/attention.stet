@@ -64,14 +64,14 @@ pub type Attention {
   pub readonly focus: Int? = none,
   // Where the focus was taken to be when the eye was last on it, or last aimed at it.
   focus_position: Point = zero,
-  pub readonly task: Task = Task(),
+  pub readonly task: Task,
   memory: Memory = Memory(),
   errand: Errand? = none,
 }
   claim if @focus is some(id) { @candidates.has(id) }
 
 pub fn Attention.new(settings: Settings) -> Attention {
-  Attention { rng: Source.urges.stream(settings.seed) }
+  Attention { rng: Source.urges.stream(settings.seed), task: Task(settings) }
 }
 
 // Takes in the instruction that's seen on this tick. Call it before `see`.
@@ -100,7 +100,7 @@ pub fn Attention.see(edit self, targets: [Target], settings: Settings) {
       candidate.track.see(position, settings)
       (candidate.priority, candidate.seen_at) = (target.priority, @now)
     } else {
-      @admit(target.id, position, target.priority)
+      @admit(target.id, position, target.priority, settings)
     }
   }
 
@@ -109,7 +109,7 @@ pub fn Attention.see(edit self, targets: [Target], settings: Settings) {
 }
 
 // Takes in a target that has come into view.
-fn Attention.admit(edit self, id: Int, position: Point, priority: F64) {
+fn Attention.admit(edit self, id: Int, position: Point, priority: F64, settings: Settings) {
   proved require position.is_within(90.0)
 
   (urge, eagerness) = if @task.asks_for(:at(id)) and @errand is some(errand) {
@@ -119,7 +119,7 @@ fn Attention.admit(edit self, id: Int, position: Point, priority: F64) {
   }
 
   @candidates[id] = Candidate { track: Track(position), priority, eagerness, urge, seen_at: @now }
-  @task.notice(id)
+  @task.notice(id, settings)
 }
 
 // Moves the targets that weren't seen on this tick to memory.
@@ -129,9 +129,8 @@ fn Attention.drop_unseen(edit self) {
 
     place = candidate.track.position
     @memory.keep(id, place, candidate.seen_at)
-    if id == @focus {
-      @task.lose_focus(id)
-    } else if @task.asks_for(:at(id)) {
+    @task.lose(id, was_chosen: id == @focus)
+    if @task.asks_for(:at(id)) {
       goal = Goal { target: id, reason: :remembered, aim: place }
       @errand = Errand { goal, eagerness: candidate.eagerness, urge: candidate.urge }
     }
@@ -207,7 +206,7 @@ pub fn Attention.compete(edit self, gaze: Point, settings: Settings) {
       @focus_position = candidate.track.predict(0.0, settings)
     } else if @task.asks_for(:at(id)) {
       candidate.urge += rise * candidate.eagerness
-    } else if not @task.forbids(id) {
+    } else if @task.lets_compete(id) {
       drive = if is_focus { candidate.priority } else { candidate.pull() - hold }
       candidate.urge = max(candidate.urge + speed * drive, 0.0)
     }
@@ -237,12 +236,19 @@ pub fn Attention.winner(self) -> Look? {
   if strongest >= 1.0 { winner } else { none }
 }
 
-// Notes that a jump can no longer be canceled.
-pub fn Attention.commit(edit self) { @task.finish() }
+// Notes that a goal can no longer be canceled.
+pub fn Attention.commit(edit self, goal: Goal) {
+  if goal.reason == :lapse { @task.lapse(goal.target) } else { @task.finish() }
+}
+
+pub fn Attention.start_jump(edit self, goal: Goal) {
+  @task.end_temptations()
+  @attend(goal)
+}
 
 // Makes a goal's target the focus, unless it has gone or isn't what the eye is aimed at, and starts
 // a new contest.
-pub fn Attention.attend(edit self, goal: Goal) {
+fn Attention.attend(edit self, goal: Goal) {
   @focus_position = goal.aim
   @focus = if @can_see(goal.target) and not goal.reason.is_unseen() { goal.target } else { none }
   @errand = none
@@ -255,7 +261,7 @@ pub fn Attention.attend(edit self, goal: Goal) {
 pub fn Attention.attend_in_place(edit self, goal: Goal, settings: Settings) {
   proved require goal.reason.is_unseen() or @can_see(goal.target)
 
-  @commit()
+  @commit(goal)
   if goal.reason.is_unseen() { return @attend(goal) }
 
   @attend(Goal { ..goal, aim: @candidate(goal.target).track.predict(0.0, settings) })
@@ -277,7 +283,11 @@ pub fn Attention.is_outbid(self, goal: Goal) -> Bool {
   if @task.asks_for(goal.look()) { return false }
 
   priority = @candidate(goal.target).priority
-  @candidates.any((_, rival) => rival.urge >= 1.0 and rival.priority > priority)
+  if @errand is some(errand) and errand.urge >= 1.0 and priority < 1.0 { return true }
+
+  @candidates.any((id, rival) => {
+    rival.urge >= 1.0 and (if @task.asks_for(:at(id)) { 1.0 } else { rival.priority }) > priority
+  })
 }
 
 pub fn Attention.focus_velocity(self) -> Point {
@@ -336,7 +346,9 @@ pub fn Attention.goal(
   track = @candidate(id).track
   flight = flight_seconds(from, track.predict(seconds_to_start, settings))
   aim = track.predict(seconds_to_start + flight, settings)
-  reason: Reason = if id != @focus {
+  reason: Reason = if @task.forbids(id) {
+    :lapse
+  } else if id != @focus {
     :new_target
   } else if track.is_moving() {
     :catch_up
@@ -356,7 +368,7 @@ fn Attention.candidate(self, id: Int) -> read Candidate {
 }
 
 fn Attention.two_strongest_urges(self) -> (F64, F64) {
-  var first = 0.0, second = 0.0
+  var first = @errand?.urge else 0.0, second = 0.0
   for _, candidate in @candidates {
     (first, second) = (max(first, candidate.urge), max(second, min(first, candidate.urge)))
   }

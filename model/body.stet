@@ -142,7 +142,7 @@ fn Body.decide(edit self) -> Planning {
       return :canceled(cancellation)
     }
     :committed(jump) => if @now >= jump.starts_at {
-      @attention.attend(jump.goal)
+      @attention.start_jump(jump.goal)
       @activity = :jumping(jump.launch(@gaze, @pursuit.velocity, @settings))
     }
     :jumping(flight) => if @now > flight.lands_at { @activity = :free }
@@ -196,7 +196,7 @@ fn Body.reconsider(edit self, plan: Plan) -> Cancellation? {
 // another. So attention hears of the commitment at the end of the tick before.
 fn Body.adopt(edit self, plan: Plan) {
   @activity = :planning(plan)
-  if plan.commits_at == @now + 1 { @attention.commit() }
+  if plan.commits_at == @now + 1 { @attention.commit(plan.goal) }
 }
 
 fn Body.plan(self, look: Look, commits_at: Size) -> Plan {

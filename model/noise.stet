@@ -5,7 +5,7 @@ import ./geometry { Point }
 
 // Each part of the model draws from a stream of its own, so that a change to one part's settings
 // doesn't disturb the others. A new case goes last, or old seeds would give new samples.
-pub type Source = drift | urges | landing | blinks | tracker
+pub type Source = drift | urges | landing | blinks | tracker | lapses
 
 pub fn Source.stream(self, seed: u64) -> Rng { random.stream(seed, Int(self)) }
 

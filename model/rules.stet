@@ -43,7 +43,7 @@ pub spec fn has_target_of_reason(sample: Sample) -> Bool {
     :idle | :blink_due => sample.target is none
     :fixating | :following => sample.target is not none
     :new_target | :target_moved | :correction | :catch_up => sample.target is not none
-    :remembered | :away => sample.target is not none
+    :remembered | :away | :lapse => sample.target is not none
     :coasting => true
   }
 }

@@ -30,6 +30,8 @@ pub table Reason | movement: Movement {
   remembered     | :jump
   // The eye goes to the point opposite where it last saw the target of `look_away`.
   away           | :jump
+  // The urge for a target that the instruction forbids won.
+  lapse          | :jump
 }
 
 // A jump for this reason goes to a place where there's nothing to see.

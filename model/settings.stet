@@ -55,6 +55,8 @@ pub data Settings {
   look_away_ms: Milliseconds = 100,
   // Takes the place of `jump_scatter` in a jump to a place where there's nothing to see.
   unseen_scatter: Share = 0.1,
+  // The chance that a forbidden target tempts the observer, each time that one comes into view.
+  lapse_rate: Share = 0.1,
 }
 
 // Returns the settings of a healthy adult at a 1,000 Hz video tracker. Start from these.

@@ -1,4 +1,8 @@
-// What the observer has been told to do, and how far it has got.
+// What the observer has been told to do, and how far it has got, and what tempts it to slip.
+
+import random { Rng }
+import ./noise { Source }
+import ./settings { Settings }
 
 // What an instruction can ask for, and what an urge can be for. Each holds a target's id.
 pub type Look = at(Int) | away_from(Int)
@@ -16,12 +20,16 @@ pub type Task {
   // That of the last scene that was seen.
   pub readonly instruction: Look? = none,
   progress: Progress = :due,
+  rng: Rng,
+  // The ids of the forbidden targets that compete anyway. They're all in view.
+  tempters: Set<Int> = Set(),
 }
 
-pub fn Task.new() -> Task { Task {} }
+pub fn Task.new(settings: Settings) -> Task { Task { rng: Source.lapses.stream(settings.seed) } }
 
 pub fn Task.change(edit self, instruction: Look?) {
   (@instruction, @progress) = (instruction, :due)
+  @end_temptations()
 }
 
 pub fn Task.asks_for(self, look: Look) -> Bool { @instruction == look }
@@ -29,17 +37,29 @@ pub fn Task.asks_for(self, look: Look) -> Bool { @instruction == look }
 // An instruction forbids jumps to every target, except the one that `look_at` names.
 pub fn Task.forbids(self, id: Int) -> Bool { @instruction is not none and not @asks_for(:at(id)) }
 
+pub fn Task.lets_compete(self, id: Int) -> Bool { not @forbids(id) or @tempters.has(id) }
+
 pub fn Task.is_due(self) -> Bool { @progress == :due }
 
 // Notes that a target has come into view.
-pub fn Task.notice(edit self, id: Int) {
+pub fn Task.notice(edit self, id: Int, settings: Settings) {
   if @asks_for(:at(id)) or @asks_for(:away_from(id)) { @progress = :due }
+  if @forbids(id) and @rng.float() < settings.lapse_rate { @tempters.add(id) }
 }
 
-// Notes that the chosen target has gone.
-pub fn Task.lose_focus(edit self, id: Int) {
-  if @asks_for(:at(id)) { @progress = :abandoned }
+// Notes that a target has gone.
+pub fn Task.lose(edit self, id: Int, was_chosen: Bool) {
+  if was_chosen and @asks_for(:at(id)) { @progress = :abandoned }
+  @tempters.swap_remove(id)
 }
 
 // Notes that the eye is doing as it was told.
 pub fn Task.finish(edit self) { @progress = :done }
+
+// Notes that the eye is giving in to a target, so it will have to obey again.
+pub fn Task.lapse(edit self, id: Int) {
+  if @progress == :done { @progress = :due }
+  @tempters.swap_remove(id)
+}
+
+pub fn Task.end_temptations(edit self) { @tempters.clear() }

@@ -11,11 +11,13 @@ pub const gray = 50.0
 
 // An observer who makes perfect jumps, and otherwise has no random movements.
 pub fn exact(seed: u64) -> Settings {
-  Settings { seed, jump_gain: 1.0, jump_scatter: 0.0, drift_speed: 0.0, blinks_per_minute: 0.0 }
+  Settings { ..steady(seed), jump_gain: 1.0, jump_scatter: 0.0 }
 }
 
-// A typical observer, but for having no drift and no blinks.
-pub fn steady(seed: u64) -> Settings { Settings { seed, drift_speed: 0.0, blinks_per_minute: 0.0 } }
+// A typical observer, but for having no drift, no blinks and no lapses.
+pub fn steady(seed: u64) -> Settings {
+  Settings { seed, drift_speed: 0.0, blinks_per_minute: 0.0, lapse_rate: 0.0 }
+}
 
 // The seeds that each kind of trial with an instruction is run for.
 pub const seeds = List.filled_by(500, seed => u64(seed))
@@ -44,6 +46,18 @@ pub fn look_away(id: Int, take targets: List<Target>) -> Scene {
 
 pub fn dot(id: Int, x: F64, y: F64 = 0.0, priority: F64 = 1.0) -> Target {
   Target { id, position: Point { x, y }, priority }
+}
+
+// At tick 1000 the cross goes, a dot appears, and the observer is told to look away from that.
+pub fn look_away_trial(
+  settings: Settings,
+  target: Target = dot(2, 10.0),
+  shown_for: Int = 10_000,
+) -> List<Sample> {
+  run_scenes(settings, 3001, tick => {
+    if tick < 1000 { return look_at(1, [dot(1, 0.0)]) }
+    look_away(2, if tick < 1000 + shown_for { [target] } else { [] })
+  })
 }
 
 // A run of samples that are labeled as a jump.

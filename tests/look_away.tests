@@ -5,19 +5,7 @@ import /model/sample { Sample }
 import /model/scene { Target }
 import /model/settings { Settings }
 import ./lab { cancellations, deviation, distance, dot, exact, jumps, look_at, look_away, median }
-import ./lab { only_jump, run_scenes, seeds, steady }
-
-// At tick 1000 the cross goes, a dot appears, and the observer is told to look away from that.
-pub fn look_away_trial(
-  settings: Settings,
-  target: Target = dot(2, 10.0),
-  shown_for: Int = 10_000,
-) -> List<Sample> {
-  run_scenes(settings, 3001, tick => {
-    if tick < 1000 { return look_at(1, [dot(1, 0.0)]) }
-    look_away(2, if tick < 1000 + shown_for { [target] } else { [] })
-  })
-}
+import ./lab { look_away_trial, only_jump, run_scenes, seeds, steady }
 
 test "looking away takes one jump, which comes later and has more scatter, and then the eye rests" {
   set_time_limit(120s)

@@ -12,6 +12,7 @@ test "the typical settings are those that README.md gives" {
   expect (typical.jump_gain, typical.pursuit_gain, typical.drift_speed) == (0.95, 0.95, 0.5)
   expect (typical.blinks_per_minute, typical.blink_ms, typical.pupil_lag_ms) == (12.0, 150, 170)
   expect (typical.memory_ms, typical.look_away_ms, typical.unseen_scatter) == (5000, 100, 0.1)
+  expect typical.lapse_rate == 0.1
 }
 
 test "the median urge takes the rise time that was asked for" {
