@@ -70,7 +70,7 @@ fn swirl(rate: Int) -> List<Scene> {
   })
 }
 
-fn watch(settings: Settings, scenes: [Scene]) -> List<Sample> {
+pub fn watch(settings: Settings, scenes: [Scene]) -> List<Sample> {
   run_scenes(settings, scenes.size, tick => scenes[tick])
 }
 
@@ -78,7 +78,7 @@ fn restless(seed: u64, rate: Int) -> Settings {
   Settings { seed, ticks_per_second: rate, blinks_per_minute: 60.0 }
 }
 
-fn expect_true_labels(samples: [Sample], rate: Int) {
+pub fn expect_true_labels(samples: [Sample], rate: Int) {
   var before = zero
   for stretch in samples.chunks_by(sample => sample.movement) {
     last = stretch[stretch.size - 1]
@@ -213,7 +213,7 @@ test "the same settings and scenes give the same samples" (seed: u64, drawn: Rat
   expect watch(restless(seed, rate), scenes) == watch(restless(seed, rate), scenes)
 }
 
-fn expect_sane(samples: [Sample], range: Range) {
+pub fn expect_sane(samples: [Sample], range: Range) {
   for sample in samples {
     expect sample.gaze.x.abs() <= range.horizontal and sample.gaze.y.abs() <= range.vertical
     expect 1.89 < sample.pupil_mm < 7.91
@@ -310,4 +310,20 @@ test "a session with no instruction gives the samples that it always did, to the
   expect checksum(watch(restless(1, 1000), swirl(1000))) == 0x188_9d03_a70b_b2f8
   expect checksum(watch(restless(2, 250), swirl(250))) == 0x5d6c_1bfc_c7e4_7f86
   expect checksum(watch(restless(3, 60), swirl(60))) == 0x3c4a_31eb_1e26_5c6b
+}
+
+test "the settings for instructions do nothing in a session that has none" (
+  drawn: Settings,
+  script: Script,
+) {
+  usual = restless(drawn.seed, 250)
+  changed = Settings {
+    ..usual,
+    memory_ms: drawn.memory_ms,
+    look_away_ms: drawn.look_away_ms,
+    unseen_scatter: drawn.unseen_scatter,
+    lapse_rate: drawn.lapse_rate,
+  }
+
+  expect watch(changed, play(script, 250)) == watch(usual, play(script, 250))
 }

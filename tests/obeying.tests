@@ -1,0 +1,196 @@
+// Random sessions with instructions, judged from their scenes and samples alone.
+
+import random
+import /model/geometry { Point, zero }
+import /model/sample { Reason, Sample }
+import /model/scene { Scene }
+import /model/settings { Settings }
+import ./lab { SeenJump, distance, dot, gray, jumps, look_at, look_away }
+import ./sessions { expect_sane, expect_true_labels, watch }
+
+// Three dots come, go, step and glide, and the instruction changes. Each event takes the given
+// number of ticks to come, on average. The id 3 is never shown.
+fn improvise(seed: u64, ticks: Size, pause: Int) -> List<Scene> {
+  var rng = random.new(seed), scene = Scene { targets: [], luminance: gray }, speeds = [0.0; 3]
+  List.filled_by(ticks, _ => {
+    for edit target in scene.targets { target.position.x += speeds[target.id] }
+    while rng.below(pause + 1) == 0 {
+      id = rng.below(3)
+      match rng.below(10) {
+        0..=3 => {
+          scene.targets.retain(target => target.id != id)
+          x = F64(rng.between(-2, 2)).powi(3) * 7.0
+          scene.targets.push(dot(id, x, F64(rng.below(2)) * 0.4, F64(rng.below(5)) / 4.0))
+          speeds[id] = if rng.below(4) == 0 { 0.05 } else { 0.0 }
+        }
+        4..=6 => scene.targets.retain(target => target.id != id)
+        else => {
+          (kind, named) = (rng.below(5), rng.below(4))
+          scene.look_at = if kind < 2 { named } else { none }
+          scene.look_away = if kind > 2 { named } else { none }
+        }
+      }
+    }
+
+    scene
+  })
+}
+
+// What an observer can know of one target.
+data Known {
+  place: Point = zero,
+  seen_at: Int = -1_000_000,
+  came_at: Int = -1,
+  is_in_view: Bool = false,
+}
+
+// What it can know at one tick. `told_at` is when the instruction last changed.
+data Knowledge { look_at: Int?, look_away: Int?, told_at: Int, targets: [Known; 4] }
+
+fn knowledge(scenes: [Scene], samples: [Sample], settings: Settings) -> List<Knowledge> {
+  var known = Knowledge { look_at: none, look_away: none, told_at: 0, targets: [Known {}; 4] }
+  List.filled_by(samples.size, tick => {
+    shown_at = tick - settings.ticks(settings.reaction_delay_ms)
+    if shown_at < 0 or samples[shown_at].movement == :blink { return known }
+
+    scene = scenes[shown_at]
+    if (scene.look_at, scene.look_away) != (known.look_at, known.look_away) {
+      (known.look_at, known.look_away, known.told_at) = (scene.look_at, scene.look_away, tick)
+    }
+
+    for id, edit target in known.targets {
+      shown = scene.targets.first_where(it => it.id == id and it.priority > 0.0)
+      if shown is some(it) {
+        (target.place, target.seen_at) = (it.position, tick)
+        if not target.is_in_view { target.came_at = tick }
+      }
+
+      target.is_in_view = shown is not none
+    }
+
+    known
+  })
+}
+
+// The observer has to make perfect jumps to unseen places.
+fn expect_obedience(scenes: [Scene], samples: [Sample], settings: Settings) {
+  known = knowledge(scenes, samples, settings)
+  var previous: SeenJump? = none
+  for jump in jumps(samples) {
+    // This is the last tick before the commitment point.
+    fixed_at = jump.start - settings.ticks(settings.committed_ms) - 1
+    now = known[fixed_at]
+    id = jump.target else panic("a jump names its target")
+    target = now.targets[id]
+    is_told = now.look_at is not none or now.look_away is not none
+
+    match jump.reason {
+      :remembered => expect now.look_at == id and not target.is_in_view
+      :away => expect now.look_away == id
+      :lapse => {
+        expect is_told and now.look_at != id and target.is_in_view and settings.lapse_rate > 0.0
+        expect target.came_at >= now.told_at and target.came_at > (previous?.start else -1)
+      }
+      else => expect (not is_told or now.look_at == id) and target.is_in_view
+    }
+
+    if jump.reason is :remembered | :away and jump.start + jump.ticks < samples.size {
+      expect target.is_in_view or fixed_at - target.seen_at <= settings.ticks(settings.memory_ms)
+      place = target.place.times(if jump.reason == :away { -1.0 } else { 1.0 })
+      expect distance(jump.to, Point { ..place, x: place.x.clamp(-45.0, 45.0) }) < 1e-9
+      expect samples[jump.start + jump.ticks].target is none
+
+      // It isn't a correction, unless something has happened since the last jump was fixed.
+      if previous is some(last) and last.reason != :lapse {
+        last_committed = last.start - settings.ticks(settings.committed_ms)
+        expect max(now.told_at, target.came_at) >= last_committed
+          or samples[last.start..jump.start].any(it => it.reason is :fixating | :following)
+      }
+    }
+
+    previous = jump
+  }
+
+  for sample in samples {
+    if sample.planning == :canceled(:countermanded) {
+      expect known[sample.tick].told_at == sample.tick
+    }
+  }
+}
+
+type Pause = Int where 2 <= it <= 40
+type Time = Int where 1 <= it <= 200
+
+fn volunteer(seed: u64, lapse_rate: F64) -> Settings {
+  Settings {
+    seed,
+    ticks_per_second: 100,
+    blinks_per_minute: 40.0,
+    jump_gain: 1.0,
+    memory_ms: 1000,
+    unseen_scatter: 0.0,
+    lapse_rate,
+  }
+}
+
+test "every jump obeys what the observer saw, or is a lapse" (
+  seed: u64,
+  pause: Pause,
+  times: [Time; 5],
+) {
+  scenes = improvise(seed, 3000, pause)
+  for lapse_rate in [0.0, 0.5] {
+    settings = Settings {
+      ..volunteer(seed, lapse_rate),
+      reaction_delay_ms: times[0],
+      cancelable_ms: times[1],
+      committed_ms: times[2],
+      look_away_ms: times[3],
+      memory_ms: 10 * times[4],
+    }
+
+    expect_obedience(scenes, watch(settings, scenes), settings)
+  }
+}
+
+test "a long session has every reason, and keeps the rules" {
+  settings = volunteer(1, 0.5)
+  scenes = improvise(1, 60_000, each(5, 30))
+  samples = watch(settings, scenes)
+  expect Reason.all.all(reason => samples.any(sample => sample.reason == reason))
+  expect_obedience(scenes, samples, settings)
+  expect_true_labels(samples, 100)
+}
+
+test "whatever came before, the eye ends up where the instruction says" (seed: u64, pause: Pause) {
+  past = improvise(seed, 300, pause) + List.filled(50, look_at(3, []))
+  shown = [dot(0, 12.0, priority: 0.1), dot(1, -20.0), dot(2, 30.0)]
+  settings = Settings { ..volunteer(seed, 1.0), drift_speed: 0.0 }
+  for (told, x) in [(look_at(0, shown), 12.0), (look_away(0, shown), -12.0)] {
+    samples = watch(settings, past + List.filled(300, told))
+    expect distance(samples[649].gaze, Point { x, y: 0.0 }) <= 0.5
+  }
+}
+
+test "nothing that's shown in a blink changes any sample" (seed: u64, pause: Pause) {
+  settings = volunteer(seed, 0.5)
+  scenes = improvise(seed, 2000, pause)
+  samples = watch(settings, scenes)
+  others = improvise(~seed, 2000, 2)
+  swapped = samples.map(it => if it.movement == :blink { others[it.tick] } else { scenes[it.tick] })
+  expect watch(settings, swapped) == samples
+}
+
+test "any settings give sane samples under instructions" (drawn: Settings, seed: u64) {
+  quick = Settings {
+    ..drawn,
+    reaction_delay_ms: 1,
+    urge_rise_ms: 1,
+    cancelable_ms: 1,
+    committed_ms: 1,
+  }
+
+  for settings in [drawn, quick] {
+    expect_sane(watch(settings, improvise(seed, 2000, 20)), settings.range)
+  }
+}
