@@ -27,9 +27,11 @@ pub type Observer {
 export fn Observer.new(settings: Settings) -> Observer uses nothing {
   claim never panics
   claim identical(result.body.settings, Settings { ..settings, gaze_noise: 0.0, pupil_noise: 0.0 })
-  claim result.body.now == 0
+  claim result.body.now == 0 and result.body.attention.task.instruction is none
   claim every scene in result.unseen.items() {
-    scene.targets.is_empty() and scene.luminance == settings.adapted_luminance
+    scene.targets.is_empty()
+      and scene.luminance == settings.adapted_luminance
+      and scene.instruction() is none
   }
 
   blank = Scene { targets: [], luminance: settings.adapted_luminance }
@@ -57,6 +59,7 @@ export fn Observer.tick(edit self, scene: Scene) -> Sample fails BadScene uses n
     result.tick == old @body.now and @body.now == result.tick + 1
   }
 
+  claim if succeeds { identical(result.gaze, @body.gaze) }
   claim if succeeds { rules.is_truly_labeled(result, old @body, @body) }
   claim if succeeds { rules.has_target_of_reason(result) }
   claim if succeeds {
@@ -66,6 +69,13 @@ export fn Observer.tick(edit self, scene: Scene) -> Sample fails BadScene uses n
   // A planned jump can be canceled only before its commitment point.
   claim if succeeds { rules.keeps_commitment(result, old @body, @body) }
   claim if succeeds { rules.lands_as_committed(result, @body) }
+
+  // Every jump obeys the last instruction that arrived before its commitment point, or is a lapse.
+  claim if succeeds {
+    rules.takes_instruction((old @unseen).items()[0], old @body, @body)
+  }
+
+  claim if succeeds { rules.follows_instruction(@body) }
 
   // The tracker loses the eye only in a blink.
   claim if succeeds and result.tracker is none { result.movement == :blink }

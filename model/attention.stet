@@ -70,6 +70,16 @@ pub type Attention {
 }
   claim if @focus is some(id) { @candidates.has(id) }
 
+  // A forbidden target has no urge, unless it's tempting.
+  claim every id, candidate in @candidates { @task.lets_compete(id) or candidate.urge == 0.0 }
+
+  // An errand is always what the instruction asks for.
+  claim if @errand is some(errand) {
+    @task.asks_for(errand.goal.look())
+      and errand.goal.reason.is_unseen()
+      and errand.goal.aim.is_within(90.0)
+  }
+
 pub fn Attention.new(settings: Settings) -> Attention {
   Attention { rng: Source.urges.stream(settings.seed), task: Task(settings) }
 }
@@ -89,9 +99,13 @@ pub fn Attention.instruct(edit self, instruction: Look?) {
 pub fn Attention.see(edit self, targets: [Target], settings: Settings) {
   proved require every target in targets { target.position.is_finite() }
   claim never panics except [later]
+  claim @task.instruction == old @task.instruction
+  claim if @task.is_tempted() { settings.lapse_rate > 0.0 or (old @task).is_tempted() }
 
   @now = later(@now, 1)
   for target in targets {
+    invariant if @task.is_tempted() { settings.lapse_rate > 0.0 or (old @task).is_tempted() }
+
     if target.priority == 0.0 { continue }
 
     // A target that's out of range draws the eye to the edge.
@@ -124,6 +138,8 @@ fn Attention.admit(edit self, id: Int, position: Point, priority: F64, settings:
 
 // Moves the targets that weren't seen on this tick to memory.
 fn Attention.drop_unseen(edit self) {
+  claim if @task.is_tempted() { (old @task).is_tempted() }
+
   for id, candidate in @candidates {
     if candidate.seen_at == @now { continue }
 
@@ -185,6 +201,7 @@ fn Attention.last_place(self, id: Int, settings: Settings) -> Point? {
 // Builds the urges for one tick.
 pub fn Attention.compete(edit self, gaze: Point, settings: Settings) {
   claim every id: Int { @can_see(id) == (old self).can_see(id) }
+  claim every look: Look { @can_aim(look) == (old self).can_aim(look) }
 
   // A rival only gains while it pulls harder than the focus does. So the eye leaves sooner if what
   // it was looking at has gone.
@@ -226,6 +243,7 @@ pub fn Attention.compete(edit self, gaze: Point, settings: Settings) {
 // Returns what the strongest urge is for, if that's full.
 pub fn Attention.winner(self) -> Look? {
   claim if result is some(look) { @can_aim(look) }
+  claim if result is some(:at(id)) { @task.lets_compete(id) }
 
   var winner: Look? = none, strongest = 0.0
   if @errand is some(errand) { (winner, strongest) = (errand.goal.look(), errand.urge) }
@@ -238,12 +256,12 @@ pub fn Attention.winner(self) -> Look? {
 
 // Notes that a goal can no longer be canceled.
 pub fn Attention.commit(edit self, goal: Goal) {
-  if goal.reason == :lapse { @task.lapse(goal.target) } else { @task.finish() }
+  if goal.reason == :lapse { @task.lapse() } else { @task.finish() }
 }
 
 pub fn Attention.start_jump(edit self, goal: Goal) {
-  @task.end_temptations()
   @attend(goal)
+  @task.end_temptations()
 }
 
 // Makes a goal's target the focus, unless it has gone or isn't what the eye is aimed at, and starts
@@ -252,6 +270,7 @@ fn Attention.attend(edit self, goal: Goal) {
   @focus_position = goal.aim
   @focus = if @can_see(goal.target) and not goal.reason.is_unseen() { goal.target } else { none }
   @errand = none
+  @task.end_temptation(goal.target)
   for _, edit candidate in @candidates {
     (candidate.urge, candidate.eagerness) = (0.0, draw_eagerness(edit @rng))
   }
@@ -340,7 +359,9 @@ pub fn Attention.goal(
   claim never panics
   claim result.look() == look and settings.range.has(result.aim)
 
-  if @errand is some(errand) and errand.goal.look() == look { return errand.goal }
+  if @errand is some(errand) and errand.goal.look() == look {
+    return Goal { ..errand.goal, aim: settings.range.nearest(errand.goal.aim) }
+  }
 
   :at(id) = look else panic("only an errand looks away")
   track = @candidate(id).track

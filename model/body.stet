@@ -32,11 +32,11 @@ pub type Body {
   pub readonly now: Size = 0,
   pub readonly gaze: Point = zero,
   pub readonly activity: Activity = :free,
-  attention: Attention,
+  pub readonly attention: Attention,
   landing_rng: Rng,
   pub readonly pursuit: Pursuit = Pursuit(),
   pub readonly drift: Drift,
-  lids: Lids,
+  pub readonly lids: Lids,
   pupil: Pupil,
 }
   // Gaze stays within the eye's range.
@@ -44,6 +44,14 @@ pub type Body {
 
   // Pursuit is never faster than its gain allows.
   claim @pursuit.is_within_gain(@settings)
+
+  // Nothing tempts an observer who never lapses.
+  claim @settings.lapse_rate > 0.0 or not @attention.task.is_tempted()
+
+  // A plan obeys the instruction that it was aimed under, or is labeled as a lapse.
+  claim if @activity is :planning(plan) {
+    rules.obeys_or_lapses(plan.goal, plan.instruction, @settings)
+  }
 
   // No stage of a jump is overdue, and it will land within the range.
   claim match @activity {
@@ -77,6 +85,7 @@ pub fn Body.step(edit self, seen: Scene) -> Sample {
   claim rules.is_truly_labeled(result, old self, self) and rules.has_target_of_reason(result)
   claim rules.has_speed_of_label(result.movement, old @gaze, result.gaze, @settings)
   claim rules.keeps_commitment(result, old self, self) and rules.lands_as_committed(result, self)
+  claim rules.takes_instruction(seen, old self, self) and rules.follows_instruction(self)
   claim result.tracker is none
 
   luminance = @perceive(seen)
@@ -114,6 +123,7 @@ pub fn Body.after(self, seen: Scene) -> (Body, Sample) {
 fn Body.perceive(edit self, scene: Scene) -> F64? {
   proved require scene.is_valid()
   claim never panics except [later]
+  claim rules.takes_instruction(scene, old self, self)
 
   if @lids.hid_scene(@activity is :blinking(_)) {
     @attention.miss(@settings)
@@ -128,6 +138,8 @@ fn Body.perceive(edit self, scene: Scene) -> F64? {
 // Sets the activity for this tick.
 fn Body.decide(edit self) -> Planning {
   claim never panics except [later]
+  claim @attention.task.instruction == old @attention.task.instruction
+  claim rules.follows_instruction(self)
 
   match @activity {
     :free => if @lids.blink(@now, @settings) is some(blink) {
@@ -149,6 +161,10 @@ fn Body.decide(edit self) -> Planning {
     :blinking(blink) => if @now > blink.ends_at { @activity = :free }
   }
 
+  // The scene that arrives at the commitment point is too late for this jump, and may call for
+  // another. So attention hears of the commitment before it sees that scene.
+  if @activity is :planning(plan) and plan.commits_at == @now + 1 { @attention.commit(plan.goal) }
+
   match @activity {
     :planning(_) => :cancelable
     :committed(_) => :committed
@@ -162,7 +178,7 @@ fn Body.choose(edit self) {
   look = @attention.winner() else return
   plan = @plan(look, later(@now, @settings.ticks(@settings.cancelable_ms)))
   if @attention.needs(plan, @gaze, @settings) {
-    @adopt(plan)
+    @activity = :planning(plan)
   } else {
     @attention.attend_in_place(plan.goal, @settings)
   }
@@ -171,6 +187,7 @@ fn Body.choose(edit self) {
 // Re-aims a plan that hasn't reached its commitment point, or says why it has to be canceled.
 fn Body.reconsider(edit self, plan: Plan) -> Cancellation? {
   proved require @now < plan.commits_at
+  proved require rules.obeys_or_lapses(plan.goal, plan.instruction, @settings)
 
   look = plan.goal.look()
   if @attention.countermands(plan) { return :countermanded }
@@ -188,15 +205,8 @@ fn Body.reconsider(edit self, plan: Plan) -> Cancellation? {
     return :outbid
   }
 
-  @adopt(reaimed)
+  @activity = :planning(reaimed)
   none
-}
-
-// The scene that arrives at the commitment point is too late for the jump, and may call for
-// another. So attention hears of the commitment at the end of the tick before.
-fn Body.adopt(edit self, plan: Plan) {
-  @activity = :planning(plan)
-  if plan.commits_at == @now + 1 { @attention.commit(plan.goal) }
 }
 
 fn Body.plan(self, look: Look, commits_at: Size) -> Plan {
@@ -215,6 +225,7 @@ fn Body.move(edit self) -> Motion {
   claim never panics
   claim result.to.is_within(1e40)  // This is only to rule out NaN.
   claim rules.has_speed_of_label(result.reason.movement, @gaze, result.to, @settings)
+  claim if result.reason is :fixating | :following { result.target is not none }
 
   target_velocity = @attention.focus_velocity()
   if edit @activity is :jumping(flight) {

@@ -34,7 +34,14 @@ pub fn Lids.new(settings: Settings) -> Lids {
 
 // Call this once a tick. It returns whether a blink hid the scene from one reaction delay ago.
 pub fn Lids.hid_scene(edit self, were_shut_last_tick: Bool) -> Bool {
+  claim result == (old self).hides_next_scene(were_shut_last_tick)
+
   @were_shut.pass(were_shut_last_tick)
+}
+
+// Returns what `hid_scene` is about to.
+pub spec fn Lids.hides_next_scene(self, were_shut_last_tick: Bool) -> Bool {
+  @were_shut.items().first() else were_shut_last_tick
 }
 
 // Starts a blink if one is due, or overdue.

@@ -3,9 +3,11 @@
 
 import ./body { Body }
 import ./geometry { Point, Range }
-import ./jump { Flight }
+import ./jump { Flight, Goal }
 import ./sample { Movement, Sample }
+import ./scene { Scene }
 import ./settings { Settings }
+import ./task { Look }
 
 // The label names the movement that took the eye to its new place, and the reason is one of that
 // label's.
@@ -119,4 +121,36 @@ pub spec fn lands_as_committed(sample: Sample, after: Body) -> Bool {
   } else {
     true
   }
+}
+
+// A jump is labeled `lapse` exactly if it disobeys, and at a `lapse_rate` of 0 none does.
+pub spec fn obeys_or_lapses(goal: Goal, instruction: Look?, settings: Settings) -> Bool {
+  obeys = match instruction {
+    none => goal.reason is not :remembered | :away
+    some(:at(id)) => goal.target == id and goal.reason != :away
+    some(:away_from(id)) => goal.target == id and goal.reason == :away
+  }
+
+  if goal.reason == :lapse { not obeys and settings.lapse_rate > 0.0 } else { obeys }
+}
+
+// The observer's instruction is that of the scene that has just arrived, unless a blink hid it.
+pub spec fn takes_instruction(arrived: Scene, before: Body, after: Body) -> Bool {
+  instruction = after.attention.task.instruction
+  if before.lids.hides_next_scene(before.activity is :blinking(_)) {
+    return instruction == before.attention.task.instruction
+  }
+
+  match instruction {
+    none => arrived.look_at is none and arrived.look_away is none
+    some(:at(id)) => arrived.look_at == id
+    some(:away_from(id)) => arrived.look_away == id
+  }
+}
+
+// A plan is judged by that instruction on every tick, up to the last before its commitment point.
+// From there `keeps_commitment` and `is_truly_labeled` carry its target and reason to the samples.
+pub spec fn follows_instruction(body: Body) -> Bool {
+  :planning(plan) = body.activity else return true
+  obeys_or_lapses(plan.goal, body.attention.task.instruction, body.settings)
 }

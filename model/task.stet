@@ -1,4 +1,4 @@
-// What the observer has been told to do, and how far it has got, and what tempts it to slip.
+// What the observer has been told to do, how far it has got, and what tempts it to slip.
 
 import random { Rng }
 import ./noise { Source }
@@ -39,6 +39,8 @@ pub fn Task.forbids(self, id: Int) -> Bool { @instruction is not none and not @a
 
 pub fn Task.lets_compete(self, id: Int) -> Bool { not @forbids(id) or @tempters.has(id) }
 
+pub spec fn Task.is_tempted(self) -> Bool { not @tempters.is_empty() }
+
 pub fn Task.is_due(self) -> Bool { @progress == :due }
 
 // Notes that a target has come into view.
@@ -50,16 +52,17 @@ pub fn Task.notice(edit self, id: Int, settings: Settings) {
 // Notes that a target has gone.
 pub fn Task.lose(edit self, id: Int, was_chosen: Bool) {
   if was_chosen and @asks_for(:at(id)) { @progress = :abandoned }
-  @tempters.swap_remove(id)
+  @end_temptation(id)
 }
 
 // Notes that the eye is doing as it was told.
 pub fn Task.finish(edit self) { @progress = :done }
 
 // Notes that the eye is giving in to a target, so it will have to obey again.
-pub fn Task.lapse(edit self, id: Int) {
+pub fn Task.lapse(edit self) {
   if @progress == :done { @progress = :due }
-  @tempters.swap_remove(id)
 }
+
+pub fn Task.end_temptation(edit self, id: Int) { @tempters.swap_remove(id) }
 
 pub fn Task.end_temptations(edit self) { @tempters.clear() }
