@@ -45,6 +45,11 @@ static void bad_scenes_are_refused(void) {
   EXPECT(result.failed.kind == eye_BadScene_bad_position && result.failed.bad_position == 1);
 
   targets[1].position.x = 5;
+  eye_Scene both = scene;
+  both.look_at.is_some = both.look_away.is_some = true;
+  result = eye_Observer_tick(&observer, &both);
+  EXPECT(result.kind == eye_SampleOrBadScene_failed && result.failed.kind == eye_BadScene_two_instructions);
+
   result = eye_Observer_tick(&observer, &scene);
   EXPECT(result.kind == eye_SampleOrBadScene_ok && result.ok.tick == 0);
   eye_drop_Observer(&observer);
@@ -85,10 +90,67 @@ static void running_out_of_memory_can_be_survived(void) {
   EXPECT(strstr(eye_stopped(), "Memory"));
 }
 
+enum { CROSS = 1, DOT = 2 };
+
+static eye_IntOrNone id(int64_t value) { return (eye_IntOrNone){.is_some = true, .value = value}; }
+
+// These are the two trials in README.md. Returns the last sample of the last jump.
+static eye_Sample run_trial(bool is_memory_trial) {
+  eye_Settings settings = eye_Settings_typical(1);
+  settings.blinks_per_minute = settings.lapse_rate = 0;
+  eye_Observer observer;
+  eye_Observer_new(&settings, &observer);
+  eye_Target shown[] = {{.id = CROSS, .priority = 1}, {.id = DOT, .position = {8, 6}, .priority = 1}};
+  eye_Sample landing = {0};
+  for (int tick = 0; tick < 3000; tick++) {
+    eye_Scene scene = {.targets = {.data = shown, .size = 1}, .luminance = 50};
+    if (is_memory_trial) {
+      if (tick >= 500 && tick < 550) scene.targets.size = 2;
+      scene.look_at = id(tick < 2000 ? CROSS : DOT);
+    } else if (tick < 1000) {
+      scene.look_at = id(CROSS);
+    } else {
+      scene.targets.data = &shown[1];
+      scene.look_away = id(DOT);
+    }
+
+    eye_SampleOrBadScene result = eye_Observer_tick(&observer, &scene);
+    EXPECT(result.kind == eye_SampleOrBadScene_ok);
+    if (result.ok.movement == eye_Movement_jump) landing = result.ok;
+  }
+  eye_drop_Observer(&observer);
+  return landing;
+}
+
+static void instructions_arrive(void) {
+  eye_Sample remembered = run_trial(true), away = run_trial(false);
+  EXPECT(remembered.reason == eye_Reason_remembered && remembered.target.value == DOT);
+  EXPECT(hypot(remembered.gaze.x - 8, remembered.gaze.y - 6) < 4);
+  EXPECT(away.reason == eye_Reason_away && away.target.value == DOT);
+  EXPECT(hypot(away.gaze.x + 8, away.gaze.y + 6) < 4);
+}
+
+// Every tick has a new target that tempts the observer. To keep them all would take over 60 MB.
+static void a_long_session_stays_within_its_memory(void) {
+  eye_Settings settings = eye_Settings_typical(1);
+  settings.lapse_rate = 1;
+  static eye_Heap heap = {.limit = 4 << 20};
+  eye_Observer observer;
+  EXPECT(eye_TRY(&heap, eye_Observer_new(&settings, &observer)) == eye_RETURNED);
+  for (volatile int tick = 0; tick < 2000000; tick++) {
+    eye_Target target = {.id = tick, .priority = 1};
+    eye_Scene scene = {.targets = {.data = &target, .size = 1}, .luminance = 50, .look_at = id(-1)};
+    EXPECT(eye_TRY(&heap, eye_Observer_tick(&observer, &scene)) == eye_RETURNED);
+  }
+  EXPECT(eye_TRY(&heap, eye_drop_Observer(&observer)) == eye_RETURNED);
+}
+
 int main(void) {
   samples_arrive();
   bad_settings_are_refused();
   bad_scenes_are_refused();
   a_scene_can_be_overwritten();
   running_out_of_memory_can_be_survived();
+  instructions_arrive();
+  a_long_session_stays_within_its_memory();
 }
