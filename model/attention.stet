@@ -118,7 +118,7 @@ pub fn Attention.see(edit self, targets: [Target], settings: Settings) {
     }
   }
 
-  @drop_unseen()
+  @drop_unseen(settings)
   @recall(settings)
 }
 
@@ -137,7 +137,7 @@ fn Attention.admit(edit self, id: Int, position: Point, priority: F64, settings:
 }
 
 // Moves the targets that weren't seen on this tick to memory.
-fn Attention.drop_unseen(edit self) {
+fn Attention.drop_unseen(edit self, settings: Settings) {
   claim if @task.is_tempted() { (old @task).is_tempted() }
 
   for id, candidate in @candidates {
@@ -145,6 +145,7 @@ fn Attention.drop_unseen(edit self) {
 
     place = candidate.track.position
     @memory.keep(id, place, candidate.seen_at)
+    @memory.tidy(@now, settings)
     @task.lose(id, was_chosen: id == @focus)
     if @task.asks_for(:at(id)) {
       goal = Goal { target: id, reason: :remembered, aim: place }
@@ -165,7 +166,6 @@ pub fn Attention.miss(edit self, settings: Settings) {
 
 // Starts, re-aims or ends the errand, by what's known after this tick's scene.
 fn Attention.recall(edit self, settings: Settings) {
-  @memory.tidy(@now, settings)
   goal = @errand_goal(settings) else {
     @errand = none
     return

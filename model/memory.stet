@@ -3,6 +3,9 @@
 import ./geometry { Point }
 import ./settings { Settings }
 
+// This many is enough to keep the forgotten sightings to fewer than those that are remembered.
+const tidied_at_once = 4
+
 type Sighting { place: Point, tick: Size }
   claim @place.is_within(90.0)
 
@@ -10,7 +13,11 @@ fn Sighting.is_remembered(self, now: Size, settings: Settings) -> Bool {
   now - @tick <= settings.ticks(settings.memory_ms)
 }
 
-pub type Memory { sightings: Map<Int, Sighting> = Map() }
+pub type Memory {
+  sightings: Map<Int, Sighting> = Map(),
+  // The position of the next sighting that `tidy` will look at.
+  next: Size = 0,
+}
 
 pub fn Memory.new() -> Memory { Memory {} }
 
@@ -27,10 +34,17 @@ pub fn Memory.place(self, id: Int, now: Size, settings: Settings) -> Point? {
   if sighting.is_remembered(now, settings) { sighting.place } else { none }
 }
 
-// Call this once a tick. It makes room only once in each `memory_ms`, since that visits every
-// sighting. So none is stored for more than twice that time.
+// Looks at a few sightings in turn, and drops any that are forgotten. Call this for each one that's
+// kept. To look at them all on one tick would stall a caller whose display uses up many ids.
 pub fn Memory.tidy(edit self, now: Size, settings: Settings) {
-  if now % settings.ticks(settings.memory_ms) == 0 {
-    @sightings.retain((_, sighting) => sighting.is_remembered(now, settings))
+  for _ in 0..tidied_at_once {
+    if @next >= @sightings.size {
+      @next = 0
+    } else if @sightings.value_at(@next).is_remembered(now, settings) {
+      @next += 1
+    } else {
+      id = @sightings.key_at(@next)
+      @sightings.swap_remove(id)
+    }
   }
 }
