@@ -42,7 +42,8 @@ out/eye.h describes every setting, field and reason.
   at 60 to 240 frames and 60 to 2,000 ticks, with 35 pixels a degree or with no rounding. The labels
   and the true gaze are still right.
 - **Give each target a priority above 0,** and up to 1. One at 0 is ignored. The eye takes turns among
-  targets of similar priority, so to have it stay on one, give the others less than 0.3 of that one's.
+  targets of similar priority, so to have it stay on one, give the others less than 0.3 of that one's,
+  or give an instruction.
 - **A bad scene is refused,** and the observer carries on unharmed. A setting that's out of range
   aborts the program, unless you call `eye_TRY(NULL, eye_Observer_new(…))`.
 - **Use an observer from one thread at a time.**
@@ -55,15 +56,52 @@ out/experiment 7 --csv > out/samples.csv    # every sample, for seed 7
 ```
 A tick took about 0.3 µs with 4 targets and 25 µs with 1,000. The observer keeps each scene for the
 reaction delay, at 32 bytes a target, which is 2.5 MB for 1,000 targets at the typical settings.
+It also takes about 65 bytes for each id that has gone within `memory_ms`, so 1,000 new ids on every
+tick take over 300 MB, and more than double a tick's time. A longer session takes no more.
 Running out of memory aborts the program, unless you make every call as `eye_TRY(&heap, …)`, and then
 only the observer is lost. hosts/c/checks.c shows how.
+
+## Giving instructions
+A scene may carry one instruction, `look_at` or `look_away`, with a target's id. Repeat it in every
+scene for as long as it applies. Left unset there's none, and a scene with both is refused.
+
+For a **memory trial,** put this in first.c's loop, in place of `dot` and `scene`, and run it for 3,000
+ticks. A dot flashes beside the cross, and the cue to look at where it was comes later.
+```c
+enum { CROSS = 1, DOT = 2 };
+eye_Target shown[] = {{.id = CROSS, .priority = 1}, {.id = DOT, .position = {8, 6}, .priority = 1}};
+eye_Scene scene = {.targets = {.data = shown, .size = 1}, .luminance = 50};
+
+if (tick >= 500 && tick < 550) scene.targets.size = 2;
+scene.look_at = (eye_IntOrNone){.is_some = true, .value = tick < 2000 ? CROSS : DOT};
+```
+For a **look-away trial,** use this in place of the last two lines. The dot replaces the cross.
+```c
+if (tick < 1000) {
+  scene.look_at = (eye_IntOrNone){.is_some = true, .value = CROSS};
+} else {
+  scene.targets.data = &shown[1];
+  scene.look_away = (eye_IntOrNone){.is_some = true, .value = DOT};
+}
+```
+The right answer is a jump whose `reason` is `remembered` in the first, and `away` in the second. A
+mistake has the reason `lapse`, so you can check your scoring against that. Set `lapse_rate` to 0 for
+an observer who makes none. For a stop trial, change the instruction back: a plan that hasn't reached
+its commitment point when that arrives is canceled as `countermanded`.
+
+**An id that's reused within `memory_ms` is still remembered.** If an instruction names it before it's
+shown again, the eye acts on its place in the last trial. So give each trial's targets new ids.
 
 ## The observer
 | Part | With the typical settings |
 |-|-|
-| Seeing | Every scene arrives 80 ms late. What's shown during a blink is never seen. |
+| Seeing | Every scene arrives 80 ms late, with its instruction. What's shown during a blink is never seen. |
 | Urges | Each target builds an urge, at a random speed that grows with its priority. Urges slow each other, and the target that's being looked at holds them back until it gets boring. |
 | Jumps | A full urge becomes a plan. For 40 ms that can be re-aimed or canceled, and 30 ms after that commitment point the eye moves, about 200 ms after a target appears. A jump takes 21 ms plus 2.2 ms a degree, and tends to fall 5% short. |
+| Look at | Only the named target builds an urge, as if its priority were 1 and nothing held it back. If it's out of view, the eye goes to where it last saw it, within 5 s. It doesn't go back for one that went while it was chosen. |
+| Look away | The eye goes to the point opposite where it last saw the named target, and that urge starts 100 ms later. |
+| Unseen places | A `remembered` or `away` jump has a scatter of 10% of its size, in place of 3%. The eye then rests as `idle`, and makes no correction until the instruction changes, the named target comes into view anew, or it lapses. |
+| Lapses | Each time that a forbidden target comes into view, it has a 10% chance to tempt the observer. It then competes as usual, until it's chosen, any jump starts or the instruction changes. After a lapse the eye obeys again. |
 | Pursuit | The eye follows the chosen target at 95% of its speed, and jumps to catch up. Pursuit carries on through a jump, whose path may curve: the eye leaves at the velocity that it had, and lands at the one that it goes on with. A jump from rest to a still target is straight. |
 | Drift | A smooth random walk at 0.5° a second. |
 | Blinks | About 12 a minute, of 150 ms. The tracker shows a false downward swing, drops out, and swings back. |
@@ -91,14 +129,19 @@ These hold for all settings and scenes (eye.stet, model/rules.stet and proved.st
 - **A jump can be canceled only before its commitment point.** From there it starts on time, and lands
   on the spot that was fixed then, whatever is shown. No jump starts without a commitment, and no blink
   interrupts one. Which plans get canceled, and where they aim, are only tested.
+- **Every jump obeys the last instruction that arrived before its commitment point, or is labeled
+  `lapse`.** No jump that obeys is labeled so, and at a `lapse_rate` of 0 none is. To obey, a jump names
+  the instruction's target, and is `away` exactly if that's `look_away`. With no instruction, it's
+  neither `away` nor `remembered`. That an instruction draws a jump at all, where that lands, how often
+  the observer lapses, and which instructions a blink hides are only tested.
 - **True gaze stays within the range** that you set. The tracker's noise may fall outside it.
 - **The tracker drops out only in a blink.** That every blink has a dropout is only tested.
 - **The tracker's noise never changes the truth.** Change `gaze_noise` or `pupil_noise`, and a session's
   samples differ only in `tracker`. The size of the noise is only tested.
 - **A session can be replayed.** With one build of the library, the same settings and scenes give the
   same samples, to the last bit. That another seed gives other samples is only tested.
-- **A scene is refused exactly when** it has a number that's out of range or not finite, or a repeated
-  id, and the observer is then unchanged. Which fault is reported is only tested.
+- **A scene is refused exactly when** it has a number that's out of range or not finite, a repeated
+  id or two instructions, and the observer is then unchanged. Which fault is reported is only tested.
 - **A tick always returns, and never panics,** unless a count of ticks passes 2^56, which takes over
   200,000 years. Nor does making an observer panic, if its settings are in range. This doesn't cover
   running out of memory, or a bad pointer from C.
@@ -107,9 +150,11 @@ The proofs take Stet's own libraries on trust, and can't see into `exp` or its n
 model limits what those two return, and tests show that the limits leave ordinary values alone.
 
 **Also only tested:** the urges, how targets' velocities are measured and predicted, the pupil, the
-timing of blinks and what they hide, the velocity at a jump's ends, and the C callers. Generated
-sessions judge the labels from the samples alone, at 10 to 10,000 Hz, with targets that move in any
-direction, and compare the pupil with a plain model. The tests are in tests/ and model/, and
+timing of blinks and what they hide, the velocity at a jump's ends, what's remembered and the room
+that it takes, that a session with no instruction has the samples that it always had, and the C
+callers. Generated sessions judge the labels from the samples alone, at 10 to 10,000 Hz, with targets
+that move in any direction, compare the pupil with a plain model, and check each jump against the
+targets and instructions that the observer could have seen. The tests are in tests/ and model/, and
 test/hosts.sh runs the C programs.
 
 **Checked at run time:** the settings' ranges, when an observer is made.
