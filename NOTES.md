@@ -50,7 +50,8 @@
   stop or go, the eye lands at rest, and any curve that the path has taken by then stays.
 - A plan is canceled if its target goes, no longer needs a jump, or is outbid by a full urge for
   a target of higher priority. If its target only moves, it's re-aimed. A plan that an instruction
-  asks for counts as having a priority of 1, and lasts as long as its target is remembered.
+  asks for counts as having a priority of 1, and outlasts its target, unless that goes while `look_at`
+  has it chosen.
 - A jump to a chosen target that's at rest is `target_moved` if that has moved at all since the eye was
   last on it or aimed at it, and otherwise a `correction`.
 - A target counts as moving from its third change of position, and as stopped after 50 ms without one.
