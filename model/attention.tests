@@ -93,3 +93,16 @@ test "of two full urges, the stronger wins, whichever was seen first" {
   attention.give_up(1)
   expect attention.winner() == :at(2)
 }
+
+test "the urge to look away slows a tempting target, as any rival's does" {
+  settings = Settings { seed: 1, look_away_ms: 1, lapse_rate: 1.0 }
+  urges = [Look.away_from(1), Look.at(9)].map(instruction => {
+    var attention = Attention(settings)
+    attention.instruct(instruction)
+    attention.see([dot(1, 10.0)], settings)
+    for _ in 0..30 { attention.compete(zero, settings) }
+    attention.candidate(1).urge
+  })
+
+  expect 0.0 < urges[0] < 0.95 * urges[1]
+}

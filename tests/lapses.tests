@@ -178,3 +178,15 @@ test "an eye that slips into pursuing a forbidden target obeys again" {
   expect samples.any(sample => sample.reason == :following) and not reasons(samples).has(:lapse)
   expect samples[2999].reason == :idle
 }
+
+test "a temptation goes with its target, which has a new chance when it comes back" {
+  lapses = seeds.count(seed => {
+    samples = run_scenes(Settings { ..weak, seed, lapse_rate: 0.5 }, 500, tick => {
+      look_at(9, if tick == 1 { [] } else { [lure] })
+    })
+
+    reasons(samples).has(:lapse)
+  })
+
+  expect 210 <= lapses <= 290
+}

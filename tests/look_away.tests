@@ -133,3 +133,15 @@ test "being told to look away countermands a plan to look at the same target" {
   expect samples[planned].planning == :canceled(:countermanded)
   expect only_jump(samples).reason == :away
 }
+
+test "an urge for a remembered place gives no head start to looking away from it" {
+  samples = run_scenes(short, 1000, tick => {
+    if tick < 20 {
+      look_at(1, if tick == 0 { [dot(1, 10.0)] } else { [] })
+    } else {
+      look_away(1, [])
+    }
+  })
+
+  expect only_jump(samples).reason == :away and only_jump(samples).start >= 20 + 250
+}

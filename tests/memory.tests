@@ -145,3 +145,23 @@ test "a plan for a remembered place is countermanded when there's no instruction
 
   expect cancellations(samples) == [:countermanded] and jumps(samples).is_empty()
 }
+
+// The eye pursues one dot, until it's told at tick 1000 to look at where another flashed.
+fn interrupt_pursuit(flash_x: F64) -> List<Sample> {
+  run_scenes(Settings { ..exact(1), urge_rise_ms: 1 }, 1500, tick => {
+    glider = dot(1, F64(tick) / 50.0)
+    look_at(
+      if tick < 1000 { 1 } else { 2 },
+      if tick == 0 { [glider, dot(2, flash_x)] } else { [glider] },
+    )
+  })
+}
+
+test "no jump is made to a remembered place that the eye is passing" {
+  // This is the last sample before the instruction arrives.
+  passing = interrupt_pursuit(0.0)[1079]
+  expect passing.reason == :following and passing.planning == :no_plan
+
+  samples = interrupt_pursuit(passing.gaze.x)
+  expect jumps(samples[1080..]).is_empty() and samples[1499].reason == :idle
+}
