@@ -1,12 +1,9 @@
 # Notes
 
 ## Open questions about the spec
-- **Does a forbidden target that's already in view tempt the observer when an instruction arrives?**
-  As built it doesn't. It has to come into view on the instruction's first tick or later.
-- **After a lapse, does the eye go back for a `look_at` target that went while it was chosen?** As
-  built it doesn't, until the instruction changes or that target comes into view again.
-- **Does the urge to look away wait for `look_away_ms` again after a lapse?** As built it does. It
-  always starts that long after the urge for `look_at` would have.
+- **If a target appears during a blink, and `lapse_rate` is changed before that ends, which rate
+  counts?** As built it's the rate when the target came onto the display, and not when the eye opened.
+  That's the only use that's made of a scene that a blink hid.
 
 ## Rules that must always hold
 1. Every sample has exactly one true movement label, and it says what really moved the eye.
@@ -15,17 +12,22 @@
    lands on the spot that was fixed then.
 4. Gaze stays within the eye's range, all the way through a jump too.
 5. The tracker loses the eye only in a blink, and its noise never changes the true gaze.
-6. The same settings and scenes give the same samples, so a bug in an experiment can be replayed.
-7. A tick that's refused changes nothing.
-8. No scene can make a tick end the caller's program, as long as there's memory to hold it.
+6. The same settings, scenes and changes of `lapse_rate` give the same samples, so a bug in an
+   experiment can be replayed.
+7. A tick or a `lapse_rate` that's refused changes nothing.
+8. No scene can make a tick end the caller's program, as long as there's memory to hold it. Nor can
+   any number that a running observer is given as its `lapse_rate`.
 9. Only light that the eye saw moves the pupil.
 10. A jump's path has no effect on any label, or on true gaze outside jumps.
 11. Every jump obeys the last instruction that arrived before its commitment point, or is labeled
-    `lapse`. No jump that obeys is labeled so, and at a `lapse_rate` of 0 none is.
+    `lapse`. No jump that obeys is labeled so, and nor is any to a target that came into view at a
+    `lapse_rate` of 0.
 12. The eye acts only on targets and instructions that it saw.
 13. A session with no instruction gives the samples that it gave before there were instructions, to
     the last bit, whatever `memory_ms`, `look_away_ms`, `unseen_scatter` and `lapse_rate` are.
 14. Remembering doesn't make a long session grow without limit.
+15. A session that never changes `lapse_rate` gives the samples that it gave before that could be
+    changed, to the last bit. Setting the rate that the observer already has isn't a change.
 
 ## Other rules that a user would notice
 - A tick is a tracker's sample, and not a display's frame: one tick in, one sample out.
@@ -35,7 +37,8 @@
 - The eye's range is a rectangle around straight ahead.
 - A committed jump is made and labeled, even if the eye has reached its landing by itself.
 - Uneven hops may shift pursuit's gain, and README.md gives the limit.
-- A bad setting or a lack of memory aborts the caller outside `eye_TRY`, and README.md says so.
+- A bad setting for a new observer, or a lack of memory, aborts the caller outside `eye_TRY`, and
+  README.md says so.
 - An observer starts out looking straight ahead, as if at a blank display of `adapted_luminance`.
 - Times in the settings are rounded up to whole ticks, and each is at least one tick.
 - A target is known by its id. One that's missing for even a tick is a new target when it comes back.
@@ -76,3 +79,11 @@
   eye may then correct that jump.
 - A tempting target has to stay in view until the jump to it is committed, even if `look_away` names it.
 - Choosing a tempting target that needs no jump is a lapse too, though no sample is labeled so.
+- A forbidden target that's already in view when an instruction arrives doesn't tempt. It has to come
+  into view on the instruction's first tick or later.
+- After a lapse, the eye doesn't go back for a `look_at` target that went while it was chosen, until
+  the instruction changes or that target comes into view again.
+- After a lapse, the urge to look away waits for `look_away_ms` again. It always starts that long after
+  the urge for `look_at` would have.
+- A target tempts at the `lapse_rate` of the tick on which it came onto the display. So raising the
+  rate gives it no second chance, and lowering the rate, even to 0, doesn't take its chance away.
