@@ -6,7 +6,7 @@ import /model/sample { Reason, Sample }
 import /model/scene { Scene }
 import /model/settings { Settings }
 import ./lab { SeenJump, distance, dot, gray, jumps, look_at, look_away }
-import ./sessions { expect_sane, expect_true_labels, watch }
+import ./sessions { checksum, expect_sane, expect_true_labels, watch }
 
 // Three dots come, go, step and glide, and the instruction changes. Each event takes the given
 // number of ticks to come, on average. The id 3 is never shown.
@@ -193,4 +193,11 @@ test "any settings give sane samples under instructions" (drawn: Settings, seed:
   for settings in [drawn, quick] {
     expect_sane(watch(settings, improvise(seed, 2000, 20)), settings.range)
   }
+}
+
+// These were recorded before the lapse rate could be changed. A new version of the toolchain may
+// change the last digits of a sample, and only then should they be recorded again.
+test "a session at one lapse rate gives the samples that it always did, to the last bit" {
+  sums = [0.0, 0.3, 1.0].map(rate => checksum(watch(volunteer(1, rate), improvise(1, 10_000, 10))))
+  expect sums == [0x62f9_00f7_387b_4da2, 0xc617_b6da_94b4_384e, 0x1a80_3ad8_8ca2_851d]
 }

@@ -295,7 +295,7 @@ test "the labels, and gaze outside jumps, don't depend on the path that a jump t
 }
 
 // Depends on every bit of every sample, since a float is printed with all the digits that it needs.
-fn checksum(samples: [Sample]) -> u64 {
+pub fn checksum(samples: [Sample]) -> u64 {
   var sum: u64 = 0
   for sample in samples {
     for byte in "{sample}".bytes { sum = sum *% 1_000_003 +% u64(byte) }
