@@ -8,7 +8,7 @@ import ./memory { Memory }
 import ./noise { Source, normal }
 import ./sample { Reason }
 import ./scene { Target }
-import ./settings { Settings, later }
+import ./settings { Settings, Share, later }
 import ./task { Look, Task }
 import ./track { Track }
 
@@ -96,16 +96,13 @@ pub fn Attention.instruct(edit self, instruction: Look?) {
 }
 
 // Takes in the targets that are seen on this tick, and keeps only the places of any others.
-pub fn Attention.see(edit self, targets: [Target], settings: Settings) {
+pub fn Attention.see(edit self, targets: [Target], lapse_rate: Share, settings: Settings) {
   proved require every target in targets { target.position.is_finite() }
   claim never panics except [later]
   claim @task.instruction == old @task.instruction
-  claim if @task.is_tempted() { settings.lapse_rate > 0.0 or (old @task).is_tempted() }
 
   @now = later(@now, 1)
   for target in targets {
-    invariant if @task.is_tempted() { settings.lapse_rate > 0.0 or (old @task).is_tempted() }
-
     if target.priority == 0.0 { continue }
 
     // A target that's out of range draws the eye to the edge.
@@ -114,7 +111,7 @@ pub fn Attention.see(edit self, targets: [Target], settings: Settings) {
       candidate.track.see(position, settings)
       (candidate.priority, candidate.seen_at) = (target.priority, @now)
     } else {
-      @admit(target.id, position, target.priority, settings)
+      @admit(target.id, position, target.priority, lapse_rate)
     }
   }
 
@@ -123,7 +120,7 @@ pub fn Attention.see(edit self, targets: [Target], settings: Settings) {
 }
 
 // Takes in a target that has come into view.
-fn Attention.admit(edit self, id: Int, position: Point, priority: F64, settings: Settings) {
+fn Attention.admit(edit self, id: Int, position: Point, priority: F64, lapse_rate: Share) {
   proved require position.is_within(90.0)
 
   (urge, eagerness) = if @task.asks_for(:at(id)) and @errand is some(errand) {
@@ -133,12 +130,14 @@ fn Attention.admit(edit self, id: Int, position: Point, priority: F64, settings:
   }
 
   @candidates[id] = Candidate { track: Track(position), priority, eagerness, urge, seen_at: @now }
-  @task.notice(id, settings)
+  @task.notice(id, lapse_rate)
 }
 
 // Moves the targets that weren't seen on this tick to memory.
 fn Attention.drop_unseen(edit self, settings: Settings) {
-  claim if @task.is_tempted() { (old @task).is_tempted() }
+  claim every id: Int {
+    if @task.is_tempted_by(id) { (old @task).is_tempted_by(id) }
+  }
 
   for id, candidate in @candidates {
     if candidate.seen_at == @now { continue }

@@ -11,7 +11,7 @@ import ./pupil { Pupil }
 import ./pursuit { Pursuit }
 import ./rules
 import ./sample { Cancellation, Planning, Reason, Sample }
-import ./scene { Scene }
+import ./scene { Showing }
 import ./settings { Settings, later }
 import ./task { Look }
 
@@ -45,13 +45,8 @@ pub type Body {
   // Pursuit is never faster than its gain allows.
   claim @pursuit.is_within_gain(@settings)
 
-  // Nothing tempts an observer who never lapses.
-  claim @settings.lapse_rate > 0.0 or not @attention.task.is_tempted()
-
   // A plan obeys the instruction that it was aimed under, or is labeled as a lapse.
-  claim if @activity is :planning(plan) {
-    rules.obeys_or_lapses(plan.goal, plan.instruction, @settings)
-  }
+  claim if @activity is :planning(plan) { rules.obeys_or_lapses(plan.goal, plan.instruction) }
 
   // No stage of a jump is overdue, and it will land within the range.
   claim match @activity {
@@ -76,8 +71,8 @@ pub fn Body.new(settings: Settings) -> Body {
 
 // Lives through one tick. `seen` is the scene from one reaction delay ago. The sample has no
 // reading yet, since the body knows nothing of the tracker.
-pub fn Body.step(edit self, seen: Scene) -> Sample {
-  proved require seen.is_valid()
+pub fn Body.step(edit self, seen: Showing) -> Sample {
+  proved require seen.scene.is_valid()
   claim never panics except [later]
   claim identical(@settings, old @settings)
   claim identical(result.gaze, @gaze)
@@ -85,7 +80,8 @@ pub fn Body.step(edit self, seen: Scene) -> Sample {
   claim rules.is_truly_labeled(result, old self, self) and rules.has_target_of_reason(result)
   claim rules.has_speed_of_label(result.movement, old @gaze, result.gaze, @settings)
   claim rules.keeps_commitment(result, old self, self) and rules.lands_as_committed(result, self)
-  claim rules.takes_instruction(seen, old self, self) and rules.follows_instruction(self)
+  claim rules.takes_instruction(seen.scene, old self, self) and rules.follows_instruction(self)
+  claim rules.is_tempted_only_by_chance(seen, old self, self)
   claim result.tracker is none
 
   luminance = @perceive(seen)
@@ -111,8 +107,8 @@ pub fn Body.step(edit self, seen: Scene) -> Sample {
 }
 
 // Returns what `step` would leave and return. It's for claims, which can't edit a value.
-pub fn Body.after(self, seen: Scene) -> (Body, Sample) {
-  proved require seen.is_valid()
+pub fn Body.after(self, seen: Showing) -> (Body, Sample) {
+  proved require seen.scene.is_valid()
 
   var body = copy self
   sample = body.step(seen)
@@ -120,18 +116,19 @@ pub fn Body.after(self, seen: Scene) -> (Body, Sample) {
 }
 
 // Takes in a scene and returns its luminance, unless a blink hid it.
-fn Body.perceive(edit self, scene: Scene) -> F64? {
-  proved require scene.is_valid()
+fn Body.perceive(edit self, showing: Showing) -> F64? {
+  proved require showing.scene.is_valid()
   claim never panics except [later]
-  claim rules.takes_instruction(scene, old self, self)
+  claim rules.takes_instruction(showing.scene, old self, self)
 
+  Showing { scene, lapse_rate } = showing
   if @lids.hid_scene(@activity is :blinking(_)) {
     @attention.miss(@settings)
     return none
   }
 
   @attention.instruct(scene.instruction())
-  @attention.see(scene.targets, @settings)
+  @attention.see(scene.targets, lapse_rate, @settings)
   scene.luminance
 }
 
@@ -187,7 +184,7 @@ fn Body.choose(edit self) {
 // Re-aims a plan that hasn't reached its commitment point, or says why it has to be canceled.
 fn Body.reconsider(edit self, plan: Plan) -> Cancellation? {
   proved require @now < plan.commits_at
-  proved require rules.obeys_or_lapses(plan.goal, plan.instruction, @settings)
+  proved require rules.obeys_or_lapses(plan.goal, plan.instruction)
 
   look = plan.goal.look()
   if @attention.countermands(plan) { return :countermanded }

@@ -5,7 +5,7 @@ import ./body { Body }
 import ./geometry { Point, Range }
 import ./jump { Flight, Goal }
 import ./sample { Movement, Sample }
-import ./scene { Scene }
+import ./scene { Scene, Showing }
 import ./settings { Settings }
 import ./task { Look }
 
@@ -123,15 +123,15 @@ pub spec fn lands_as_committed(sample: Sample, after: Body) -> Bool {
   }
 }
 
-// A jump is labeled `lapse` exactly if it disobeys, and at a `lapse_rate` of 0 none does.
-pub spec fn obeys_or_lapses(goal: Goal, instruction: Look?, settings: Settings) -> Bool {
+// A jump is labeled `lapse` exactly if it disobeys.
+pub spec fn obeys_or_lapses(goal: Goal, instruction: Look?) -> Bool {
   obeys = match instruction {
     none => goal.reason is not :remembered | :away
     some(:at(id)) => goal.target == id and goal.reason != :away
     some(:away_from(id)) => goal.target == id and goal.reason == :away
   }
 
-  if goal.reason == :lapse { not obeys and settings.lapse_rate > 0.0 } else { obeys }
+  if goal.reason == :lapse { not obeys } else { obeys }
 }
 
 // The observer's instruction is that of the scene that has just arrived, unless a blink hid it.
@@ -152,5 +152,26 @@ pub spec fn takes_instruction(arrived: Scene, before: Body, after: Body) -> Bool
 // From there `keeps_commitment` and `is_truly_labeled` carry its target and reason to the samples.
 pub spec fn follows_instruction(body: Body) -> Bool {
   :planning(plan) = body.activity else return true
-  obeys_or_lapses(plan.goal, body.attention.task.instruction, body.settings)
+  obeys_or_lapses(plan.goal, body.attention.task.instruction)
+}
+
+// This target doesn't tempt the observer, and no lapse toward it is planned or under way.
+pub spec fn resists(body: Body, id: Int) -> Bool {
+  goal: Goal? = match body.activity {
+    :planning(plan) => plan.goal
+    :committed(jump) => jump.goal
+    :jumping(flight) => flight.jump.goal
+    :free | :blinking(_) => none
+  }
+
+  is_lapsing = goal is some(made) and made.reason == :lapse and made.target == id
+  not is_lapsing and not body.attention.task.is_tempted_by(id)
+}
+
+// The observer resists a target until that comes into view at a `lapse_rate` above 0.
+pub spec fn is_tempted_only_by_chance(arrived: Showing, before: Body, after: Body) -> Bool {
+  every id: Int {
+    has_come = arrived.scene.shows(id) and not before.attention.can_see(id)
+    if resists(before, id) and not (has_come and arrived.lapse_rate > 0.0) { resists(after, id) }
+  }
 }

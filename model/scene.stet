@@ -1,6 +1,7 @@
 // What the caller reports for each tick.
 
 import ./geometry { Point }
+import ./settings { Share }
 import ./task { Look }
 
 // Something on the display that the observer might look at.
@@ -29,6 +30,14 @@ pub data Scene {
 pub fn Scene.instruction(self) -> Look? {
   if @look_at is some(id) { :at(id) } else { :away_from(try @look_away) }
 }
+
+// A target with this id is on the display.
+pub spec fn Scene.shows(self, id: Int) -> Bool {
+  any target in @targets { target.id == id and target.priority > 0.0 }
+}
+
+// A scene, and the lapse rate at the time when it was shown. They reach the eye together.
+pub data Showing { scene: Scene, lapse_rate: Share }
 
 // Why a scene was refused. A number is the index of the target at fault.
 pub type BadScene =

@@ -56,15 +56,17 @@ pub data Settings {
   // Takes the place of `jump_scatter` in a jump to a place where there's nothing to see.
   unseen_scatter: Share = 0.1,
   // The chance that a forbidden target tempts the observer, each time that one comes into view.
+  // `Observer.set_lapse_rate` changes it while a session runs.
   lapse_rate: Share = 0.1,
 }
 
 // Returns the settings of a healthy adult at a 1,000 Hz video tracker. Start from these.
 export fn Settings.typical(seed: u64) -> Settings { Settings { seed } }
 
-// Returns the same observer at a tracker that has no noise.
-pub fn Settings.without_noise(self) -> Settings {
-  Settings { ..self, gaze_noise: 0.0, pupil_noise: 0.0 }
+// Leaves out what the body mustn't go by. The noise is the tracker's, and a lapse rate comes with
+// each scene.
+pub fn Settings.for_body(self) -> Settings {
+  Settings { ..self, gaze_noise: 0.0, pupil_noise: 0.0, lapse_rate: 0.0 }
 }
 
 // Returns the fewest ticks that last at least this long.

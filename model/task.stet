@@ -2,7 +2,7 @@
 
 import random { Rng }
 import ./noise { Source }
-import ./settings { Settings }
+import ./settings { Settings, Share }
 
 // What an instruction can ask for, and what an urge can be for. Each holds a target's id.
 pub type Look = at(Int) | away_from(Int)
@@ -39,14 +39,14 @@ pub fn Task.forbids(self, id: Int) -> Bool { @instruction is not none and not @a
 
 pub fn Task.lets_compete(self, id: Int) -> Bool { not @forbids(id) or @tempters.has(id) }
 
-pub spec fn Task.is_tempted(self) -> Bool { not @tempters.is_empty() }
+pub spec fn Task.is_tempted_by(self, id: Int) -> Bool { @tempters.has(id) }
 
 pub fn Task.is_due(self) -> Bool { @progress == :due }
 
 // Notes that a target has come into view.
-pub fn Task.notice(edit self, id: Int, settings: Settings) {
+pub fn Task.notice(edit self, id: Int, lapse_rate: Share) {
   if @asks_for(:at(id)) or @asks_for(:away_from(id)) { @progress = :due }
-  if @forbids(id) and @rng.float() < settings.lapse_rate { @tempters.add(id) }
+  if @forbids(id) and @rng.float() < lapse_rate { @tempters.add(id) }
 }
 
 // Notes that a target has gone.

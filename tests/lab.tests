@@ -28,6 +28,20 @@ pub fn run_scenes(settings: Settings, ticks: Size, scene_at: fn(Int) -> Scene) -
   List.filled_by(ticks, tick => observer.tick(scene_at(tick)))
 }
 
+// Does the same, and before each tick sets the lapse rates that `rates_at` gives for it, in order.
+pub fn run_at_rates(
+  settings: Settings,
+  ticks: Size,
+  scene_at: fn(Int) -> Scene,
+  rates_at: fn(Int) -> List<F64>,
+) -> List<Sample> {
+  var observer = Observer(settings)
+  List.filled_by(ticks, tick => {
+    for rate in rates_at(tick) { observer.set_lapse_rate(rate) }
+    observer.tick(scene_at(tick))
+  })
+}
+
 pub fn run(settings: Settings, ticks: Size, targets_at: fn(Int) -> List<Target>) -> List<Sample> {
   run_scenes(settings, ticks, tick => Scene { targets: targets_at(tick), luminance: gray })
 }
