@@ -67,6 +67,9 @@ pub type Attention {
   pub readonly task: Task,
   memory: Memory = Memory(),
   errand: Errand? = none,
+  // The lapse rate at which each target came onto the display, for those that a blink has hidden
+  // ever since.
+  hidden_rates: Map<Int, Share> = Map(),
 }
   claim if @focus is some(id) { @candidates.has(id) }
 
@@ -111,10 +114,11 @@ pub fn Attention.see(edit self, targets: [Target], lapse_rate: Share, settings: 
       candidate.track.see(position, settings)
       (candidate.priority, candidate.seen_at) = (target.priority, @now)
     } else {
-      @admit(target.id, position, target.priority, lapse_rate)
+      @admit(target.id, position, target.priority, @rate_at_onset(target.id, lapse_rate))
     }
   }
 
+  @hidden_rates.clear()
   @drop_unseen(settings)
   @recall(settings)
 }
@@ -131,6 +135,11 @@ fn Attention.admit(edit self, id: Int, position: Point, priority: F64, lapse_rat
 
   @candidates[id] = Candidate { track: Track(position), priority, eagerness, urge, seen_at: @now }
   @task.notice(id, lapse_rate)
+}
+
+// Returns the rate at which a target that hasn't been seen yet came onto the display.
+fn Attention.rate_at_onset(self, id: Int, current: Share) -> Share {
+  @hidden_rates.get(id) else current
 }
 
 // Moves the targets that weren't seen on this tick to memory.
@@ -156,8 +165,17 @@ fn Attention.drop_unseen(edit self, settings: Settings) {
   if @focus is some(id) and not @candidates.has(id) { @focus = none }
 }
 
-// Lets a tick go by unseen, and keeps the targets in mind.
-pub fn Attention.miss(edit self, settings: Settings) {
+// Lets a tick go by unseen, and keeps the targets in mind. `hidden` only settles the rate at which
+// each of its targets will tempt, if that's still there when the eye opens.
+pub fn Attention.miss(edit self, hidden: [Target], lapse_rate: Share, settings: Settings) {
+  var rates = Map<Int, Share>()
+  for target in hidden {
+    if target.priority == 0.0 or @can_see(target.id) { continue }
+
+    rates[target.id] = @rate_at_onset(target.id, lapse_rate)
+  }
+
+  @hidden_rates = rates
   @now = later(@now, 1)
   for _, edit candidate in @candidates { candidate.track.miss() }
   @recall(settings)
@@ -315,6 +333,9 @@ pub fn Attention.focus_velocity(self) -> Point {
 }
 
 pub fn Attention.can_see(self, id: Int) -> Bool { @candidates.has(id) }
+
+// The rate at which a target came onto the display, if a blink has hidden it ever since.
+pub spec fn Attention.hidden_rate(self, id: Int) -> Share? { @hidden_rates.get(id) }
 
 // The observer knows where such a jump would go.
 pub fn Attention.can_aim(self, look: Look) -> Bool {

@@ -123,7 +123,7 @@ fn Body.perceive(edit self, showing: Showing) -> F64? {
 
   Showing { scene, lapse_rate } = showing
   if @lids.hid_scene(@activity is :blinking(_)) {
-    @attention.miss(@settings)
+    @attention.miss(scene.targets, lapse_rate, @settings)
     return none
   }
 

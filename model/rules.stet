@@ -155,7 +155,8 @@ pub spec fn follows_instruction(body: Body) -> Bool {
   obeys_or_lapses(plan.goal, body.attention.task.instruction)
 }
 
-// This target doesn't tempt the observer, and no lapse toward it is planned or under way.
+// This target doesn't tempt the observer, and won't when a blink ends. Nor is a lapse toward it
+// planned or under way.
 pub spec fn resists(body: Body, id: Int) -> Bool {
   goal: Goal? = match body.activity {
     :planning(plan) => plan.goal
@@ -165,13 +166,19 @@ pub spec fn resists(body: Body, id: Int) -> Bool {
   }
 
   is_lapsing = goal is some(made) and made.reason == :lapse and made.target == id
-  not is_lapsing and not body.attention.task.is_tempted_by(id)
+  is_waiting = body.attention.hidden_rate(id) is some(rate) and rate > 0.0
+  not is_lapsing and not is_waiting and not body.attention.task.is_tempted_by(id)
+}
+
+// This target has already come into view, though a blink may have hidden that.
+pub spec fn has_come(body: Body, id: Int) -> Bool {
+  body.attention.can_see(id) or body.attention.hidden_rate(id) is not none
 }
 
 // The observer resists a target until that comes into view at a `lapse_rate` above 0.
 pub spec fn is_tempted_only_by_chance(arrived: Showing, before: Body, after: Body) -> Bool {
   every id: Int {
-    has_come = arrived.scene.shows(id) and not before.attention.can_see(id)
-    if resists(before, id) and not (has_come and arrived.lapse_rate > 0.0) { resists(after, id) }
+    is_new = arrived.scene.shows(id) and not has_come(before, id)
+    if resists(before, id) and not (is_new and arrived.lapse_rate > 0.0) { resists(after, id) }
   }
 }

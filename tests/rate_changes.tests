@@ -4,7 +4,7 @@ import /eye { Observer }
 import /model/sample { Reason, Sample }
 import /model/scene { Scene }
 import /model/settings { Settings }
-import ./lab { dot, jumps, look_at, look_away, run_at_rates, run_scenes, seeds, steady }
+import ./lab { dot, jumps, look_at, look_away, run_at_rates, run_blank, run_scenes, seeds, steady }
 
 const trial_ticks = 3000
 
@@ -115,4 +115,48 @@ test "a rate that isn't from 0 to 1 is refused, and the last one that was accept
     expect observer.set_lapse_rate(bad) fails :not_from_0_to_1
     expect observer.tick(trial_scene(expected.tick)) == expected
   }
+}
+
+fn blinker(lapse_rate: F64) -> Settings {
+  Settings { ..made_with(lapse_rate, 1), blinks_per_minute: 12.0 }
+}
+
+// The first tick of that observer's first blink, which lasts for over 100.
+const blink =
+  run_blank(blinker(0.0), 20_000).find_where(it => it.movement == :blink) else panic("no blink")
+
+// The observer is to look at nothing, and the rate is changed halfway through the blink.
+// `priority_at` gives a dot's priority, by the ticks since the blink began.
+fn lapses_after_blink(before: F64, after: F64, priority_at: fn(Int) -> F64) -> Bool {
+  samples = run_at_rates(
+    blinker(before),
+    blink + 1000,
+    tick => look_at(9, [dot(1, 10.0, priority: priority_at(tick - blink))]),
+    tick => if tick == blink + 50 { [after] } else { [] },
+  )
+
+  expect samples[blink..blink + 100].all(sample => sample.movement == :blink)
+  has_lapse(samples)
+}
+
+test "a target that appears in a blink tempts at the rate that it appeared at" {
+  (before, after) = each((0.0, 1.0), (1.0, 0.0))
+  shown_at = each(0, 49, 50, 300)
+  rate = if shown_at < 50 { before } else { after }
+  expect lapses_after_blink(before, after, tick => if tick >= shown_at { 1.0 } else { 0.0 })
+    == (rate == 1.0)
+}
+
+test "a target that appears in a blink, goes and comes back tempts at the later rate" {
+  (before, after) = each((0.0, 1.0), (1.0, 0.0))
+  gone_at = each(60, 190)
+  expect lapses_after_blink(before, after, tick => if tick < 0 or tick == gone_at {
+    0.0
+  } else {
+    1.0
+  }) == (after == 1.0)
+}
+
+test "a target that was seen before a blink gets no second chance from a flicker in it" {
+  expect not lapses_after_blink(0.0, 1.0, tick => if tick == 60 { 0.0 } else { 1.0 })
 }
