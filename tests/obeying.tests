@@ -5,7 +5,7 @@ import /model/geometry { Point, zero }
 import /model/sample { Reason, Sample }
 import /model/scene { Scene }
 import /model/settings { Settings }
-import ./lab { SeenJump, distance, dot, gray, jumps, look_at, look_away }
+import ./lab { SeenJump, distance, dot, gray, jumps, look_at, look_away, run_at_rates }
 import ./sessions { checksum, expect_sane, expect_true_labels, watch }
 
 // Three dots come, go, step and glide, and the instruction changes. Each event takes the given
@@ -72,8 +72,22 @@ fn knowledge(scenes: [Scene], samples: [Sample], settings: Settings) -> List<Kno
   })
 }
 
-// The observer has to make perfect jumps to unseen places.
-fn expect_obedience(scenes: [Scene], samples: [Sample], settings: Settings) {
+fn is_shown(scene: Scene, id: Int) -> Bool {
+  scene.targets.any(it => it.id == id and it.priority > 0.0)
+}
+
+// Returns the tick on which a target that's shown at `tick` came onto the display.
+fn onset(scenes: [Scene], tick: Int, id: Int) -> Int {
+  (scenes[..tick].find_last_where(scene => not is_shown(scene, id)) else -1) + 1
+}
+
+// The observer has to make perfect jumps to unseen places. `rate_at` gives each tick's lapse rate.
+fn expect_obedience(
+  scenes: [Scene],
+  samples: [Sample],
+  settings: Settings,
+  rate_at: fn(Int) -> F64,
+) {
   known = knowledge(scenes, samples, settings)
   var previous: SeenJump? = none
   for jump in jumps(samples) {
@@ -88,7 +102,10 @@ fn expect_obedience(scenes: [Scene], samples: [Sample], settings: Settings) {
       :remembered => expect now.look_at == id and not target.is_in_view
       :away => expect now.look_away == id
       :lapse => {
-        expect is_told and now.look_at != id and target.is_in_view and settings.lapse_rate > 0.0
+        expect is_told and now.look_at != id and target.is_in_view
+        expect rate_at(
+          onset(scenes, target.came_at - settings.ticks(settings.reaction_delay_ms), id)
+        ) > 0.0
         expect target.came_at >= now.told_at and target.came_at > (previous?.start else -1)
       }
       else => expect (not is_told or now.look_at == id) and target.is_in_view
@@ -149,8 +166,46 @@ test "every jump obeys what the observer saw, or is a lapse" (
       memory_ms: 10 * times[4],
     }
 
-    expect_obedience(scenes, watch(settings, scenes), settings)
+    expect_obedience(scenes, watch(settings, scenes), settings, _ => lapse_rate)
   }
+}
+
+// Returns a lapse rate for each tick.
+fn draw_rates(seed: u64, ticks: Size) -> List<F64> {
+  var rng = random.new(seed)
+  List.filled_by(ticks, _ => F64(rng.below(3)) / 2.0)
+}
+
+fn watch_at_rates(settings: Settings, scenes: [Scene], rates: [F64]) -> List<Sample> {
+  run_at_rates(settings, scenes.size, tick => scenes[tick], tick => [rates[tick]])
+}
+
+test "however the rate changes, every jump obeys or is a lapse that its target had a chance of" (
+  seed: u64,
+  pause: Pause,
+  reaction_delay_ms: Time,
+) {
+  settings = Settings { ..volunteer(seed, 0.0), reaction_delay_ms }
+  (scenes, rates) = (improvise(seed, 3000, pause), draw_rates(~seed, 3000))
+  expect_obedience(scenes, watch_at_rates(settings, scenes, rates), settings, tick => rates[tick])
+}
+
+test "the rate only counts on a tick when a target comes onto the display" (
+  seed: u64,
+  pause: Pause,
+  reaction_delay_ms: Time,
+) {
+  settings = Settings { ..volunteer(seed, 0.3), reaction_delay_ms }
+  (scenes, others) = (improvise(seed, 3000, pause), draw_rates(~seed, 3000))
+  rates = List.filled_by(3000, tick => {
+    has_onset = [0, 1, 2].any(id => {
+      is_shown(scenes[tick], id) and (tick == 0 or not is_shown(scenes[tick - 1], id))
+    })
+
+    if has_onset { 0.3 } else { others[tick] }
+  })
+
+  expect watch_at_rates(settings, scenes, rates) == watch(settings, scenes)
 }
 
 test "a long session has every reason, and keeps the rules" {
@@ -158,7 +213,7 @@ test "a long session has every reason, and keeps the rules" {
   scenes = improvise(1, 60_000, each(5, 30))
   samples = watch(settings, scenes)
   expect Reason.all.all(reason => samples.any(sample => sample.reason == reason))
-  expect_obedience(scenes, samples, settings)
+  expect_obedience(scenes, samples, settings, _ => 0.5)
   expect_true_labels(samples, 100)
 }
 
