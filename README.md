@@ -92,6 +92,32 @@ its commitment point when that arrives is canceled as `countermanded`.
 **An id that's reused within `memory_ms` is still remembered.** If an instruction names it before it's
 shown again, the eye acts on its place in the last trial. So give each trial's targets new ids.
 
+## Choosing when it makes mistakes
+`eye_Observer_set_lapse_rate` changes `lapse_rate` before the first tick or between any two, and takes
+no tick. Use 0 for a practice block, and a high rate for a tired one. A rate that isn't a number from
+0 to 1 is refused, with no need for `eye_TRY`, and the observer is unchanged.
+
+For **a mistake on one chosen trial,** set the rate to 1 for that trial and to 0 for the others. Put
+this in first.c's loop, in place of `dot` and `scene`, and run it for 15,000 ticks. The third of the
+five look-away trials has a `lapse` to the dot, and then the jump `away`.
+```c
+int trial = tick / 3000 + 1;
+eye_NothingOrBadRate set = eye_Observer_set_lapse_rate(&observer, trial == 3 ? 1 : 0);
+if (set.kind != eye_NothingOrBadRate_ok) return 1;
+
+bool is_dot = tick % 3000 >= 1000;
+eye_Target target = {.id = 2 * trial + is_dot, .position = {is_dot ? 10 : 0, 0}, .priority = 1};
+eye_Scene scene = {.targets = {.data = &target, .size = 1}, .luminance = 50};
+eye_IntOrNone named = {.is_some = true, .value = target.id};
+if (is_dot) scene.look_away = named; else scene.look_at = named;
+```
+**The right jump can still win the race now and then.** A rate of 1 makes sure that the dot tempts, and
+not that its urge fills first. So check the trial's samples for a `lapse`.
+
+**A target keeps the rate at which it came onto the display,** even if the eye was shut then. So set
+the rate before the tick that first shows it. Raising the rate gives no second chance to a target
+that's already there, and one that's already tempting can still draw a lapse after you set 0.
+
 ## The observer
 | Part | With the typical settings |
 |-|-|

@@ -130,6 +130,69 @@ static void instructions_arrive(void) {
   EXPECT(hypot(away.gaze.x + 8, away.gaze.y + 6) < 4);
 }
 
+static bool is_same_point(eye_Point a, eye_Point b) { return a.x == b.x && a.y == b.y; }
+
+// A sample has padding and unused fields, so memcmp won't do.
+static bool is_same_sample(eye_Sample a, eye_Sample b) {
+  if (a.tracker.is_some != b.tracker.is_some || a.target.is_some != b.target.is_some) return false;
+  if (a.tracker.is_some && !is_same_point(a.tracker.value.gaze, b.tracker.value.gaze)) return false;
+  if (a.tracker.is_some && a.tracker.value.pupil_mm != b.tracker.value.pupil_mm) return false;
+  if (a.target.is_some && a.target.value != b.target.value) return false;
+  if (a.planning.kind != b.planning.kind) return false;
+  if (a.planning.kind == eye_Planning_canceled && a.planning.canceled != b.planning.canceled) return false;
+  return a.tick == b.tick && a.seconds == b.seconds && is_same_point(a.gaze, b.gaze) &&
+         a.pupil_mm == b.pupil_mm && a.movement == b.movement && a.reason == b.reason;
+}
+
+static void make_steady_observer(uint64_t seed, double lapse_rate, eye_Observer *observer) {
+  eye_Settings settings = eye_Settings_typical(seed);
+  settings.blinks_per_minute = settings.drift_speed = 0;
+  settings.lapse_rate = lapse_rate;
+  eye_Observer_new(&settings, observer);
+}
+
+// Runs one tick of a block of look-away trials, which each take 3,000.
+static eye_Sample tick_in_block(eye_Observer *observer, int tick) {
+  bool is_dot = tick % 3000 >= 1000;
+  eye_Target target = {.id = 2 * (tick / 3000) + is_dot, .position = {is_dot ? 10 : 0, 0}, .priority = 1};
+  eye_Scene scene = {.targets = {.data = &target, .size = 1}, .luminance = 50};
+  *(is_dot ? &scene.look_away : &scene.look_at) = id(target.id);
+
+  eye_SampleOrBadScene result = eye_Observer_tick(observer, &scene);
+  EXPECT(result.kind == eye_SampleOrBadScene_ok);
+  return result.ok;
+}
+
+// README.md shows this.
+static void a_mistake_can_be_brought_about(void) {
+  eye_Observer observer;
+  make_steady_observer(42, 0, &observer);
+  int trials_with_lapse = 0;
+  for (int tick = 0; tick < 15000; tick++) {
+    int trial = tick / 3000 + 1;
+    EXPECT(eye_Observer_set_lapse_rate(&observer, trial == 3 ? 1 : 0).kind == eye_NothingOrBadRate_ok);
+    if (tick_in_block(&observer, tick).reason == eye_Reason_lapse) trials_with_lapse |= 1 << trial;
+  }
+  EXPECT(trials_with_lapse == 1 << 3);
+  eye_drop_Observer(&observer);
+}
+
+static void bad_rates_are_refused(uint64_t seed) {
+  const double bad_rates[] = {-0.1, 1.5, NAN, INFINITY};
+  eye_Observer tried, untouched;
+  make_steady_observer(seed, 0.5, &tried);
+  make_steady_observer(seed, 0.5, &untouched);
+  for (int tick = 0; tick < 15000; tick++) {
+    for (int i = 0; tick == 4000 && i < 4; i++) {
+      eye_NothingOrBadRate result = eye_Observer_set_lapse_rate(&tried, bad_rates[i]);
+      EXPECT(result.kind == eye_NothingOrBadRate_failed && result.failed == eye_BadRate_not_from_0_to_1);
+    }
+    EXPECT(is_same_sample(tick_in_block(&tried, tick), tick_in_block(&untouched, tick)));
+  }
+  eye_drop_Observer(&tried);
+  eye_drop_Observer(&untouched);
+}
+
 // Every tick has a new target that tempts the observer. To keep them all would take over 60 MB.
 static void a_long_session_stays_within_its_memory(void) {
   eye_Settings settings = eye_Settings_typical(1);
@@ -152,5 +215,7 @@ int main(void) {
   a_scene_can_be_overwritten();
   running_out_of_memory_can_be_survived();
   instructions_arrive();
+  a_mistake_can_be_brought_about();
+  for (uint64_t seed = 0; seed < 500; seed++) bad_rates_are_refused(seed);
   a_long_session_stays_within_its_memory();
 }
