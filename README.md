@@ -44,8 +44,8 @@ out/eye.h describes every setting, field and reason.
 - **Give each target a priority above 0,** and up to 1. One at 0 is ignored. The eye takes turns among
   targets of similar priority, so to have it stay on one, give the others less than 0.3 of that one's,
   or give an instruction.
-- **A bad scene is refused,** and the observer carries on unharmed. A setting that's out of range
-  aborts the program, unless you call `eye_TRY(NULL, eye_Observer_new(…))`.
+- **A bad scene is refused,** and the observer carries on unharmed. A new observer's setting that's out
+  of range aborts the program, unless you call `eye_TRY(NULL, eye_Observer_new(…))`.
 - **Use an observer from one thread at a time.**
 
 hosts/c/experiment.c is a whole experiment, which scores its own jump detector against the true labels.
@@ -142,7 +142,7 @@ eye, or if the target is seen to stop or go on the very tick that the jump lands
 speed of pursuit, 100° a second, seems to stop and start, so some jumps to it land that way too.
 
 ## What's proved
-These hold for all settings and scenes (eye.stet, model/rules.stet and proved.stet).
+These hold for all settings, scenes and changes of rate (eye.stet, model/rules.stet and proved.stet).
 - **Every sample has one label, and it names the movement that the model applied.** The reason is one
   of that movement's, a jump always names its target, and drift is `idle` exactly when it names none.
   Which reason and target are given is otherwise only tested.
@@ -156,16 +156,21 @@ These hold for all settings and scenes (eye.stet, model/rules.stet and proved.st
   on the spot that was fixed then, whatever is shown. No jump starts without a commitment, and no blink
   interrupts one. Which plans get canceled, and where they aim, are only tested.
 - **Every jump obeys the last instruction that arrived before its commitment point, or is labeled
-  `lapse`.** No jump that obeys is labeled so, and at a `lapse_rate` of 0 none is. To obey, a jump names
-  the instruction's target, and is `away` exactly if that's `look_away`. With no instruction, it's
-  neither `away` nor `remembered`. That an instruction draws a jump at all, where that lands, how often
-  the observer lapses, and which instructions a blink hides are only tested.
+  `lapse`.** No jump that obeys is labeled so. To obey, a jump names the instruction's target, and is
+  `away` exactly if that's `look_away`. With no instruction, it's neither `away` nor `remembered`. That
+  an instruction draws a jump at all, where that lands, and which instructions a blink hides are only
+  tested.
+- **A target that only ever comes onto the display at a `lapse_rate` of 0 never draws a lapse,** however
+  the rate is raised while it's there. How often a target tempts at any other rate is only tested.
+- **A new `lapse_rate` is refused exactly when** it isn't a number from 0 to 1, and the observer is then
+  unchanged. Otherwise nothing changes but the rate, so only the last one before a tick counts, and
+  setting the same one does nothing. The call never panics.
 - **True gaze stays within the range** that you set. The tracker's noise may fall outside it.
 - **The tracker drops out only in a blink.** That every blink has a dropout is only tested.
 - **The tracker's noise never changes the truth.** Change `gaze_noise` or `pupil_noise`, and a session's
   samples differ only in `tracker`. The size of the noise is only tested.
-- **A session can be replayed.** With one build of the library, the same settings and scenes give the
-  same samples, to the last bit. That another seed gives other samples is only tested.
+- **A session can be replayed.** With one build of the library, the same settings, scenes and changes of
+  rate give the same samples, to the last bit. That another seed gives other samples is only tested.
 - **A scene is refused exactly when** it has a number that's out of range or not finite, a repeated
   id or two instructions, and the observer is then unchanged. Which fault is reported is only tested.
 - **A tick always returns, and never panics,** unless a count of ticks passes 2^56, which takes over
@@ -176,11 +181,11 @@ The proofs take Stet's own libraries on trust, and can't see into `exp` or its n
 model limits what those two return, and tests show that the limits leave ordinary values alone.
 
 **Also only tested:** the urges, how targets' velocities are measured and predicted, the pupil, the
-timing of blinks and what they hide, the velocity at a jump's ends, what's remembered and the room
-that it takes, that a session with no instruction has the samples that it always had, and the C
-callers. Generated sessions judge the labels from the samples alone, at 10 to 10,000 Hz, with targets
-that move in any direction, compare the pupil with a plain model, and check each jump against the
-targets and instructions that the observer could have seen. The tests are in tests/ and model/, and
+timing of blinks and what they hide, the velocity at a jump's ends, what's remembered and the room that
+it takes, that a session with no instruction, or no change of rate, has the samples that it always had,
+and the C callers. Generated sessions judge the labels from the samples alone, at 10 to 10,000 Hz, with
+targets that move in any direction, compare the pupil with a plain model, and check each jump against
+the targets and instructions that the observer could have seen. The tests are in tests/ and model/, and
 test/hosts.sh runs the C programs.
 
 **Checked at run time:** the settings' ranges, when an observer is made.

@@ -3,17 +3,27 @@
 import ./eye { Observer }
 import ./model/rules
 import ./model/sample { Sample }
-import ./model/scene { Scene }
+import ./model/scene { Scene, Showing }
 import ./model/settings { GazeNoise, Settings, Share, later }
+
+// Sets the lapse rate, and takes a tick. That covers any session, since only the last rate that's
+// accepted counts, and setting the one that the observer has changes nothing.
+fn show(edit observer: Observer, showing: Showing) -> Sample {
+  observer.set_lapse_rate(showing.lapse_rate)
+  observer.tick(showing.scene)
+}
 
 // The eye never responds to a change before its reaction delay has passed. Take an observer with
 // any past, and show it two different futures. Every sample that's taken less than a reaction delay
 // after they part is the same in both, down to the last bit.
-pub fn show_two_futures(observer: Observer, scenes: [(Scene, Scene)]) -> List<(Sample, Sample)> {
+pub fn show_two_futures(
+  observer: Observer,
+  showings: [(Showing, Showing)],
+) -> List<(Sample, Sample)> {
   spec settings = observer.body.settings
 
   claim if succeeds {
-    result.size == scenes.size and every tick, pair in result {
+    result.size == showings.size and every tick, pair in result {
       if tick * 1000 < settings.reaction_delay_ms * settings.ticks_per_second {
         identical(pair.0, pair.1)
       }
@@ -22,7 +32,7 @@ pub fn show_two_futures(observer: Observer, scenes: [(Scene, Scene)]) -> List<(S
 
   spec delay = observer.unseen.items().size
   var one = copy observer, other = copy observer, samples = List<(Sample, Sample)>()
-  for tick, pair in scenes {
+  for tick, pair in showings {
     invariant samples.size == tick
     invariant if tick <= delay {
       identical((one.body, one.tracker), (other.body, other.tracker))
@@ -34,7 +44,7 @@ pub fn show_two_futures(observer: Observer, scenes: [(Scene, Scene)]) -> List<(S
 
     invariant every i in 0..min(tick, delay) { identical(samples[i].0, samples[i].1) }
 
-    samples.push((one.tick(pair.0), other.tick(pair.1)))
+    samples.push((show(edit one, pair.0), show(edit other, pair.1)))
   }
 
   samples
@@ -77,42 +87,85 @@ pub fn run_at_two_trackers(
   settings: Settings,
   gaze_noise: GazeNoise,
   pupil_noise: Share,
-  scenes: [Scene],
+  showings: [Showing],
 ) -> List<(Sample, Sample)> {
-  claim succeeds == every scene in scenes { scene.is_valid() }
+  claim succeeds == every showing in showings { showing.scene.is_valid() }
   claim if succeeds {
-    result.size == scenes.size and every pair in result {
+    result.size == showings.size and every pair in result {
       identical(Sample { ..pair.0, tracker: pair.1.tracker }, pair.1)
     }
   }
 
   var one = Observer(settings), other = Observer(Settings { ..settings, gaze_noise, pupil_noise })
   var samples = List<(Sample, Sample)>()
-  for scene in scenes {
+  for tick, showing in showings {
+    invariant every done in showings[..tick] { done.scene.is_valid() }
     invariant identical((one.body, one.unseen.items()), (other.body, other.unseen.items()))
     invariant every pair in samples {
       identical(Sample { ..pair.0, tracker: pair.1.tracker }, pair.1)
     }
 
-    samples.push((one.tick(scene), other.tick(scene)))
+    samples.push((show(edit one, showing), show(edit other, showing)))
   }
 
   samples
 }
 
-// A session can be replayed. A new observer with the same settings, who is shown the same scenes,
-// gives the same samples down to the last bit.
-pub fn run_twice(settings: Settings, scenes: [Scene]) -> List<(Sample, Sample)> {
-  claim succeeds == every scene in scenes { scene.is_valid() }
+// A session can be replayed. A new observer with the same settings, who is shown the same scenes
+// at the same lapse rates, gives the same samples down to the last bit.
+pub fn run_twice(settings: Settings, showings: [Showing]) -> List<(Sample, Sample)> {
+  claim succeeds == every showing in showings { showing.scene.is_valid() }
   claim if succeeds {
-    result.size == scenes.size and every pair in result { identical(pair.0, pair.1) }
+    result.size == showings.size and every pair in result { identical(pair.0, pair.1) }
   }
 
   var one = Observer(settings), other = Observer(settings), samples = List<(Sample, Sample)>()
-  for tick, scene in scenes {
+  for tick, showing in showings {
     invariant samples.size == tick and identical(one, other)
+    invariant every done in showings[..tick] { done.scene.is_valid() }
 
-    samples.push((one.tick(scene), other.tick(scene)))
+    samples.push((show(edit one, showing), show(edit other, showing)))
+  }
+
+  samples
+}
+
+// A target that only ever comes onto the display at a lapse rate of 0 never draws a lapse, whatever
+// the rate is at other times. So a practice block has no mistakes, and there are no second chances.
+pub fn run_without_chance(settings: Settings, showings: [Showing], id: Int) -> List<Sample> {
+  spec has_no_chance = every tick, showing in showings {
+    is_new = showing.scene.shows(id) and (tick == 0 or not showings[tick - 1].scene.shows(id))
+    if is_new { showing.lapse_rate == 0.0 }
+  }
+
+  claim succeeds == every showing in showings { showing.scene.is_valid() }
+  claim if succeeds { result.size == showings.size }
+  claim if succeeds and has_no_chance {
+    every sample in result { not (sample.reason == :lapse and sample.target == id) }
+  }
+
+  var observer = Observer(settings), samples = List<Sample>()
+  spec delay = observer.unseen.items().size
+  for tick, showing in showings {
+    invariant samples.size == tick and observer.unseen.items().size == delay
+    invariant every i, waiting in observer.unseen.items() {
+      if tick + i < delay {
+        waiting.scene.targets.is_empty()
+      } else {
+        identical(waiting, showings[tick + i - delay])
+      }
+    }
+
+    invariant if tick > delay and showings[tick - delay - 1].scene.shows(id) {
+      observer.body.attention.has_come(id)
+    }
+
+    invariant if has_no_chance {
+      rules.resists(observer.body, id)
+        and every sample in samples { not (sample.reason == :lapse and sample.target == id) }
+    }
+
+    samples.push(show(edit observer, showing))
   }
 
   samples

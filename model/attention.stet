@@ -100,12 +100,27 @@ pub fn Attention.instruct(edit self, instruction: Look?) {
 
 // Takes in the targets that are seen on this tick, and keeps only the places of any others.
 pub fn Attention.see(edit self, targets: [Target], lapse_rate: Share, settings: Settings) {
-  proved require every target in targets { target.position.is_finite() }
+  proved require every target in targets { target.position.is_finite() and target.priority >= 0.0 }
   claim never panics except [later]
   claim @task.instruction == old @task.instruction
+  claim takes_in(targets, lapse_rate, old self, self)
 
   @now = later(@now, 1)
-  for target in targets {
+  for index, target in targets {
+    invariant every id: Int {
+      if (old self).can_see(id) { @can_see(id) }
+    }
+
+    invariant every id: Int {
+      if (old self).resists(id) and not has_chance(id, targets, lapse_rate, old self) {
+        @resists(id)
+      }
+    }
+
+    invariant every done in targets[..index] {
+      if done.priority > 0.0 { @candidates.get(done.id)?.seen_at == @now }
+    }
+
     if target.priority == 0.0 { continue }
 
     // A target that's out of range draws the eye to the edge.
@@ -148,6 +163,10 @@ fn Attention.drop_unseen(edit self, settings: Settings) {
     if @task.is_tempted_by(id) { (old @task).is_tempted_by(id) }
   }
 
+  claim every id, candidate in old @candidates {
+    if candidate.seen_at == @now { @can_see(id) }
+  }
+
   for id, candidate in @candidates {
     if candidate.seen_at == @now { continue }
 
@@ -168,11 +187,21 @@ fn Attention.drop_unseen(edit self, settings: Settings) {
 // Lets a tick go by unseen, and keeps the targets in mind. `hidden` only settles the rate at which
 // each of its targets will tempt, if that's still there when the eye opens.
 pub fn Attention.miss(edit self, hidden: [Target], lapse_rate: Share, settings: Settings) {
-  var rates = Map<Int, Share>()
-  for target in hidden {
-    if target.priority == 0.0 or @can_see(target.id) { continue }
+  claim takes_in(hidden, lapse_rate, old self, self)
 
-    rates[target.id] = @rate_at_onset(target.id, lapse_rate)
+  var rates = Map<Int, Share>()
+  for index, target in hidden {
+    invariant every id, rate in rates {
+      if @resists(id) and not has_chance(id, hidden, lapse_rate, self) { rate == 0.0 }
+    }
+
+    invariant every done in hidden[..index] {
+      if done.priority > 0.0 { @can_see(done.id) or rates.has(done.id) }
+    }
+
+    if target.priority > 0.0 and not @can_see(target.id) {
+      rates[target.id] = @rate_at_onset(target.id, lapse_rate)
+    }
   }
 
   @hidden_rates = rates
@@ -334,8 +363,13 @@ pub fn Attention.focus_velocity(self) -> Point {
 
 pub fn Attention.can_see(self, id: Int) -> Bool { @candidates.has(id) }
 
-// The rate at which a target came onto the display, if a blink has hidden it ever since.
-pub spec fn Attention.hidden_rate(self, id: Int) -> Share? { @hidden_rates.get(id) }
+// This target has already come into view, though a blink may have hidden that.
+pub spec fn Attention.has_come(self, id: Int) -> Bool { @can_see(id) or @hidden_rates.has(id) }
+
+// This target doesn't tempt the observer, and won't when a blink ends.
+pub spec fn Attention.resists(self, id: Int) -> Bool {
+  not @task.is_tempted_by(id) and (@hidden_rates.get(id) else 0.0) == 0.0
+}
 
 // The observer knows where such a jump would go.
 pub fn Attention.can_aim(self, look: Look) -> Bool {
@@ -415,6 +449,29 @@ fn Attention.two_strongest_urges(self) -> (F64, F64) {
   }
 
   (first, second)
+}
+
+// Each of these targets has now come into view, and only one that had a chance may tempt.
+spec fn takes_in(
+  targets: [Target],
+  lapse_rate: Share,
+  before: Attention,
+  after: Attention,
+) -> Bool {
+  (every target in targets {
+    if target.priority > 0.0 { after.has_come(target.id) }
+  })
+    and every id: Int {
+      if before.resists(id) and not has_chance(id, targets, lapse_rate, before) {
+        after.resists(id)
+      }
+    }
+}
+
+spec fn has_chance(id: Int, targets: [Target], lapse_rate: Share, before: Attention) -> Bool {
+  lapse_rate > 0.0
+    and not before.has_come(id)
+    and any target in targets { target.id == id and target.priority > 0.0 }
 }
 
 fn draw_eagerness(edit rng: Rng) -> F64 { (eagerness_spread * normal(edit rng)).exp() }

@@ -120,6 +120,7 @@ fn Body.perceive(edit self, showing: Showing) -> F64? {
   proved require showing.scene.is_valid()
   claim never panics except [later]
   claim rules.takes_instruction(showing.scene, old self, self)
+  claim rules.is_tempted_only_by_chance(showing, old self, self)
 
   Showing { scene, lapse_rate } = showing
   if @lids.hid_scene(@activity is :blinking(_)) {
@@ -136,7 +137,7 @@ fn Body.perceive(edit self, showing: Showing) -> F64? {
 fn Body.decide(edit self) -> Planning {
   claim never panics except [later]
   claim @attention.task.instruction == old @attention.task.instruction
-  claim rules.follows_instruction(self)
+  claim rules.follows_instruction(self) and rules.gives_no_chance(old self, self)
 
   match @activity {
     :free => if @lids.blink(@now, @settings) is some(blink) {
@@ -171,9 +172,12 @@ fn Body.decide(edit self) -> Planning {
 
 // Acts on an urge, if one is full.
 fn Body.choose(edit self) {
+  claim rules.gives_no_chance(old self, self)
+
   @attention.compete(@gaze, @settings)
   look = @attention.winner() else return
   plan = @plan(look, later(@now, @settings.ticks(@settings.cancelable_ms)))
+  prove if plan.goal.reason == :lapse { @attention.task.is_tempted_by(plan.goal.target) }
   if @attention.needs(plan, @gaze, @settings) {
     @activity = :planning(plan)
   } else {
@@ -185,6 +189,8 @@ fn Body.choose(edit self) {
 fn Body.reconsider(edit self, plan: Plan) -> Cancellation? {
   proved require @now < plan.commits_at
   proved require rules.obeys_or_lapses(plan.goal, plan.instruction)
+  proved require identical(@activity, :planning(plan))
+  claim rules.gives_no_chance(old self, self)
 
   look = plan.goal.look()
   if @attention.countermands(plan) { return :countermanded }
@@ -223,6 +229,7 @@ fn Body.move(edit self) -> Motion {
   claim result.to.is_within(1e40)  // This is only to rule out NaN.
   claim rules.has_speed_of_label(result.reason.movement, @gaze, result.to, @settings)
   claim if result.reason is :fixating | :following { result.target is not none }
+  claim rules.gives_no_chance(old self, self)
 
   target_velocity = @attention.focus_velocity()
   if edit @activity is :jumping(flight) {

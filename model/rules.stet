@@ -155,30 +155,35 @@ pub spec fn follows_instruction(body: Body) -> Bool {
   obeys_or_lapses(plan.goal, body.attention.task.instruction)
 }
 
-// This target doesn't tempt the observer, and won't when a blink ends. Nor is a lapse toward it
-// planned or under way.
+// This target can't tempt the observer, and no lapse toward it is planned or under way.
 pub spec fn resists(body: Body, id: Int) -> Bool {
-  goal: Goal? = match body.activity {
-    :planning(plan) => plan.goal
-    :committed(jump) => jump.goal
-    :jumping(flight) => flight.jump.goal
-    :free | :blinking(_) => none
+  is_lapsing = match body.activity {
+    :planning(plan) => is_lapse_to(plan.goal, id)
+    :committed(jump) => is_lapse_to(jump.goal, id)
+    :jumping(flight) => is_lapse_to(flight.jump.goal, id)
+    :free | :blinking(_) => false
   }
 
-  is_lapsing = goal is some(made) and made.reason == :lapse and made.target == id
-  is_waiting = body.attention.hidden_rate(id) is some(rate) and rate > 0.0
-  not is_lapsing and not is_waiting and not body.attention.task.is_tempted_by(id)
+  not is_lapsing and body.attention.resists(id)
 }
 
-// This target has already come into view, though a blink may have hidden that.
-pub spec fn has_come(body: Body, id: Int) -> Bool {
-  body.attention.can_see(id) or body.attention.hidden_rate(id) is not none
-}
+spec fn is_lapse_to(goal: Goal, id: Int) -> Bool { goal.reason == :lapse and goal.target == id }
 
-// The observer resists a target until that comes into view at a `lapse_rate` above 0.
+// The observer resists a target until that comes into view at a `lapse_rate` above 0. One that
+// stays on the display doesn't come into view again.
 pub spec fn is_tempted_only_by_chance(arrived: Showing, before: Body, after: Body) -> Bool {
   every id: Int {
-    is_new = arrived.scene.shows(id) and not has_come(before, id)
-    if resists(before, id) and not (is_new and arrived.lapse_rate > 0.0) { resists(after, id) }
+    is_shown = arrived.scene.shows(id)
+    has_chance = is_shown and not before.attention.has_come(id) and arrived.lapse_rate > 0.0
+    (if resists(before, id) and not has_chance { resists(after, id) })
+      and (if is_shown { after.attention.has_come(id) })
+  }
+}
+
+// Acting on what has been seen gives no target a new chance.
+pub spec fn gives_no_chance(before: Body, after: Body) -> Bool {
+  every id: Int {
+    (if resists(before, id) { resists(after, id) })
+      and (if before.attention.has_come(id) { after.attention.has_come(id) })
   }
 }

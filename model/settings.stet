@@ -14,7 +14,7 @@ pub type DriftSpeed = F64 where 0.0 <= it <= 10.0
 
 // The defaults describe a healthy adult at a 1,000 Hz video tracker.
 pub data Settings {
-  // The same seed, settings and scenes always give the same samples.
+  // The same seed, settings, scenes and changes of `lapse_rate` always give the same samples.
   seed: u64,
   // Each tick gives one sample, so this is the tracker's rate.
   ticks_per_second: TickRate = 1000,
