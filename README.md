@@ -143,42 +143,44 @@ speed of pursuit, 100° a second, seems to stop and start, so some jumps to it l
 
 ## What's proved
 These hold for all settings, scenes and changes of rate (eye.stet, model/rules.stet and proved.stet).
-- **Every sample has one label, and it names the movement that the model applied.** The reason is one
-  of that movement's, a jump always names its target, and drift is `idle` exactly when it names none.
+They limit what the eye may do. **That it reacts at all, and where it aims and looks, are only tested.**
+- **Every sample has one label, which names what moved the eye on that tick.** Its reason is one that
+  belongs to that label. A jump always names a target, and drift is `idle` exactly when it names none.
   Which reason and target are given is otherwise only tested.
-- **No fast movement has the label of a slow one.** From one sample's gaze to the next, a blink doesn't
-  move at all. On each axis, and apart from rounding, drift is at most five times `drift_speed`, and
-  pursuit adds at most `pursuit_gain` times 100° a second. These are only ceilings. That pursuit and
-  jumps really move the eye, the usual speeds, and a jump's path and duration are only tested.
-- **Nothing responds before the reaction delay.** Show the same observer two different futures, and
-  its samples are identical until the delay has passed. That it does respond afterward is only tested.
+- **No fast movement has the label of a slow one.** In a blink, true gaze doesn't move. On each axis,
+  and apart from rounding, drift is at most five times `drift_speed`, and pursuit adds at most
+  `pursuit_gain` times 100° a second. The usual speeds, and a jump's path and duration, are only tested.
+- **Nothing responds before the reaction delay.** If two sessions are the same up to some tick, so are
+  their samples, until the delay has passed from that tick.
 - **A jump can be canceled only before its commitment point.** From there it starts on time, and lands
   on the spot that was fixed then, whatever is shown. No jump starts without a commitment, and no blink
-  interrupts one. Which plans get canceled, and where they aim, are only tested.
-- **Every jump obeys the last instruction that arrived before its commitment point, or is labeled
-  `lapse`.** No jump that obeys is labeled so. To obey, a jump names the instruction's target, and is
-  `away` exactly if that's `look_away`. With no instruction, it's neither `away` nor `remembered`. That
-  an instruction draws a jump at all, where that lands, and which instructions a blink hides are only
-  tested.
-- **A target that only ever comes onto the display at a `lapse_rate` of 0 never draws a lapse,** however
-  the rate is raised while it's there. How often a target tempts at any other rate is only tested.
+  interrupts one. Which plans get canceled is only tested.
+- **Every jump obeys its instruction or is labeled `lapse`,** and never both. Its instruction is the
+  last that reached the eye before the commitment point. What's proved is the labels: a jump that obeys
+  names the instruction's target, and is `away` exactly if that's `look_away`. With no instruction, no
+  jump is `lapse`, `away` or `remembered`. Which instructions a blink hides is only tested.
+- **No jump to a target is a `lapse` if `lapse_rate` was 0 every time that its id came onto the display,**
+  even if the rate is raised while it's there. A priority that rises from 0 counts as coming on. For an
+  id that also came on at a higher rate, earlier in the session, this is only tested, so give a
+  practice block new ids. How often a target tempts at other rates is only tested too.
 - **A new `lapse_rate` is refused exactly when** it isn't a number from 0 to 1, and the observer is then
   unchanged. Otherwise nothing changes but the rate, so only the last one before a tick counts, and
   setting the same one does nothing. The call never panics.
 - **True gaze stays within the range** that you set. The tracker's noise may fall outside it.
 - **The tracker drops out only in a blink.** That every blink has a dropout is only tested.
 - **The tracker's noise never changes the truth.** Change `gaze_noise` or `pupil_noise`, and a session's
-  samples differ only in `tracker`. The size of the noise is only tested.
+  samples differ only in `tracker`. How close the tracker comes to the truth is only tested.
 - **A session can be replayed.** With one build of the library, the same settings, scenes and changes of
   rate give the same samples, to the last bit. That another seed gives other samples is only tested.
-- **A scene is refused exactly when** it has a number that's out of range or not finite, a repeated
-  id or two instructions, and the observer is then unchanged. Which fault is reported is only tested.
+- **A scene is refused exactly when** it has a number that isn't finite, a negative brightness, a
+  priority outside 0 to 1, a repeated id or two instructions. The observer is then unchanged. A position
+  beyond the eye's range is accepted. Which fault is reported is only tested.
 - **A tick always returns, and never panics,** unless a count of ticks passes 2^56, which takes over
   200,000 years. Nor does making an observer panic, if its settings are in range. This doesn't cover
   running out of memory, or a bad pointer from C.
 
-The proofs take Stet's own libraries on trust, and can't see into `exp` or its normal draws. So the
-model limits what those two return, and tests show that the limits leave ordinary values alone.
+The proofs take Stet's own libraries on trust. They can't tell what `exp` or a random normal draw
+returns, so the model puts limits on both, and tests show that those leave ordinary values alone.
 
 **Also only tested:** the urges, how targets' velocities are measured and predicted, the pupil, the
 timing of blinks and what they hide, the velocity at a jump's ends, what's remembered and the room that
