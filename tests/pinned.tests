@@ -1,0 +1,41 @@
+// A laboratory may have saved a session's samples, so those of plain displays mustn't change. A new
+// version of the toolchain may change their last digits, and only then should they be recorded
+// again.
+
+import math { tau }
+import /model/geometry { Point }
+import /model/scene { Target }
+import /model/settings { Settings }
+import ./lab { run }
+import ./sessions { checksum }
+
+// Returns the checksum of three seconds with no blinks, at each of several rates of ticks and
+// frames. `position_at` is given the time of a frame.
+fn pin(position_at: fn(F64) -> Point) -> u64 {
+  checksum([(1000, 60), (1000, 1000), (250, 144), (10, 60)].flat_map(((rate, frame_rate)) => {
+    settings = Settings { seed: 1, ticks_per_second: rate, blinks_per_minute: 0.0 }
+    run(settings, 3 * rate, tick => {
+      [Target { id: 1, position: position_at(F64(tick * frame_rate / rate) / F64(frame_rate)) }]
+    })
+  }))
+}
+
+fn in_pixels(degrees: F64) -> F64 { (35.0 * degrees).round() / 35.0 }
+
+test "a target that stands still or steps slowly gives the samples that it always did" {
+  expect pin(_ => Point { x: 8.0, y: -3.0 }) == 0x3d71_77d1_8520_9d55
+  expect pin(t => Point { x: (t * 10.0).floor() % 2.0, y: 0.0 }) == 0x22a8_dd50_7b6e_2dd7
+  expect pin(t => Point { x: (t * 14.0).floor() % 3.0, y: 0.0 }) == 0xcbcf_01ea_30b6_1c4d
+}
+
+test "a target that moves steadily one way gives the samples that it always did" {
+  expect pin(t => Point { x: 20.0 * t, y: -5.0 * t }) == 0x459d_e9ee_eb39_cb98
+  expect pin(t => Point { x: in_pixels(-2.0 * t), y: in_pixels(1.3 * t) }) == 0x191f_8399_3286_0d91
+}
+
+test "a target that swings, or steps back as it moves, gives the samples that it always did" {
+  expect pin(t => Point { x: 5.0 * (3.0 * tau * t).sin(), y: 0.0 }) == 0x5b42_dc0a_5f40_986e
+  expect pin(t => Point { x: 10.0 * (tau * t).cos(), y: 10.0 * (tau * t).sin() })
+    == 0x15f1_6de6_c739_73a3
+  expect pin(t => Point { x: 10.0 * t - 3.0 * t.floor(), y: 0.0 }) == 0x836c_26fb_ed6c_eab6
+}
