@@ -128,6 +128,14 @@ pub fn speeds(samples: [Sample]) -> List<F64> {
   })
 }
 
+// Returns the mean gain of the `following` samples from a tick on, for a target that goes right.
+pub fn gain(samples: [Sample], from: Int, speed: F64) -> F64 {
+  mean(samples[from..].filter(sample => sample.reason == :following).map(sample => {
+    before = samples[sample.tick - 1]
+    (sample.gaze.x - before.gaze.x) / (sample.seconds - before.seconds) / speed
+  }))
+}
+
 pub fn mean(values: [F64]) -> F64 { values.sum() / F64(values.size) }
 
 pub fn median(values: [Int]) -> Int { values.sorted()[values.size / 2] }

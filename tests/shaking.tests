@@ -1,0 +1,53 @@
+// A target that shakes isn't one that moves.
+
+import random
+import /model/geometry { Point, zero }
+import /model/sample { Sample }
+import /model/settings { Settings }
+import ./lab { distance, dot, gain, run, steady }
+
+// Goes through -0.1, 0 and 0.1 degrees, and round again.
+fn cycle(frame: Int) -> F64 { 0.1 * F64(frame % 3 - 1) }
+
+// Shows a dot where `position_at` puts it for each frame.
+fn show(seed: u64, ticks: Size, frame_rate: Int, position_at: fn(Int) -> Point) -> List<Sample> {
+  run(Settings { seed }, ticks, tick => {
+    position = position_at(tick * frame_rate / 1000)
+    [dot(1, position.x, position.y)]
+  })
+}
+
+fn furthest(samples: [Sample]) -> F64 {
+  samples.map(sample => distance(sample.gaze, zero)).max() else panic("no samples")
+}
+
+test "gaze stays within a degree of a target that cycles in place" {
+  set_time_limit(120s)
+  frame_rate = each(60, 240, 1000)
+  for seed in 0..100 {
+    samples = show(u64(seed), 10_000, frame_rate, frame => Point { x: cycle(frame), y: 0.0 })
+    expect furthest(samples) <= 1.0
+  }
+}
+
+test "gaze stays within a degree of a target whose position is noisy" {
+  set_time_limit(120s)
+  frame_rate = each(60, 240, 1000)
+  var rng = random.new(1)
+  for seed in 0..100 {
+    noise = List.filled_by(10_000, _ => Point { x: rng.normal(), y: rng.normal() }.times(0.02))
+    expect furthest(show(u64(seed), 10_000, frame_rate, frame => noise[frame])) <= 1.0
+  }
+}
+
+test "a target that shakes and then moves is followed" {
+  for seed in 0..100 {
+    samples = run(steady(u64(seed)), 4000, tick => {
+      frame = tick * 60 / 1000
+      [dot(1, if tick < 2000 { cycle(frame) } else { F64(frame - 120) / 6.0 })]
+    })
+
+    expect samples[3000..].all(sample => sample.reason is :following | :catch_up)
+    expect 0.9 <= gain(samples, 3000, 10.0) <= 1.0
+  }
+}
