@@ -51,3 +51,23 @@ test "a target that shakes and then moves is followed" {
     expect 0.9 <= gain(samples, 3000, 10.0) <= 1.0
   }
 }
+
+// In hundredths of a degree.
+type Offset = Int where -7 <= it <= 7
+type Places = List<(Offset, Offset)> where 2 <= it.size <= 5
+type FrameRate = Int where 60 <= it <= 1000
+
+// The first second is left out, since the start of a shake can't be told from motion.
+test "the eye holds still on a target that goes round any few places close together" (
+  seed: u64,
+  places: Places,
+  frame_rate: FrameRate,
+) {
+  samples = run(Settings { seed, blinks_per_minute: 60.0 }, 4000, tick => {
+    (x, y) = places[tick * frame_rate / 1000 % places.size]
+    [dot(1, F64(x) / 100.0, F64(y) / 100.0)]
+  })
+
+  expect furthest(samples[1000..]) <= 1.0
+  expect samples[1000..].all(sample => sample.reason is not :following | :catch_up)
+}
