@@ -41,6 +41,15 @@ out/eye.h describes every setting, field and reason.
   1.0 for 75 frames a second at only 120 ticks. It stayed between 0.78 and 1.05 for 1° to 20° a second,
   at 60 to 240 frames and 60 to 2,000 ticks, with 35 pixels a degree or with no rounding. The labels
   and the true gaze are still right.
+- **A target that shakes counts as being at rest.** It's shaking from the third time in a row that it
+  turns back within 100 ms, until it's seen for 100 ms without doing so. To turn back is to hop at over
+  90° from the way that it last turned or set off. Gaze stayed within 1° of a target that cycled through
+  ±0.1°, or had noise of 0.02°, at 60 to 1,000 frames a second.
+  - **The limit:** a slower wobble is taken for motion, and so is a shake before its third turn, as when
+    it starts or comes in bursts. The eye may then glide or jump off the target, seldom by over 1° for
+    a shake of ±0.1°, though one such jump went 3°.
+  - **A target that shakes as it travels** is followed by jumps alone for as long as it keeps turning
+    back, and the eye lags behind it. If it travels further on each frame than it shakes, it's pursued.
 - **Give each target a priority above 0,** and up to 1. One at 0 is ignored. The eye takes turns among
   targets of similar priority, so to have it stay on one, give the others less than 0.3 of that one's,
   or give an instruction.

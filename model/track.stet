@@ -5,6 +5,7 @@
 
 import ./geometry { Point, zero }
 import ./settings { Settings, later }
+import ./shake { Shake }
 
 // A target that hasn't moved for this long has stopped.
 const longest_frame_ms = 50
@@ -25,6 +26,7 @@ pub type Track {
   age: Size = 0,
   // This is none if the target is at rest.
   recent: Motion? = none,
+  shake: Shake = Shake(),
   pub readonly velocity: Point = zero,
 }
   claim @position.is_within(90.0) and @velocity.is_within(100.001)
@@ -40,16 +42,24 @@ pub fn Track.see(edit self, position: Point, settings: Settings) {
   proved require position.is_within(90.0)
 
   @age = later(@age, 1)
+  @shake.see(settings)
   if position == @position {
     if @age >= settings.ticks(longest_frame_ms) { (@recent, @velocity) = (none, zero) }
     return
   }
 
   seconds = settings.seconds(@age)
+  offset = position.minus(@position)
+
+  // Slow steps are never a shake, even at a tick rate that's too low for them to count as stopping.
+  is_quick = @recent is not none and seconds <= F64(longest_frame_ms) / 1000.0
+  if is_quick { @shake.carry_on(offset) } else { @shake.set_off(offset) }
+
   if @recent is some(recent) {
-    hop = Motion { velocity: position.minus(@position).times(1.0 / seconds), seconds }
+    hop = Motion { velocity: offset.times(1.0 / seconds), seconds }
     (velocity, remembered) = combine(recent, hop)
-    @velocity = if velocity.length() <= fastest_motion { velocity } else { zero }
+    is_motion = velocity.length() <= fastest_motion and not @shake.is_shaking()
+    @velocity = if is_motion { velocity } else { zero }
     @recent = remembered
   } else {
     @recent = Motion { velocity: zero, seconds }  // There's no telling how long the first hop took.
@@ -71,7 +81,10 @@ fn combine(recent: Motion, hop: Motion) -> (Point, Motion) {
 }
 
 // Lets a tick go by unseen. The target is assumed to carry on as it was.
-pub fn Track.miss(edit self) { @age = later(@age, 1) }
+pub fn Track.miss(edit self) {
+  @age = later(@age, 1)
+  @shake.miss()
+}
 
 pub fn Track.is_moving(self) -> Bool { @velocity != zero }
 

@@ -60,3 +60,33 @@ test "steps that follow a rest aren't taken for the motion before it" {
   tracks = watch(600, tick => F64(min(tick, 200) + max(min(tick, 402) - 400, 0)) / 100.0)
   expect tracks[250..].all(track => not track.is_moving())
 }
+
+// Returns the x of a target that goes right at 10 degrees a second, and turns at each given tick.
+fn zigzag(tick: Int, turns: [Int]) -> F64 {
+  var x = 0.0
+  for done in 1..=tick {
+    x += if turns.count(turn => turn <= done) % 2 == 0 { 0.01 } else { -0.01 }
+  }
+
+  x
+}
+
+test "a target is shaking from its third turn in a row, until 100 ms pass without one" {
+  tracks = watch(600, tick => zigzag(tick, [100, 200, 300, 400]))
+  expect tracks[299].is_moving() and tracks[501..].all(track => track.is_moving())
+  expect tracks[300..=500].all(track => not track.is_moving())
+}
+
+test "two turns aren't a shake, and nor are any that are over 100 ms apart" {
+  turns: List<Int> = each([100, 110], [100, 110, 211, 221], [100, 201, 302, 403])
+  expect watch(500, tick => zigzag(tick, turns))[3..].all(track => track.is_moving())
+}
+
+test "a blink doesn't end a shake" {
+  var track = watch(391, tick => zigzag(tick, [100, 200, 300]))[390]
+  for _ in 0..150 { track.miss() }
+  for tick in 1..=101 {
+    track.see(Point { x: zigzag(540 + tick, [100, 200, 300]), y: 0.0 }, typical)
+    expect track.is_moving() == (tick == 101)
+  }
+}

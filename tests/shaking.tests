@@ -52,6 +52,25 @@ test "a target that shakes and then moves is followed" {
   }
 }
 
+test "a target that shakes in a circle isn't followed, though no hop undoes the one before" {
+  samples = show(1, 5000, each(240, 1000), frame => {
+    Point { x: 0.1 * (0.3 * F64(frame)).cos(), y: 0.1 * (0.3 * F64(frame)).sin() }
+  })
+
+  expect furthest(samples) <= 1.0 and samples[1000..].all(sample => sample.movement != :pursuit)
+}
+
+test "a target that shakes as it travels is followed by jumps alone, if it keeps turning back" {
+  (frame_rate, is_pursued) = each((60, true), (1000, false))
+  samples = run(steady(1), 4000, tick => {
+    frame = tick * frame_rate / 1000
+    [dot(1, 10.0 * F64(frame) / F64(frame_rate) + 0.2 * cycle(frame))]
+  })
+
+  expect samples.any(sample => sample.movement == :pursuit) == is_pursued
+  expect samples[1000..].all(sample => sample.gaze.x.is_near(10.0 * sample.seconds, 4.0))
+}
+
 // In hundredths of a degree.
 type Offset = Int where -7 <= it <= 7
 type Places = List<(Offset, Offset)> where 2 <= it.size <= 5
