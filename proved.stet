@@ -130,6 +130,34 @@ pub fn run_twice(settings: Settings, showings: [Showing]) -> List<(Sample, Sampl
   samples
 }
 
+// At a lapse rate of 0 no jump is a lapse, however the rate changes. A jump goes by the last rate
+// that arrived before its commitment point, so a lapse can only start if that one was above 0.
+pub fn run_at_changing_rates(settings: Settings, showings: [Showing]) -> List<Sample> {
+  spec delay = settings.ticks(settings.reaction_delay_ms)
+  spec lead = delay + 1 + settings.ticks(settings.committed_ms)
+
+  claim succeeds == every showing in showings { showing.scene.is_valid() }
+  claim if succeeds {
+    result.size == showings.size and every tick in 0..result.size {
+      if starts_lapse(result, tick) { allows_lapses(showings, tick - lead) }
+    }
+  }
+
+  var observer = Observer(settings), samples = List<Sample>()
+  for showing in showings { samples.push(show(edit observer, showing)) }
+  samples
+}
+
+spec fn starts_lapse(samples: [Sample], tick: Int) -> Bool {
+  0 <= tick < samples.size
+    and samples[tick].reason == :lapse
+    and (tick == 0 or samples[tick - 1].reason != :lapse)
+}
+
+spec fn allows_lapses(showings: [Showing], tick: Int) -> Bool {
+  0 <= tick < showings.size and showings[tick].lapse_rate > 0.0
+}
+
 // A target that only ever comes onto the display at a lapse rate of 0 never draws a lapse, whatever
 // the rate is at other times. So a practice block has no mistakes, and there are no second chances.
 pub fn run_without_chance(settings: Settings, showings: [Showing], id: Int) -> List<Sample> {

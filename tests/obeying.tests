@@ -89,6 +89,7 @@ fn expect_obedience(
   rate_at: fn(Int) -> F64,
 ) {
   known = knowledge(scenes, samples, settings)
+  delay = settings.ticks(settings.reaction_delay_ms)
   var previous: SeenJump? = none
   for jump in jumps(samples) {
     // This is the last tick before the commitment point.
@@ -103,9 +104,12 @@ fn expect_obedience(
       :away => expect now.look_away == id
       :lapse => {
         expect is_told and now.look_at != id and target.is_in_view
-        expect rate_at(
-          onset(scenes, target.came_at - settings.ticks(settings.reaction_delay_ms), id)
-        ) > 0.0
+
+        // No rate of 0 has arrived since the target came onto the display.
+        for tick in onset(scenes, target.came_at - delay, id)..=fixed_at - delay {
+          expect rate_at(tick) > 0.0
+        }
+
         expect target.came_at >= now.told_at and target.came_at > (previous?.start else -1)
       }
       else => expect (not is_told or now.look_at == id) and target.is_in_view
@@ -170,10 +174,13 @@ test "every jump obeys what the observer saw, or is a lapse" (
   }
 }
 
-// Returns a lapse rate for each tick.
-fn draw_rates(seed: u64, ticks: Size) -> List<F64> {
-  var rng = random.new(seed)
-  List.filled_by(ticks, _ => F64(rng.below(3)) / 2.0)
+// Returns a lapse rate for each tick. A new one is drawn once in `hold` ticks, on average.
+fn draw_rates(seed: u64, ticks: Size, hold: Int = 1) -> List<F64> {
+  var rng = random.new(seed), rate = 1.0
+  List.filled_by(ticks, _ => {
+    if rng.below(hold) == 0 { rate = F64(rng.below(3)) / 2.0 }
+    rate
+  })
 }
 
 fn watch_at_rates(settings: Settings, scenes: [Scene], rates: [F64]) -> List<Sample> {
@@ -186,8 +193,11 @@ test "however the rate changes, every jump obeys or is a lapse that its target h
   reaction_delay_ms: Time,
 ) {
   settings = Settings { ..volunteer(seed, 0.0), reaction_delay_ms }
-  (scenes, rates) = (improvise(seed, 3000, pause), draw_rates(~seed, 3000))
-  expect_obedience(scenes, watch_at_rates(settings, scenes, rates), settings, tick => rates[tick])
+  scenes = improvise(seed, 3000, pause)
+  for hold in [1, 15] {
+    rates = draw_rates(~seed, 3000, hold)
+    expect_obedience(scenes, watch_at_rates(settings, scenes, rates), settings, tick => rates[tick])
+  }
 }
 
 test "the rate only counts on a tick when a target comes onto the display" (
