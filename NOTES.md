@@ -1,13 +1,12 @@
 # Notes
 
 ## Open questions about the spec
-- **If a target appears during a blink, and `lapse_rate` is changed before that ends, which rate
-  counts?** As built it's the rate when the target came onto the display, and not when the eye opened.
-  That's the only use that's made of a scene that a blink hid.
+None.
 
 ## Rules that must always hold
 1. Every sample has exactly one true movement label, and it says what really moved the eye.
-2. The eye never responds to a change before its reaction delay has passed.
+2. The eye never responds to a change before its reaction delay has passed. That goes for a change of
+   `lapse_rate` too, which counts from the next tick.
 3. A planned jump can be canceled only before its commitment point. After that it starts on time, and
    lands on the spot that was fixed then.
 4. Gaze stays within the eye's range, all the way through a jump too.
@@ -32,6 +31,8 @@
     already has isn't a change.
 16. With no blinks, and no rate lowered to 0, targets that stand still, stand for over 50 ms between
     steps or move steadily one way give the samples that they always did, to the last bit.
+17. At a `lapse_rate` of 0 no jump is a lapse. Once a 0 has arrived, no lapse is committed until a
+    higher rate arrives.
 
 ## Other rules that a user would notice
 - A tick is a tracker's sample, and not a display's frame: one tick in, one sample out.
@@ -91,5 +92,7 @@
   the instruction changes or that target comes into view again.
 - After a lapse, the urge to look away waits for `look_away_ms` again. It always starts that long after
   the urge for `look_at` would have.
-- A target tempts at the `lapse_rate` of the tick on which it came onto the display. So raising the
-  rate gives it no second chance, and lowering the rate, even to 0, doesn't take its chance away.
+- The rate at which a target came onto the display is the only use that's made of a scene that a blink
+  hid.
+- If a rate of 0 arrives on the same tick as an instruction that allows a planned lapse's jump, that's
+  no longer a lapse, and goes ahead.

@@ -125,7 +125,12 @@ not that its urge fills first. So check the trial's samples for a `lapse`.
 
 **A target keeps the rate at which it came onto the display,** even if the eye was shut then. So set
 the rate before the tick that first shows it. Raising the rate gives no second chance to a target
-that's already there, and one that's already tempting can still draw a lapse after you set 0.
+that's already there, and lowering it to anything above 0 takes no chance away.
+
+**A rate of 0 ends every temptation for good,** even that of a target which a blink has hidden so far.
+A rate reaches the eye a reaction delay after the next tick, and no blink hides it. A lapse that's still
+cancelable is then canceled as `countermanded`, and a committed one goes ahead. So at the typical
+settings, a lapse can start up to 110 ms after the first tick at 0, and none later.
 
 ## The observer
 | Part | With the typical settings |
@@ -136,7 +141,7 @@ that's already there, and one that's already tempting can still draw a lapse aft
 | Look at | Only the named target builds an urge, as if its priority were 1 and nothing held it back. If it's out of view, the eye goes to where it last saw it, within 5 s. It doesn't go back for one that went while it was chosen. |
 | Look away | The eye goes to the point opposite where it last saw the named target, and that urge starts 100 ms later. |
 | Unseen places | A `remembered` or `away` jump has a scatter of 10% of its size, in place of 3%. The eye then rests as `idle`, and makes no correction until the instruction changes, the named target comes into view anew, or it lapses. |
-| Lapses | Each time that a forbidden target comes into view, it has a 10% chance to tempt the observer. It then competes as usual, until it's chosen, any jump starts or the instruction changes. After a lapse the eye obeys again. |
+| Lapses | Each time that a forbidden target comes into view, it has a 10% chance to tempt the observer. It then competes as usual, until it's chosen, any jump starts, the instruction changes or a rate of 0 arrives. After a lapse the eye obeys again. |
 | Pursuit | The eye follows the chosen target at 95% of its speed, and jumps to catch up. Pursuit carries on through a jump, whose path may curve: the eye leaves at the velocity that it had, and lands at the one that it goes on with. A jump from rest to a still target is straight. |
 | Drift | A smooth random walk at 0.5° a second. |
 | Blinks | About 12 a minute, of 150 ms. The tracker shows a false downward swing, drops out, and swings back. |
@@ -168,10 +173,13 @@ They limit what the eye may do. **That it reacts at all, and where it aims and l
   last that reached the eye before the commitment point. What's proved is the labels: a jump that obeys
   names the instruction's target, and is `away` exactly if that's `look_away`. With no instruction, no
   jump is `lapse`, `away` or `remembered`. Which instructions a blink hides is only tested.
+- **At a `lapse_rate` of 0 no jump is a lapse,** however the rate changes. A jump's rate is the last that
+  reached the eye before its commitment point, with or without a blink. That a temptation stays ended
+  if the rate rises again, and the reason for a canceled lapse, are only tested.
 - **No jump to a target is a `lapse` if `lapse_rate` was 0 every time that its id came onto the display,**
   even if the rate is raised while it's there. A priority that rises from 0 counts as coming on. For an
-  id that also came on at a higher rate, earlier in the session, this is only tested, so give a
-  practice block new ids. How often a target tempts at other rates is only tested too.
+  id that also came on at a higher rate, earlier in the session, this is only tested. How often a target
+  tempts at other rates is only tested too.
 - **A new `lapse_rate` is refused exactly when** it isn't a number from 0 to 1, and the observer is then
   unchanged. Otherwise nothing changes but the rate, so only the last one before a tick counts, and
   setting the same one does nothing. The call never panics.

@@ -39,6 +39,7 @@ export fn Observer.new(settings: Settings) -> Observer uses nothing {
   claim result.body.now == 0 and result.body.attention.task.instruction is none
   claim every showing in result.unseen.items() {
     showing.scene.targets.is_empty()
+      and showing.lapse_rate == 0.0
       and showing.scene.luminance == settings.adapted_luminance
       and showing.scene.instruction() is none
   }
@@ -59,7 +60,8 @@ export fn Observer.new(settings: Settings) -> Observer uses nothing {
 pub type BadRate = not_from_0_to_1
 
 // Sets the chance that a forbidden target tempts the observer, for those that come into view on the
-// display from the next tick on. It takes no tick.
+// display from the next tick on. It takes no tick. A rate of 0 also ends every temptation when it
+// reaches the eye, a reaction delay after that tick.
 export fn Observer.set_lapse_rate(edit self, rate: F64) fails BadRate uses nothing {
   claim never panics
 
@@ -109,6 +111,12 @@ export fn Observer.tick(edit self, scene: Scene) -> Sample fails BadScene uses n
   // Only a target that came into view at a rate above 0 draws a lapse.
   claim if succeeds {
     rules.is_tempted_only_by_chance((old @unseen).items()[0], old @body, @body)
+  }
+
+  // A rate arrives with its scene, even in a blink, and no lapse is planned once a 0 has.
+  claim if succeeds {
+    @body.attention.lapse_rate == (old @unseen).items()[0].lapse_rate
+      and rules.plans_no_lapse_at_zero(@body)
   }
 
   // The tracker loses the eye only in a blink.

@@ -144,7 +144,31 @@ pub fn run_at_changing_rates(settings: Settings, showings: [Showing]) -> List<Sa
   }
 
   var observer = Observer(settings), samples = List<Sample>()
-  for showing in showings { samples.push(show(edit observer, showing)) }
+  for tick, showing in showings {
+    invariant samples.size == tick and observer.body.now == tick
+    invariant observer.unseen.items().size == delay
+    invariant observer.body.settings.ticks(observer.body.settings.committed_ms) == lead - delay - 1
+    invariant every done in showings[..tick] { done.scene.is_valid() }
+    invariant every i, waiting in observer.unseen.items() {
+      if waiting.lapse_rate > 0.0 { allows_lapses(showings, tick + i - delay) }
+    }
+
+    invariant match observer.body.activity {
+      :planning(plan) => if plan.goal.reason == :lapse { allows_lapses(showings, tick - 1 - delay) }
+      :committed(jump) => if jump.goal.reason == :lapse {
+        allows_lapses(showings, jump.starts_at - lead)
+      }
+      :jumping(flight) => tick > 0 and samples[tick - 1].reason == flight.jump.goal.reason
+      :free | :blinking(_) => true
+    }
+
+    invariant every done in 0..tick {
+      if starts_lapse(samples, done) { allows_lapses(showings, done - lead) }
+    }
+
+    samples.push(show(edit observer, showing))
+  }
+
   samples
 }
 

@@ -67,14 +67,21 @@ pub type Attention {
   pub readonly task: Task,
   memory: Memory = Memory(),
   errand: Errand? = none,
+  // The last that arrived.
+  pub readonly lapse_rate: Share = 0.0,
   // The lapse rate at which each target came onto the display, for those that a blink has hidden
-  // ever since.
+  // ever since. It's 0 if that has arrived in the meantime.
   hidden_rates: Map<Int, Share> = Map(),
 }
   claim if @focus is some(id) { @candidates.has(id) }
 
   // A forbidden target has no urge, unless it's tempting.
   claim every id, candidate in @candidates { @task.lets_compete(id) or candidate.urge == 0.0 }
+
+  // At a lapse rate of 0 nothing tempts, and nothing is waiting for a blink to end.
+  claim if @lapse_rate == 0.0 {
+    every id: Int { @resists(id) }
+  }
 
   // An errand is always what the instruction asks for.
   claim if @errand is some(errand) {
@@ -93,17 +100,34 @@ pub fn Attention.instruct(edit self, instruction: Look?) {
 
   @task.change(instruction)
   @errand = none
-  for id, edit candidate in @candidates {
-    if @task.forbids(id) { candidate.urge = 0.0 }
+  empty_forbidden_urges(edit @candidates, @task)
+}
+
+// Takes in the lapse rate that arrives on this tick, which no blink hides. A 0 ends every
+// temptation for good. Call it after `instruct`, which may allow an urge that this would empty, and
+// before `see` or `miss`.
+pub fn Attention.take_rate(edit self, rate: Share) {
+  if rate == 0.0 and @lapse_rate > 0.0 {
+    @task.end_temptations()
+    empty_forbidden_urges(edit @candidates, @task)
+    for _, edit hidden in @hidden_rates { hidden = 0.0 }
+  }
+
+  @lapse_rate = rate
+}
+
+fn empty_forbidden_urges(edit candidates: Map<Int, Candidate>, task: Task) {
+  for id, edit candidate in candidates {
+    if task.forbids(id) { candidate.urge = 0.0 }
   }
 }
 
 // Takes in the targets that are seen on this tick, and keeps only the places of any others.
-pub fn Attention.see(edit self, targets: [Target], lapse_rate: Share, settings: Settings) {
+pub fn Attention.see(edit self, targets: [Target], settings: Settings) {
   proved require every target in targets { target.position.is_finite() and target.priority >= 0.0 }
   claim never panics except [later]
   claim @task.instruction == old @task.instruction
-  claim takes_in(targets, lapse_rate, old self, self)
+  claim takes_in(targets, old self, self)
 
   @now = later(@now, 1)
   for index, target in targets {
@@ -112,9 +136,7 @@ pub fn Attention.see(edit self, targets: [Target], lapse_rate: Share, settings: 
     }
 
     invariant every id: Int {
-      if (old self).resists(id) and not has_chance(id, targets, lapse_rate, old self) {
-        @resists(id)
-      }
+      if (old self).resists(id) and not has_chance(id, targets, old self) { @resists(id) }
     }
 
     invariant every done in targets[..index] {
@@ -129,7 +151,7 @@ pub fn Attention.see(edit self, targets: [Target], lapse_rate: Share, settings: 
       candidate.track.see(position, settings)
       (candidate.priority, candidate.seen_at) = (target.priority, @now)
     } else {
-      @admit(target.id, position, target.priority, @rate_at_onset(target.id, lapse_rate))
+      @admit(target.id, position, target.priority)
     }
   }
 
@@ -139,7 +161,7 @@ pub fn Attention.see(edit self, targets: [Target], lapse_rate: Share, settings: 
 }
 
 // Takes in a target that has come into view.
-fn Attention.admit(edit self, id: Int, position: Point, priority: F64, lapse_rate: Share) {
+fn Attention.admit(edit self, id: Int, position: Point, priority: F64) {
   proved require position.is_within(90.0)
 
   (urge, eagerness) = if @task.asks_for(:at(id)) and @errand is some(errand) {
@@ -148,14 +170,13 @@ fn Attention.admit(edit self, id: Int, position: Point, priority: F64, lapse_rat
     (0.0, draw_eagerness(edit @rng))
   }
 
+  lapse_rate = @rate_at_onset(id)
   @candidates[id] = Candidate { track: Track(position), priority, eagerness, urge, seen_at: @now }
   @task.notice(id, lapse_rate)
 }
 
 // Returns the rate at which a target that hasn't been seen yet came onto the display.
-fn Attention.rate_at_onset(self, id: Int, current: Share) -> Share {
-  @hidden_rates.get(id) else current
-}
+fn Attention.rate_at_onset(self, id: Int) -> Share { @hidden_rates.get(id) else @lapse_rate }
 
 // Moves the targets that weren't seen on this tick to memory.
 fn Attention.drop_unseen(edit self, settings: Settings) {
@@ -186,13 +207,13 @@ fn Attention.drop_unseen(edit self, settings: Settings) {
 
 // Lets a tick go by unseen, and keeps the targets in mind. `hidden` only settles the rate at which
 // each of its targets will tempt, if that's still there when the eye opens.
-pub fn Attention.miss(edit self, hidden: [Target], lapse_rate: Share, settings: Settings) {
-  claim takes_in(hidden, lapse_rate, old self, self)
+pub fn Attention.miss(edit self, hidden: [Target], settings: Settings) {
+  claim takes_in(hidden, old self, self)
 
   var rates = Map<Int, Share>()
   for index, target in hidden {
     invariant every id, rate in rates {
-      if @resists(id) and not has_chance(id, hidden, lapse_rate, self) { rate == 0.0 }
+      if @resists(id) and not has_chance(id, hidden, self) { rate == 0.0 }
     }
 
     invariant every done in hidden[..index] {
@@ -200,7 +221,7 @@ pub fn Attention.miss(edit self, hidden: [Target], lapse_rate: Share, settings: 
     }
 
     if target.priority > 0.0 and not @can_see(target.id) {
-      rates[target.id] = @rate_at_onset(target.id, lapse_rate)
+      rates[target.id] = @rate_at_onset(target.id)
     }
   }
 
@@ -376,8 +397,11 @@ pub fn Attention.can_aim(self, look: Look) -> Bool {
   (look is :at(id) and @can_see(id)) or (@errand is some(errand) and errand.goal.look() == look)
 }
 
-// The instruction has changed, and the new one doesn't allow the same jump.
+// The jump would be a lapse at a rate of 0. Or the instruction has changed, and the new one doesn't
+// allow the same jump.
 pub fn Attention.countermands(self, plan: Plan) -> Bool {
+  is_lapse = plan.goal.reason == :lapse and @task.forbids(plan.goal.target)
+  if is_lapse and @lapse_rate == 0.0 { return true }
   if plan.instruction == @task.instruction { return false }
 
   look = plan.goal.look()
@@ -452,24 +476,17 @@ fn Attention.two_strongest_urges(self) -> (F64, F64) {
 }
 
 // Each of these targets has now come into view, and only one that had a chance may tempt.
-spec fn takes_in(
-  targets: [Target],
-  lapse_rate: Share,
-  before: Attention,
-  after: Attention,
-) -> Bool {
+spec fn takes_in(targets: [Target], before: Attention, after: Attention) -> Bool {
   (every target in targets {
     if target.priority > 0.0 { after.has_come(target.id) }
   })
     and every id: Int {
-      if before.resists(id) and not has_chance(id, targets, lapse_rate, before) {
-        after.resists(id)
-      }
+      if before.resists(id) and not has_chance(id, targets, before) { after.resists(id) }
     }
 }
 
-spec fn has_chance(id: Int, targets: [Target], lapse_rate: Share, before: Attention) -> Bool {
-  lapse_rate > 0.0
+spec fn has_chance(id: Int, targets: [Target], before: Attention) -> Bool {
+  before.lapse_rate > 0.0
     and not before.has_come(id)
     and any target in targets { target.id == id and target.priority > 0.0 }
 }

@@ -10,7 +10,7 @@ data Win { id: Int, tick: Int }
 fn Attention.contest(edit self, targets: [Target]) -> Win? {
   typical = Settings { seed: 0 }
   for tick in 0..1000 {
-    @see(targets, 0.0, typical)
+    @see(targets, typical)
     @compete(zero, typical)
     if @winner() is some(:at(id)) { return Win { id, tick } }
   }
@@ -72,7 +72,7 @@ test "the focus builds its urge at its priority, and loses it on coming back int
   typical = Settings { seed: 1 }
   ticks = [1.0, 0.5].map(priority => {
     var attention = Attention(typical)
-    attention.see([dot(1, 10.0, priority)], 0.0, typical)
+    attention.see([dot(1, 10.0, priority)], typical)
     attention.attend(straight_ahead)
     win = attention.contest([dot(1, 10.0, priority)]) else panic("nothing won")
     attention.compete(Point { x: 10.0, y: 0.0 }, typical)
@@ -87,7 +87,7 @@ test "of two full urges, the stronger wins, whichever was seen first" {
   typical = Settings { seed: 1 }
   targets = [dot(1, 10.0), dot(2, -10.0, 0.1)]
   var attention = Attention(typical)
-  attention.see(each(copy targets[..], targets.reversed()), 0.0, typical)
+  attention.see(each(copy targets[..], targets.reversed()), typical)
   for _ in 0..5000 { attention.compete(zero, typical) }
   expect attention.winner() == :at(1)
   attention.give_up(1)
@@ -99,7 +99,8 @@ test "the urge to look away slows a tempting target, as any rival's does" {
   urges = [Look.away_from(1), Look.at(9)].map(instruction => {
     var attention = Attention(settings)
     attention.instruct(instruction)
-    attention.see([dot(1, 10.0)], 1.0, settings)
+    attention.take_rate(1.0)
+    attention.see([dot(1, 10.0)], settings)
     for _ in 0..30 { attention.compete(zero, settings) }
     attention.candidate(1).urge
   })

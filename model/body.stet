@@ -82,6 +82,7 @@ pub fn Body.step(edit self, seen: Showing) -> Sample {
   claim rules.keeps_commitment(result, old self, self) and rules.lands_as_committed(result, self)
   claim rules.takes_instruction(seen.scene, old self, self) and rules.follows_instruction(self)
   claim rules.is_tempted_only_by_chance(seen, old self, self)
+  claim @attention.lapse_rate == seen.lapse_rate and rules.plans_no_lapse_at_zero(self)
   claim result.tracker is none
 
   luminance = @perceive(seen)
@@ -121,15 +122,18 @@ fn Body.perceive(edit self, showing: Showing) -> F64? {
   claim never panics except [later]
   claim rules.takes_instruction(showing.scene, old self, self)
   claim rules.is_tempted_only_by_chance(showing, old self, self)
+  claim @attention.lapse_rate == showing.lapse_rate
 
   Showing { scene, lapse_rate } = showing
   if @lids.hid_scene(@activity is :blinking(_)) {
-    @attention.miss(scene.targets, lapse_rate, @settings)
+    @attention.take_rate(lapse_rate)
+    @attention.miss(scene.targets, @settings)
     return none
   }
 
   @attention.instruct(scene.instruction())
-  @attention.see(scene.targets, lapse_rate, @settings)
+  @attention.take_rate(lapse_rate)
+  @attention.see(scene.targets, @settings)
   scene.luminance
 }
 
@@ -138,6 +142,7 @@ fn Body.decide(edit self) -> Planning {
   claim never panics except [later]
   claim @attention.task.instruction == old @attention.task.instruction
   claim rules.follows_instruction(self) and rules.gives_no_chance(old self, self)
+  claim @attention.lapse_rate == old @attention.lapse_rate and rules.plans_no_lapse_at_zero(self)
 
   match @activity {
     :free => if @lids.blink(@now, @settings) is some(blink) {

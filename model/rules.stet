@@ -155,6 +155,12 @@ pub spec fn follows_instruction(body: Body) -> Bool {
   obeys_or_lapses(plan.goal, body.attention.task.instruction)
 }
 
+// No lapse is planned at a rate of 0, so none is committed on the next tick.
+pub spec fn plans_no_lapse_at_zero(body: Body) -> Bool {
+  :planning(plan) = body.activity else return true
+  if plan.goal.reason == :lapse { body.attention.lapse_rate > 0.0 }
+}
+
 // This target can't tempt the observer, and no lapse toward it is planned or under way.
 pub spec fn resists(body: Body, id: Int) -> Bool {
   is_lapsing = match body.activity {

@@ -51,7 +51,8 @@ pub type Cancellation =
   | not_needed
   // The urge for a target with a higher priority became full.
   | outbid
-  // The instruction changed, and the new one doesn't allow the same jump.
+  // The instruction changed, and the new one doesn't allow the same jump. Or the jump was a lapse,
+  // and a lapse rate of 0 arrived.
   | countermanded
 
 // How far the next jump has got. It's `canceled` for one sample, and `no_plan` again once the jump

@@ -134,7 +134,9 @@ fn expect_obedience(
 
   for sample in samples {
     if sample.planning == :canceled(:countermanded) {
-      expect known[sample.tick].told_at == sample.tick
+      shown_at = sample.tick - delay
+      is_new_zero = rate_at(shown_at) == 0.0 and rate_at(shown_at - 1) > 0.0
+      expect known[sample.tick].told_at == sample.tick or is_new_zero
     }
   }
 }
@@ -200,7 +202,7 @@ test "however the rate changes, every jump obeys or is a lapse that its target h
   }
 }
 
-test "the rate only counts on a tick when a target comes onto the display" (
+test "a rate above 0 only counts on a tick when a target comes onto the display" (
   seed: u64,
   pause: Pause,
   reaction_delay_ms: Time,
@@ -212,7 +214,7 @@ test "the rate only counts on a tick when a target comes onto the display" (
       is_shown(scenes[tick], id) and (tick == 0 or not is_shown(scenes[tick - 1], id))
     })
 
-    if has_onset { 0.3 } else { others[tick] }
+    if has_onset { 0.3 } else { max(others[tick], 0.001) }
   })
 
   expect watch_at_rates(settings, scenes, rates) == watch(settings, scenes)

@@ -99,7 +99,7 @@ test "the rate does nothing in a session with no instruction" {
 }
 
 test "a target keeps the rate that it was shown at, though the eye only sees it later" {
-  (before, after) = each((0.0, 1.0), (1.0, 0.0))
+  (before, after) = each((0.0, 1.0), (1.0, 0.001))
   changed_at = each(999, 1000, 1001, 1079, 1080, 1081, 1150, 1200)
   samples = run_trials(made_with(before, 1), 1, [(changed_at, after)])
   rate = if changed_at <= 1000 { after } else { before }
@@ -139,10 +139,10 @@ fn lapses_after_blink(before: F64, after: F64, priority_at: fn(Int) -> F64) -> B
   has_lapse(samples)
 }
 
-test "a target that appears in a blink tempts at the rate that it appeared at" {
-  (before, after) = each((0.0, 1.0), (1.0, 0.0))
+test "a target that appears in a blink tempts at the rate that it appeared at, or at a later 0" {
+  (before, after) = each((0.0, 1.0), (1.0, 0.001), (1.0, 0.0))
   shown_at = each(0, 49, 50, 300)
-  rate = if shown_at < 50 { before } else { after }
+  rate = if shown_at < 50 and after > 0.0 { before } else { after }
   expect lapses_after_blink(before, after, tick => if tick >= shown_at { 1.0 } else { 0.0 })
     == (rate == 1.0)
 }

@@ -17,11 +17,13 @@ fn run_changes(
   })
 }
 
-// A look-away trial whose dot comes at tick 1000, for an observer who is always tempted.
+fn trial_scene(tick: Int) -> Scene {
+  if tick < 1000 { look_at(1, [dot(1, 0.0)]) } else { look_away(2, [dot(2, 10.0)]) }
+}
+
+// Runs a look-away trial for an observer who starts out always tempted.
 fn trial(seed: u64, changes: [(Int, F64)] = []) -> List<Sample> {
-  run_changes(Settings { ..steady(seed), lapse_rate: 1.0 }, changes, tick => {
-    if tick < 1000 { look_at(1, [dot(1, 0.0)]) } else { look_away(2, [dot(2, 10.0)]) }
-  })
+  run_changes(Settings { ..steady(seed), lapse_rate: 1.0 }, changes, trial_scene)
 }
 
 test "a rate of 0 ends a temptation for good, and does nothing before it arrives" {
@@ -53,6 +55,23 @@ test "a rate of 0 cancels a lapse up to its commitment point, and no later" {
     expect only_jump(in_time).reason == :away
     expect trial(seed, [(lapse.start - 110, 0.0)]) == unchanged
   }
+}
+
+// Seed 1's lapse is planned, and a rate of 0 arrives on its last cancelable tick, along with
+// `later`.
+fn zero_arrives_with(later: Scene) -> List<Sample> {
+  run_changes(Settings { ..steady(1), lapse_rate: 1.0 }, [(1057, 0.0)], tick => {
+    if tick < 1057 { trial_scene(tick) } else { later }
+  })
+}
+
+test "a lapse is countermanded even if its target goes on the same tick" {
+  expect zero_arrives_with(look_away(2, []))[1137].planning == :canceled(:countermanded)
+}
+
+test "a jump goes ahead if an instruction that allows it arrives with the 0" {
+  jump = jumps(zero_arrives_with(look_at(each(2, none), [dot(2, 10.0)])))[0]
+  expect jump.start == 1168 and jump.reason == :new_target
 }
 
 // The observer is to stay on a cross, and blinks on ticks 1775 to 1943. `is_shown` says when a dot
