@@ -46,8 +46,8 @@ None.
   README.md says so.
 - An observer starts out looking straight ahead, as if at a blank display of `adapted_luminance`.
 - Times in the settings are rounded up to whole ticks, and each is at least one tick.
-- A target is known by its id. One that's missing for even a tick is a new target when it comes back.
-  Only the urge and the plan that an instruction asks for carry on.
+- A target is known by its id. One that's seen to be missing for even a tick is a new target when it
+  comes back. Only the urge and the plan that an instruction asks for carry on.
 - A target that's out of range is treated as being at the nearest point in range.
 - The eye doesn't jump to a target that's within 0.5° of gaze, plus as far as that moves in 50 ms. Nor
   does it if the jump would be aimed within 0.5° of where it starts. It just makes that the chosen target.
@@ -93,6 +93,6 @@ None.
 - After a lapse, the urge to look away waits for `look_away_ms` again. It always starts that long after
   the urge for `look_at` would have.
 - The rate at which a target came onto the display is the only use that's made of a scene that a blink
-  hid.
+  hid. If it comes on more than once in that blink, the first time counts.
 - If a rate of 0 arrives on the same tick as an instruction that allows a planned lapse's jump, that's
   no longer a lapse, and goes ahead.

@@ -125,7 +125,8 @@ not that its urge fills first. So check the trial's samples for a `lapse`.
 
 **A target keeps the rate at which it came onto the display,** even if the eye was shut then. So set
 the rate before the tick that first shows it. Raising the rate gives no second chance to a target
-that's already there, and lowering it to anything above 0 takes no chance away.
+that's already there, and lowering it to anything above 0 takes no chance away. Going and coming back
+within one blink doesn't count as coming on.
 
 **A rate of 0 ends every temptation for good,** even that of a target which a blink has hidden so far.
 A rate reaches the eye a reaction delay after the next tick, and no blink hides it. A lapse that's still

@@ -69,8 +69,8 @@ pub type Attention {
   errand: Errand? = none,
   // The last that arrived.
   pub readonly lapse_rate: Share = 0.0,
-  // The lapse rate at which each target came onto the display, for those that a blink has hidden
-  // ever since. It's 0 if that has arrived in the meantime.
+  // The lapse rate at which each target that's new in this blink first came onto the display, or 0
+  // if that has arrived since.
   hidden_rates: Map<Int, Share> = Map(),
 }
   claim if @focus is some(id) { @candidates.has(id) }
@@ -210,22 +210,24 @@ fn Attention.drop_unseen(edit self, settings: Settings) {
 pub fn Attention.miss(edit self, hidden: [Target], settings: Settings) {
   claim takes_in(hidden, old self, self)
 
-  var rates = Map<Int, Share>()
   for index, target in hidden {
-    invariant every id, rate in rates {
-      if @resists(id) and not has_chance(id, hidden, self) { rate == 0.0 }
+    invariant every id: Int {
+      if (old self).has_come(id) { @has_come(id) }
+    }
+
+    invariant every id: Int {
+      if (old self).resists(id) and not has_chance(id, hidden, old self) { @resists(id) }
     }
 
     invariant every done in hidden[..index] {
-      if done.priority > 0.0 { @can_see(done.id) or rates.has(done.id) }
+      if done.priority > 0.0 { @has_come(done.id) }
     }
 
     if target.priority > 0.0 and not @can_see(target.id) {
-      rates[target.id] = @rate_at_onset(target.id)
+      @hidden_rates[target.id] = @rate_at_onset(target.id)
     }
   }
 
-  @hidden_rates = rates
   @now = later(@now, 1)
   for _, edit candidate in @candidates { candidate.track.miss() }
   @recall(settings)

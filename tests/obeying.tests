@@ -76,9 +76,19 @@ fn is_shown(scene: Scene, id: Int) -> Bool {
   scene.targets.any(it => it.id == id and it.priority > 0.0)
 }
 
-// Returns the tick on which a target that's shown at `tick` came onto the display.
-fn onset(scenes: [Scene], tick: Int, id: Int) -> Int {
-  (scenes[..tick].find_last_where(scene => not is_shown(scene, id)) else -1) + 1
+// Returns the tick on which a target that's shown at `tick` came onto the display. Going and coming
+// back within a blink doesn't count.
+fn onset(scenes: [Scene], samples: [Sample], tick: Int, id: Int) -> Int {
+  var first = tick
+  for earlier in reverse 0..tick {
+    if is_shown(scenes[earlier], id) {
+      first = earlier
+    } else if samples[earlier].movement != :blink {
+      break
+    }
+  }
+
+  first
 }
 
 // The observer has to make perfect jumps to unseen places. `rate_at` gives each tick's lapse rate.
@@ -106,7 +116,7 @@ fn expect_obedience(
         expect is_told and now.look_at != id and target.is_in_view
 
         // No rate of 0 has arrived since the target came onto the display.
-        for tick in onset(scenes, target.came_at - delay, id)..=fixed_at - delay {
+        for tick in onset(scenes, samples, target.came_at - delay, id)..=fixed_at - delay {
           expect rate_at(tick) > 0.0
         }
 

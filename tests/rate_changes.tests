@@ -147,14 +147,15 @@ test "a target that appears in a blink tempts at the rate that it appeared at, o
     == (rate == 1.0)
 }
 
-test "a target that appears in a blink, goes and comes back tempts at the later rate" {
-  (before, after) = each((0.0, 1.0), (1.0, 0.0))
-  gone_at = each(60, 190)
+test "a target that appears in a blink, goes and comes back is new only if the eye was open" {
+  (before, after) = each((0.0, 1.0), (1.0, 0.001), (1.0, 0.0))
+  (gone_at, is_open) = each((60, false), (190, true))
+  rate = if is_open or after == 0.0 { after } else { before }
   expect lapses_after_blink(before, after, tick => if tick < 0 or tick == gone_at {
     0.0
   } else {
     1.0
-  }) == (after == 1.0)
+  }) == (rate == 1.0)
 }
 
 test "a target that was seen before a blink gets no second chance from a flicker in it" {
