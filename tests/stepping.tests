@@ -47,3 +47,21 @@ test "a target that really moves is followed straight after each blink" {
 
   expect blinks > 300
 }
+
+type Tenths = Int where -50 <= it <= 50
+type Hold = Int where 51 <= it <= 150
+type Steps = List<(Tenths, Hold)> where 2 <= it.size <= 6
+type BlinkRate = Int where 30 <= it <= 600
+type Time = Int where 1 <= it <= 300
+
+test "a target that stands for over 50 ms between steps is never pursued, whenever the eye blinks" (
+  seed: u64,
+  steps: Steps,
+  blink_rate: BlinkRate,
+  blink_ms: Time,
+  reaction_delay_ms: Time,
+) {
+  settings = Settings { seed, blinks_per_minute: F64(blink_rate), blink_ms, reaction_delay_ms }
+  xs = steps.flat_map(((tenths, hold)) => List.filled(hold, F64(tenths) / 10.0))
+  expect is_by_jumps_alone(run(settings, 5000, tick => [dot(1, xs[tick % xs.size])]))
+}
