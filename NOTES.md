@@ -24,15 +24,18 @@ None.
 12. The eye acts only on targets and instructions that it saw.
 13. A session with no instruction gives the same samples whatever `memory_ms`, `look_away_ms`,
     `unseen_scatter` and `lapse_rate` are. They're those that it gave before there were instructions,
-    to the last bit, unless a target shakes.
+    to the last bit, unless a target shakes, or a blink starts when one has just changed its position
+    and doesn't count as moving.
 14. Remembering doesn't make a long session grow without limit.
 15. A session that never changes `lapse_rate` gives the samples that it gave before that could be
-    changed, to the last bit, with the same exception as rule 13. Setting the rate that the observer
+    changed, to the last bit, with the same exceptions as rule 13. Setting the rate that the observer
     already has isn't a change.
 16. With no blinks, and no rate lowered to 0, targets that stand still, stand for over 50 ms between
     steps or move steadily one way give the samples that they always did, to the last bit.
 17. At a `lapse_rate` of 0 no jump is a lapse. Once a 0 has arrived, no lapse is committed until a
     higher rate arrives.
+18. At 1,000 ticks a second, a target that stands still for over 50 ms between steps is never pursued,
+    whenever the eye blinks.
 
 ## Other rules that a user would notice
 - A tick is a tracker's sample, and not a display's frame: one tick in, one sample out.
@@ -65,6 +68,8 @@ None.
 - A target counts as moving from its third change of position, and as stopped after 50 ms without one.
   So motion on a display slower than 20 Hz is followed by jumps alone, as is any over 100° a second.
   Both limits are rough at low tick rates, since the 50 ms and each hop are timed in whole ticks.
+- A blink starts that count of three again, unless the target already counts as moving. Being somewhere
+  else when the eye opens is the first change.
 - A target's first hop after standing still for over 50 ms is never a turn of a shake. A blink doesn't
   end a shake, and the 100 ms without a turn are counted from when the target is seen again.
 - A target at 100° a second, or from about 98 to 102 on a 60 Hz display, may seem to stop and start.

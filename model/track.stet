@@ -84,6 +84,9 @@ fn combine(recent: Motion, hop: Motion) -> (Point, Motion) {
 pub fn Track.miss(edit self) {
   @age = later(@age, 1)
   @shake.miss()
+
+  // Hops only add up to motion if there's no rest between them, and a blink could hide one.
+  if not @is_moving() { @recent = none }
 }
 
 pub fn Track.is_moving(self) -> Bool { @velocity != zero }

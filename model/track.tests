@@ -90,3 +90,13 @@ test "a blink doesn't end a shake" {
     expect track.is_moving() == (tick == 101)
   }
 }
+
+test "a target that wasn't moving yet needs three changes of position after a blink" {
+  hops_before = each(0, 1, 2)
+  var track = watch(hops_before + 1, tick => F64(tick) / 100.0)[hops_before]
+  for _ in 0..150 { track.miss() }
+  for hops in 1..=3 {
+    track.see(Point { x: F64(hops_before + 150 + hops) / 100.0, y: 0.0 }, typical)
+    expect track.is_moving() == (hops == 3)
+  }
+}
