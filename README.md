@@ -51,8 +51,10 @@ out/eye.h describes every setting, field and reason.
   - **A target that shakes as it travels** is followed by jumps alone for as long as it keeps turning
     back, and the eye lags behind it. If it travels further on each frame than it shakes, it's pursued.
 - **Give each target a priority above 0,** and up to 1. One at 0 is ignored. The eye takes turns among
-  targets of similar priority, so to have it stay on one, give the others less than 0.3 of that one's,
-  or give an instruction.
+  targets of similar priority, so to have it stay on one, give the others less than 0.3 of that one's.
+  That holds **once the eye has chosen it,** which a `fixating` sample that names it shows. Until then
+  it's a race: with 20 rivals at 0.29, one of them won in 47 of 2,000 seeds. So if all appear together,
+  report the others at a priority of 0 until that sample. Or name it in `look_at`, at a `lapse_rate` of 0.
 - **A bad scene is refused,** and the observer carries on unharmed. A new observer's setting that's out
   of range aborts the program, unless you call `eye_TRY(NULL, eye_Observer_new(…))`.
 - **Use an observer from one thread at a time.**
