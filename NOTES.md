@@ -44,7 +44,7 @@ None.
   is planned during a blink.
 - The eye's range is a rectangle around straight ahead.
 - A committed jump is made and labeled, even if the eye has reached its landing by itself.
-- Uneven hops may shift pursuit's gain, and README.md gives the limit.
+- Uneven hops may shift pursuit's gain. README.md gives measurements, and there's no guaranteed limit.
 - A bad setting for a new observer, or a lack of memory, aborts the caller outside `eye_TRY`, and
   README.md says so.
 - An observer starts out looking straight ahead, as if at a blank display of `adapted_luminance`.

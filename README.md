@@ -36,11 +36,19 @@ out/first
 out/eye.h describes every setting, field and reason.
 - **One tick is one sample,** at 1,000 Hz unless you set `ticks_per_second`. If your display is
   slower, report the same scene until its next frame. The observer works out velocities by itself.
-- **Report positions before they're rounded to pixels.** Uneven hops mislead the observer. In place of a
-  gain of 0.95, pursuit had about 0.8 for 1.5° a second in whole pixels at 240 frames a second, and
-  1.0 for 75 frames a second at only 120 ticks. It stayed between 0.78 and 1.05 for 1° to 20° a second,
-  at 60 to 240 frames and 60 to 2,000 ticks, with 35 pixels a degree or with no rounding. The labels
-  and the true gaze are still right.
+- **Report positions before they're rounded to pixels.** Uneven hops mislead the observer, and shift
+  pursuit's gain from its setting of 0.95. The labels and the true gaze are still right. These mean gains
+  are **measured, and not guaranteed,** so another ramp may fall outside them:
+
+  | Positions | Ticks a second | Gain |
+  |-|-|-|
+  | Not rounded | 60, 120, 250, 300, 500, 1,000 or 2,000 | 0.94 to 1.00 |
+  | Rounded to 35 pixels a degree | 1,000 or 2,000 | 0.94 to 1.03 |
+  | Rounded to 35 pixels a degree | 60, 120, 250, 300 or 500 | 0.67 to 1.08 |
+
+  They're of the `following` samples after the first second, with seed 1 and no blinks or drift. One
+  target went right from straight ahead for 10 s, or as far as 40°, at 1° to 20° a second in steps of
+  0.5°, and at 60, 75, 90, 100, 120, 144, 165, 200 and 240 frames a second.
 - **A target that shakes counts as being at rest.** It's shaking from the third time in a row that it
   turns back within 100 ms, until it's seen for 100 ms without doing so. To turn back is to hop at over
   90° from the way that it last turned or set off. Gaze stayed within 1° of a target that cycled through
