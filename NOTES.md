@@ -24,8 +24,8 @@ None.
 12. The eye acts only on targets and instructions that it saw.
 13. A session with no instruction gives the same samples whatever `memory_ms`, `look_away_ms`,
     `unseen_scatter` and `lapse_rate` are. They're those that it gave before there were instructions,
-    to the last bit, unless a target shakes, or a blink starts when one has just changed its position
-    and doesn't count as moving.
+    to the last bit, unless a target shakes, or a blink starts within 50 ms of a change in the
+    position of one that doesn't count as moving.
 14. Remembering doesn't make a long session grow without limit.
 15. A session that never changes `lapse_rate` gives the samples that it gave before that could be
     changed, to the last bit, with the same exceptions as rule 13. Setting the rate that the observer

@@ -54,8 +54,8 @@ out/eye.h describes every setting, field and reason.
   90° from the way that it last turned or set off. Gaze stayed within 1° of a target that cycled through
   ±0.1°, or had noise of 0.02°, at 60 to 1,000 frames a second.
   - **The limit:** a slower wobble is taken for motion, and so is a shake before its third turn, as when
-    it starts or comes in bursts. The eye may then glide or jump off the target, seldom by over 1° for
-    a shake of ±0.1°, though one such jump went 3°.
+    it starts or comes in bursts. The eye may then glide or jump off the target. At ±0.1°, a slow
+    sawtooth took gaze 1.2° away, and the start of a fast shake drew a rare jump of up to 3°.
   - **A target that shakes as it travels** is followed by jumps alone for as long as it keeps turning
     back, and the eye lags behind it. If it travels further on each frame than it shakes, it's pursued.
 - **Give each target a priority above 0,** and up to 1. One at 0 is ignored. The eye takes turns among
@@ -76,7 +76,8 @@ out/experiment 7 --csv > out/samples.csv    # every sample, for seed 7
 A tick took about 0.3 µs with 4 targets and 25 µs with 1,000. The observer keeps each scene for the
 reaction delay, at 32 bytes a target, which is 2.5 MB for 1,000 targets at the typical settings.
 It also takes about 65 bytes for each id that has gone within `memory_ms`, so 1,000 new ids on every
-tick take over 300 MB, and more than double a tick's time. A longer session takes no more.
+tick take over 300 MB, and more than double a tick's time. Ids that are new during a blink are kept
+until it ends. A longer session takes no more.
 Running out of memory aborts the program, unless you make every call as `eye_TRY(&heap, …)`, and then
 only the observer is lost. hosts/c/checks.c shows how.
 
@@ -210,9 +211,9 @@ They limit what the eye may do. **That it reacts at all, and where it aims and l
 The proofs take Stet's own libraries on trust. They can't tell what `exp` or a random normal draw
 returns, so the model puts limits on both, and tests show that those leave ordinary values alone.
 
-**Also only tested:** the urges, how targets' velocities are measured and predicted, the pupil, the
-timing of blinks and what they hide, the velocity at a jump's ends, what's remembered and the room that
-it takes, that a session with no instruction, or no change of rate, has the samples that it always had,
+**Also only tested:** the urges, how targets' velocities are measured and predicted, that shakes and
+slow steps aren't pursued, the pupil, the timing of blinks and what they hide, the velocity at a jump's
+ends, what's remembered and the room that it takes, the earlier versions' samples that NOTES.md promises,
 and the C callers. Generated sessions judge the labels from the samples alone, at 10 to 10,000 Hz, with
 targets that move in any direction, compare the pupil with a plain model, and check each jump against
 the targets and instructions that the observer could have seen. The tests are in tests/ and model/, and
