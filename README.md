@@ -213,7 +213,7 @@ returns, so the model puts limits on both, and tests show that those leave ordin
 
 **Also only tested:** the urges, how targets' velocities are measured and predicted, that shakes and
 slow steps aren't pursued, the pupil, the timing of blinks and what they hide, the velocity at a jump's
-ends, what's remembered and the room that it takes, the earlier versions' samples that NOTES.md promises,
+ends, what's remembered and the room that it takes, that some recorded sessions stay the same,
 and the C callers. Generated sessions judge the labels from the samples alone, at 10 to 10,000 Hz, with
 targets that move in any direction, compare the pupil with a plain model, and check each jump against
 the targets and instructions that the observer could have seen. The tests are in tests/ and model/, and
