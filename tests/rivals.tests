@@ -4,7 +4,7 @@ import /eye { Observer }
 import /model/sample { Sample }
 import /model/scene { Target }
 import /model/settings { Settings }
-import ./lab { dot, jumps, look_at, run, seeds }
+import ./lab { dot, jumps, look_at, run, run_scenes, seeds }
 
 // Target 0 is straight ahead, and twenty weak ones are in a ring around it.
 const display = [dot(0, 0.0)] + List.filled_by(20, i => {
@@ -39,5 +39,13 @@ test "rivals that have a priority of 0 until the target is chosen never win" {
     }
 
     expect is_chosen
+  }
+}
+
+test "at a lapse rate of 0, rivals never win against a target that `look_at` names" {
+  set_time_limit(120s)
+  for seed in seeds {
+    samples = run_scenes(Settings { seed, lapse_rate: 0.0 }, 2000, _ => look_at(0, display))
+    expect samples.all(sample => (sample.target else 0) == 0)
   }
 }
