@@ -115,7 +115,7 @@ export fn Observer.tick(edit self, scene: Scene) -> Sample fails BadScene uses n
 
   // A rate arrives with its scene, even in a blink, and no lapse is planned once a 0 has.
   claim if succeeds {
-    @body.attention.lapse_rate == (old @unseen).items()[0].lapse_rate
+    @body.attention.temptation.lapse_rate == (old @unseen).items()[0].lapse_rate
       and rules.plans_no_lapse_at_zero(@body)
   }
 

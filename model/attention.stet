@@ -10,6 +10,7 @@ import ./sample { Reason }
 import ./scene { Target }
 import ./settings { Settings, Share, later }
 import ./task { Look, Task }
+import ./temptation { Temptation }
 import ./track { Track }
 
 // Gaze that's this many degrees from a still target is close enough.
@@ -64,23 +65,16 @@ pub type Attention {
   pub readonly focus: Int? = none,
   // Where the focus was taken to be when the eye was last on it, or last aimed at it.
   focus_position: Point = zero,
-  pub readonly task: Task,
+  pub readonly task: Task = Task(none),
+  pub readonly temptation: Temptation,
   memory: Memory = Memory(),
   errand: Errand? = none,
-  // The last that arrived.
-  pub readonly lapse_rate: Share = 0.0,
-  // The lapse rate at which each target that's new in this blink first came onto the display, or 0
-  // if that has arrived since.
-  hidden_rates: Map<Int, Share> = Map(),
 }
   claim if @focus is some(id) { @candidates.has(id) }
 
   // A forbidden target has no urge, unless it's tempting.
-  claim every id, candidate in @candidates { @task.lets_compete(id) or candidate.urge == 0.0 }
-
-  // At a lapse rate of 0 nothing tempts, and nothing is waiting for a blink to end.
-  claim if @lapse_rate == 0.0 {
-    every id: Int { @resists(id) }
+  claim every id, candidate in @candidates {
+    may_compete(id, @task, @temptation) or candidate.urge == 0.0
   }
 
   // An errand is always what the instruction asks for.
@@ -91,15 +85,15 @@ pub type Attention {
   }
 
 pub fn Attention.new(settings: Settings) -> Attention {
-  Attention { rng: Source.urges.stream(settings.seed), task: Task(settings) }
+  Attention { rng: Source.urges.stream(settings.seed), temptation: Temptation(settings) }
 }
 
 // Takes in the instruction that's seen on this tick. Call it before `see`.
 pub fn Attention.instruct(edit self, instruction: Look?) {
   if instruction == @task.instruction { return }
 
-  @task.change(instruction)
-  @errand = none
+  (@task, @errand) = (Task(instruction), none)
+  @temptation.end_all()
   empty_forbidden_urges(edit @candidates, @task)
 }
 
@@ -107,13 +101,11 @@ pub fn Attention.instruct(edit self, instruction: Look?) {
 // temptation for good. Call it after `instruct`, which may allow an urge that this would empty, and
 // before `see` or `miss`.
 pub fn Attention.take_rate(edit self, rate: Share) {
-  if rate == 0.0 and @lapse_rate > 0.0 {
-    @task.end_temptations()
-    empty_forbidden_urges(edit @candidates, @task)
-    for _, edit hidden in @hidden_rates { hidden = 0.0 }
-  }
+  if @temptation.take_rate(rate) { empty_forbidden_urges(edit @candidates, @task) }
+}
 
-  @lapse_rate = rate
+fn may_compete(id: Int, task: Task, temptation: Temptation) -> Bool {
+  not task.forbids(id) or temptation.tempts(id)
 }
 
 fn empty_forbidden_urges(edit candidates: Map<Int, Candidate>, task: Task) {
@@ -136,7 +128,9 @@ pub fn Attention.see(edit self, targets: [Target], settings: Settings) {
     }
 
     invariant every id: Int {
-      if (old self).resists(id) and not has_chance(id, targets, old self) { @resists(id) }
+      if (old @temptation).resists(id) and not has_chance(id, targets, old self) {
+        @temptation.resists(id)
+      }
     }
 
     invariant every done in targets[..index] {
@@ -155,7 +149,7 @@ pub fn Attention.see(edit self, targets: [Target], settings: Settings) {
     }
   }
 
-  @hidden_rates.clear()
+  @temptation.forget_hidden()
   @drop_unseen(settings)
   @recall(settings)
 }
@@ -170,18 +164,15 @@ fn Attention.admit(edit self, id: Int, position: Point, priority: F64) {
     (0.0, draw_eagerness(edit @rng))
   }
 
-  lapse_rate = @rate_at_onset(id)
   @candidates[id] = Candidate { track: Track(position), priority, eagerness, urge, seen_at: @now }
-  @task.notice(id, lapse_rate)
+  @task.notice(id)
+  if @task.forbids(id) { @temptation.give_chance(id) }
 }
-
-// Returns the rate at which a target that hasn't been seen yet came onto the display.
-fn Attention.rate_at_onset(self, id: Int) -> Share { @hidden_rates.get(id) else @lapse_rate }
 
 // Moves the targets that weren't seen on this tick to memory.
 fn Attention.drop_unseen(edit self, settings: Settings) {
   claim every id: Int {
-    if @task.is_tempted_by(id) { (old @task).is_tempted_by(id) }
+    if @temptation.tempts(id) { (old @temptation).tempts(id) }
   }
 
   claim every id, candidate in old @candidates {
@@ -195,6 +186,7 @@ fn Attention.drop_unseen(edit self, settings: Settings) {
     @memory.keep(id, place, candidate.seen_at)
     @memory.tidy(@now, settings)
     @task.lose(id, was_chosen: id == @focus)
+    @temptation.end(id)
     if @task.asks_for(:at(id)) {
       goal = Goal { target: id, reason: :remembered, aim: place }
       @errand = Errand { goal, eagerness: candidate.eagerness, urge: candidate.urge }
@@ -216,16 +208,16 @@ pub fn Attention.miss(edit self, hidden: [Target], settings: Settings) {
     }
 
     invariant every id: Int {
-      if (old self).resists(id) and not has_chance(id, hidden, old self) { @resists(id) }
+      if (old @temptation).resists(id) and not has_chance(id, hidden, old self) {
+        @temptation.resists(id)
+      }
     }
 
     invariant every done in hidden[..index] {
       if done.priority > 0.0 { @has_come(done.id) }
     }
 
-    if target.priority > 0.0 and not @can_see(target.id) {
-      @hidden_rates[target.id] = @rate_at_onset(target.id)
-    }
+    if target.priority > 0.0 and not @can_see(target.id) { @temptation.note_hidden(target.id) }
   }
 
   @now = later(@now, 1)
@@ -292,7 +284,7 @@ pub fn Attention.compete(edit self, gaze: Point, settings: Settings) {
       @focus_position = candidate.track.predict(0.0, settings)
     } else if @task.asks_for(:at(id)) {
       candidate.urge += rise * candidate.eagerness
-    } else if @task.lets_compete(id) {
+    } else if may_compete(id, @task, @temptation) {
       drive = if is_focus { candidate.priority } else { candidate.pull() - hold }
       candidate.urge = max(candidate.urge + speed * drive, 0.0)
     }
@@ -312,7 +304,7 @@ pub fn Attention.compete(edit self, gaze: Point, settings: Settings) {
 // Returns what the strongest urge is for, if that's full.
 pub fn Attention.winner(self) -> Look? {
   claim if result is some(look) { @can_aim(look) }
-  claim if result is some(:at(id)) { @task.lets_compete(id) }
+  claim if result is some(:at(id)) { may_compete(id, @task, @temptation) }
 
   var winner: Look? = none, strongest = 0.0
   if @errand is some(errand) { (winner, strongest) = (errand.goal.look(), errand.urge) }
@@ -330,7 +322,7 @@ pub fn Attention.commit(edit self, goal: Goal) {
 
 pub fn Attention.start_jump(edit self, goal: Goal) {
   @attend(goal)
-  @task.end_temptations()
+  @temptation.end_all()
 }
 
 // Makes a goal's target the focus, unless it has gone or isn't what the eye is aimed at, and starts
@@ -339,7 +331,7 @@ fn Attention.attend(edit self, goal: Goal) {
   @focus_position = goal.aim
   @focus = if @can_see(goal.target) and not goal.reason.is_unseen() { goal.target } else { none }
   @errand = none
-  @task.end_temptation(goal.target)
+  @temptation.end(goal.target)
   for _, edit candidate in @candidates {
     (candidate.urge, candidate.eagerness) = (0.0, draw_eagerness(edit @rng))
   }
@@ -387,12 +379,7 @@ pub fn Attention.focus_velocity(self) -> Point {
 pub fn Attention.can_see(self, id: Int) -> Bool { @candidates.has(id) }
 
 // This target has already come into view, though a blink may have hidden that.
-pub spec fn Attention.has_come(self, id: Int) -> Bool { @can_see(id) or @hidden_rates.has(id) }
-
-// This target doesn't tempt the observer, and won't when a blink ends.
-pub spec fn Attention.resists(self, id: Int) -> Bool {
-  not @task.is_tempted_by(id) and (@hidden_rates.get(id) else 0.0) == 0.0
-}
+pub spec fn Attention.has_come(self, id: Int) -> Bool { @can_see(id) or @temptation.is_hidden(id) }
 
 // The observer knows where such a jump would go.
 pub fn Attention.can_aim(self, look: Look) -> Bool {
@@ -403,7 +390,7 @@ pub fn Attention.can_aim(self, look: Look) -> Bool {
 // allow the same jump.
 pub fn Attention.countermands(self, plan: Plan) -> Bool {
   is_lapse = plan.goal.reason == :lapse and @task.forbids(plan.goal.target)
-  if is_lapse and @lapse_rate == 0.0 { return true }
+  if is_lapse and @temptation.lapse_rate == 0.0 { return true }
   if plan.instruction == @task.instruction { return false }
 
   look = plan.goal.look()
@@ -483,12 +470,14 @@ spec fn takes_in(targets: [Target], before: Attention, after: Attention) -> Bool
     if target.priority > 0.0 { after.has_come(target.id) }
   })
     and every id: Int {
-      if before.resists(id) and not has_chance(id, targets, before) { after.resists(id) }
+      if before.temptation.resists(id) and not has_chance(id, targets, before) {
+        after.temptation.resists(id)
+      }
     }
 }
 
 spec fn has_chance(id: Int, targets: [Target], before: Attention) -> Bool {
-  before.lapse_rate > 0.0
+  before.temptation.lapse_rate > 0.0
     and not before.has_come(id)
     and any target in targets { target.id == id and target.priority > 0.0 }
 }

@@ -82,7 +82,7 @@ pub fn Body.step(edit self, seen: Showing) -> Sample {
   claim rules.keeps_commitment(result, old self, self) and rules.lands_as_committed(result, self)
   claim rules.takes_instruction(seen.scene, old self, self) and rules.follows_instruction(self)
   claim rules.is_tempted_only_by_chance(seen, old self, self)
-  claim @attention.lapse_rate == seen.lapse_rate and rules.plans_no_lapse_at_zero(self)
+  claim @attention.temptation.lapse_rate == seen.lapse_rate and rules.plans_no_lapse_at_zero(self)
   claim result.tracker is none
 
   luminance = @perceive(seen)
@@ -122,7 +122,7 @@ fn Body.perceive(edit self, showing: Showing) -> F64? {
   claim never panics except [later]
   claim rules.takes_instruction(showing.scene, old self, self)
   claim rules.is_tempted_only_by_chance(showing, old self, self)
-  claim @attention.lapse_rate == showing.lapse_rate
+  claim @attention.temptation.lapse_rate == showing.lapse_rate
 
   Showing { scene, lapse_rate } = showing
   if @lids.hid_scene(@activity is :blinking(_)) {
@@ -142,7 +142,8 @@ fn Body.decide(edit self) -> Planning {
   claim never panics except [later]
   claim @attention.task.instruction == old @attention.task.instruction
   claim rules.follows_instruction(self) and rules.gives_no_chance(old self, self)
-  claim @attention.lapse_rate == old @attention.lapse_rate and rules.plans_no_lapse_at_zero(self)
+  claim @attention.temptation.lapse_rate == old @attention.temptation.lapse_rate
+    and rules.plans_no_lapse_at_zero(self)
 
   match @activity {
     :free => if @lids.blink(@now, @settings) is some(blink) {
@@ -182,7 +183,7 @@ fn Body.choose(edit self) {
   @attention.compete(@gaze, @settings)
   look = @attention.winner() else return
   plan = @plan(look, later(@now, @settings.ticks(@settings.cancelable_ms)))
-  prove if plan.goal.reason == :lapse { @attention.task.is_tempted_by(plan.goal.target) }
+  prove if plan.goal.reason == :lapse { @attention.temptation.tempts(plan.goal.target) }
   if @attention.needs(plan, @gaze, @settings) {
     @activity = :planning(plan)
   } else {

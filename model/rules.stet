@@ -158,7 +158,7 @@ pub spec fn follows_instruction(body: Body) -> Bool {
 // No lapse is planned at a rate of 0, so none is committed on the next tick.
 pub spec fn plans_no_lapse_at_zero(body: Body) -> Bool {
   :planning(plan) = body.activity else return true
-  if plan.goal.reason == :lapse { body.attention.lapse_rate > 0.0 }
+  if plan.goal.reason == :lapse { body.attention.temptation.lapse_rate > 0.0 }
 }
 
 // This target can't tempt the observer, and no lapse toward it is planned or under way.
@@ -170,7 +170,7 @@ pub spec fn resists(body: Body, id: Int) -> Bool {
     :free | :blinking(_) => false
   }
 
-  not is_lapsing and body.attention.resists(id)
+  not is_lapsing and body.attention.temptation.resists(id)
 }
 
 spec fn is_lapse_to(goal: Goal, id: Int) -> Bool { goal.reason == :lapse and goal.target == id }
