@@ -7,7 +7,7 @@ import ./jump { Goal, Plan, flight_seconds }
 import ./memory { Memory }
 import ./noise { Source, normal }
 import ./sample { Reason }
-import ./scene { Target }
+import ./scene { Showing, Target }
 import ./settings { Settings, Share, later }
 import ./task { Look, Task }
 import ./temptation { Temptation }
@@ -88,20 +88,28 @@ pub fn Attention.new(settings: Settings) -> Attention {
   Attention { rng: Source.urges.stream(settings.seed), temptation: Temptation(settings) }
 }
 
-// Takes in the instruction that's seen on this tick. Call it before `see`.
-pub fn Attention.instruct(edit self, instruction: Look?) {
-  if instruction == @task.instruction { return }
+// Takes in all that arrives on this tick. A blink hides the scene, but not the lapse rate.
+pub fn Attention.take_in(edit self, showing: Showing, is_hidden: Bool, settings: Settings) {
+  proved require showing.scene.is_valid()
 
-  (@task, @errand) = (Task(instruction), none)
-  @temptation.end_all()
-  empty_forbidden_urges(edit @candidates, @task)
+  Showing { scene, lapse_rate } = showing
+  @now = later(@now, 1)
+  @set_terms(if is_hidden { @task.instruction } else { scene.instruction() }, lapse_rate)
+  if is_hidden { @miss(scene.targets) } else { @see(scene.targets, settings) }
+  @recall(settings)
 }
 
-// Takes in the lapse rate that arrives on this tick, which no blink hides. A 0 ends every
-// temptation for good. Call it after `instruct`, which may allow an urge that this would empty, and
-// before `see` or `miss`.
-pub fn Attention.take_rate(edit self, rate: Share) {
-  if @temptation.take_rate(rate) { empty_forbidden_urges(edit @candidates, @task) }
+// Sets the two things that say which targets may compete. They're taken together, since a new
+// instruction may allow an urge that a rate of 0 would empty.
+fn Attention.set_terms(edit self, instruction: Look?, lapse_rate: Share) {
+  is_new_task = instruction != @task.instruction
+  if is_new_task {
+    (@task, @errand) = (Task(instruction), none)
+    @temptation.end_all()
+  }
+
+  is_new_zero = @temptation.take_rate(lapse_rate)
+  if is_new_task or is_new_zero { empty_forbidden_urges(edit @candidates, @task) }
 }
 
 fn may_compete(id: Int, task: Task, temptation: Temptation) -> Bool {
@@ -115,13 +123,12 @@ fn empty_forbidden_urges(edit candidates: Map<Int, Candidate>, task: Task) {
 }
 
 // Takes in the targets that are seen on this tick, and keeps only the places of any others.
-pub fn Attention.see(edit self, targets: [Target], settings: Settings) {
+fn Attention.see(edit self, targets: [Target], settings: Settings) {
   proved require every target in targets { target.position.is_finite() and target.priority >= 0.0 }
   claim never panics except [later]
   claim @task.instruction == old @task.instruction
   claim takes_in(targets, old self, self)
 
-  @now = later(@now, 1)
   for index, target in targets {
     invariant every id: Int {
       if (old self).can_see(id) { @can_see(id) }
@@ -151,7 +158,6 @@ pub fn Attention.see(edit self, targets: [Target], settings: Settings) {
 
   @temptation.forget_hidden()
   @drop_unseen(settings)
-  @recall(settings)
 }
 
 // Takes in a target that has come into view.
@@ -199,7 +205,7 @@ fn Attention.drop_unseen(edit self, settings: Settings) {
 
 // Lets a tick go by unseen, and keeps the targets in mind. `hidden` only settles the rate at which
 // each of its targets will tempt, if that's still there when the eye opens.
-pub fn Attention.miss(edit self, hidden: [Target], settings: Settings) {
+fn Attention.miss(edit self, hidden: [Target]) {
   claim takes_in(hidden, old self, self)
 
   for index, target in hidden {
@@ -220,9 +226,7 @@ pub fn Attention.miss(edit self, hidden: [Target], settings: Settings) {
     if target.priority > 0.0 and not @can_see(target.id) { @temptation.note_hidden(target.id) }
   }
 
-  @now = later(@now, 1)
   for _, edit candidate in @candidates { candidate.track.miss() }
-  @recall(settings)
 }
 
 // Starts, re-aims or ends the errand, by what's known after this tick's scene.
@@ -386,18 +390,16 @@ pub fn Attention.can_aim(self, look: Look) -> Bool {
   (look is :at(id) and @can_see(id)) or (@errand is some(errand) and errand.goal.look() == look)
 }
 
-// The jump would be a lapse at a rate of 0. Or the instruction has changed, and the new one doesn't
-// allow the same jump.
+// The observer is no longer told, free or tempted to make this jump.
 pub fn Attention.countermands(self, plan: Plan) -> Bool {
-  is_lapse = plan.goal.reason == :lapse and @task.forbids(plan.goal.target)
-  if is_lapse and @temptation.lapse_rate == 0.0 { return true }
-  if plan.instruction == @task.instruction { return false }
-
   look = plan.goal.look()
-  if @task.instruction is not none { return not @task.asks_for(look) }
-
-  // Only an instruction sends the eye to an unseen place.
-  plan.goal.reason.is_unseen() and not @can_aim(look)
+  match @task.instruction {
+    // Only an instruction sends the eye to an unseen place.
+    none => plan.goal.reason.is_unseen() and not @can_aim(look)
+    some(asked) if asked == look => false
+    // Any other jump would be a lapse, and what ends every temptation ends that too.
+    some(asked) => plan.instruction != asked or @temptation.lapse_rate == 0.0
+  }
 }
 
 // A jump isn't needed if the eye is on its target, or if the two are going to meet anyway.

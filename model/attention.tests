@@ -1,3 +1,5 @@
+import ./scene { Scene }
+
 fn dot(id: Int, x: F64, priority: F64 = 1.0) -> Target {
   Target { id, position: Point { x, y: 0.0 }, priority }
 }
@@ -6,11 +8,16 @@ const straight_ahead = Goal { target: 1, reason: :new_target, aim: zero }
 
 data Win { id: Int, tick: Int }
 
+// Shows the targets for one tick, with no instruction.
+fn Attention.show(edit self, targets: [Target], settings: Settings) {
+  @take_in(Showing { scene: Scene { targets, luminance: 0.0 }, lapse_rate: 0.0 }, false, settings)
+}
+
 // Shows the targets to an eye that looks straight ahead, until one wins or a second has passed.
 fn Attention.contest(edit self, targets: [Target]) -> Win? {
   typical = Settings { seed: 0 }
   for tick in 0..1000 {
-    @see(targets, typical)
+    @show(targets, typical)
     @compete(zero, typical)
     if @winner() is some(:at(id)) { return Win { id, tick } }
   }
@@ -72,7 +79,7 @@ test "the focus builds its urge at its priority, and loses it on coming back int
   typical = Settings { seed: 1 }
   ticks = [1.0, 0.5].map(priority => {
     var attention = Attention(typical)
-    attention.see([dot(1, 10.0, priority)], typical)
+    attention.show([dot(1, 10.0, priority)], typical)
     attention.attend(straight_ahead)
     win = attention.contest([dot(1, 10.0, priority)]) else panic("nothing won")
     attention.compete(Point { x: 10.0, y: 0.0 }, typical)
@@ -87,7 +94,7 @@ test "of two full urges, the stronger wins, whichever was seen first" {
   typical = Settings { seed: 1 }
   targets = [dot(1, 10.0), dot(2, -10.0, 0.1)]
   var attention = Attention(typical)
-  attention.see(each(copy targets[..], targets.reversed()), typical)
+  attention.show(each(copy targets[..], targets.reversed()), typical)
   for _ in 0..5000 { attention.compete(zero, typical) }
   expect attention.winner() == :at(1)
   attention.give_up(1)
@@ -96,11 +103,10 @@ test "of two full urges, the stronger wins, whichever was seen first" {
 
 test "the urge to look away slows a tempting target, as any rival's does" {
   settings = Settings { seed: 1, look_away_ms: 1 }
-  urges = [Look.away_from(1), Look.at(9)].map(instruction => {
+  lure = Scene { targets: [dot(1, 10.0)], luminance: 0.0 }
+  urges = [Scene { ..lure, look_away: 1 }, Scene { ..lure, look_at: 9 }].map(scene => {
     var attention = Attention(settings)
-    attention.instruct(instruction)
-    attention.take_rate(1.0)
-    attention.see([dot(1, 10.0)], settings)
+    attention.take_in(Showing { scene, lapse_rate: 1.0 }, false, settings)
     for _ in 0..30 { attention.compete(zero, settings) }
     attention.candidate(1).urge
   })

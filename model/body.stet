@@ -124,17 +124,9 @@ fn Body.perceive(edit self, showing: Showing) -> F64? {
   claim rules.is_tempted_only_by_chance(showing, old self, self)
   claim @attention.temptation.lapse_rate == showing.lapse_rate
 
-  Showing { scene, lapse_rate } = showing
-  if @lids.hid_scene(@activity is :blinking(_)) {
-    @attention.take_rate(lapse_rate)
-    @attention.miss(scene.targets, @settings)
-    return none
-  }
-
-  @attention.instruct(scene.instruction())
-  @attention.take_rate(lapse_rate)
-  @attention.see(scene.targets, @settings)
-  scene.luminance
+  is_hidden = @lids.hid_scene(@activity is :blinking(_))
+  @attention.take_in(showing, is_hidden, @settings)
+  if is_hidden { none } else { showing.scene.luminance }
 }
 
 // Sets the activity for this tick.
