@@ -5,13 +5,14 @@ import random { Rng }
 import ./geometry { Point, zero }
 import ./jump { Goal, Plan, flight_seconds }
 import ./memory { Memory }
-import ./noise { Source, normal }
+import ./noise { Source }
 import ./sample { Reason }
 import ./scene { Showing, Target }
 import ./settings { Settings, Share, later }
 import ./task { Look, Task }
 import ./temptation { Temptation }
 import ./track { Track }
+import ./urge { Urge }
 
 // Gaze that's this many degrees from a still target is close enough.
 const close_enough = 0.5
@@ -24,21 +25,7 @@ const most_boredom = 0.7
 const boredom_seconds = 0.2
 const recovery_seconds = 0.8
 
-// A full urge slows its rivals by this share.
-const inhibition = 0.5
-
-// The standard deviation of the logarithm of an urge's speed. It gives latencies their long tail.
-const eagerness_spread = 0.35
-
-type Candidate {
-  track: Track,
-  priority: F64,
-  // Multiplies the speed of the urge. It's drawn again for each contest.
-  eagerness: F64,
-  urge: F64,
-  boredom: F64 = 0.0,
-  seen_at: Size,
-}
+type Candidate { track: Track, priority: F64, urge: Urge, boredom: F64 = 0.0, seen_at: Size }
 
 fn Candidate.pull(self) -> F64 { @priority * (1.0 - @boredom) }
 
@@ -50,8 +37,7 @@ fn Candidate.is_looked_at(self, gaze: Point, settings: Settings) -> Bool {
 // The urge for the jump that an instruction asks for, when that goes to an unseen place.
 type Errand {
   goal: Goal,
-  eagerness: F64,
-  urge: F64 = 0.0,
+  urge: Urge,
   // How many more ticks of the contest go by before the urge starts.
   wait: Size = 0,
 }
@@ -74,7 +60,7 @@ pub type Attention {
 
   // A forbidden target has no urge, unless it's tempting.
   claim every id, candidate in @candidates {
-    may_compete(id, @task, @temptation) or candidate.urge == 0.0
+    may_compete(id, @task, @temptation) or candidate.urge.level == 0.0
   }
 
   // An errand is always what the instruction asks for.
@@ -118,7 +104,7 @@ fn may_compete(id: Int, task: Task, temptation: Temptation) -> Bool {
 
 fn empty_forbidden_urges(edit candidates: Map<Int, Candidate>, task: Task) {
   for id, edit candidate in candidates {
-    if task.forbids(id) { candidate.urge = 0.0 }
+    if task.forbids(id) { candidate.urge.empty() }
   }
 }
 
@@ -164,13 +150,9 @@ fn Attention.see(edit self, targets: [Target], settings: Settings) {
 fn Attention.admit(edit self, id: Int, position: Point, priority: F64) {
   proved require position.is_within(90.0)
 
-  (urge, eagerness) = if @task.asks_for(:at(id)) and @errand is some(errand) {
-    (errand.urge, errand.eagerness)
-  } else {
-    (0.0, draw_eagerness(edit @rng))
-  }
-
-  @candidates[id] = Candidate { track: Track(position), priority, eagerness, urge, seen_at: @now }
+  is_named = @task.asks_for(:at(id))
+  urge = if is_named and @errand is some(errand) { errand.urge } else { Urge(edit @rng) }
+  @candidates[id] = Candidate { track: Track(position), priority, urge, seen_at: @now }
   @task.notice(id)
   if @task.forbids(id) { @temptation.give_chance(id) }
 }
@@ -195,7 +177,7 @@ fn Attention.drop_unseen(edit self, settings: Settings) {
     @temptation.end(id)
     if @task.asks_for(:at(id)) {
       goal = Goal { target: id, reason: :remembered, aim: place }
-      @errand = Errand { goal, eagerness: candidate.eagerness, urge: candidate.urge }
+      @errand = Errand { goal, urge: candidate.urge }
     }
   }
 
@@ -240,7 +222,7 @@ fn Attention.recall(edit self, settings: Settings) {
     errand.goal = goal
   } else {
     wait = if goal.reason == :away { settings.ticks(settings.look_away_ms) } else { 0 }
-    @errand = Errand { goal, eagerness: draw_eagerness(edit @rng), wait }
+    @errand = Errand { goal, urge: Urge(edit @rng), wait }
   }
 }
 
@@ -279,18 +261,16 @@ pub fn Attention.compete(edit self, gaze: Point, settings: Settings) {
   recovering = settings.approach(recovery_seconds)
 
   for id, edit candidate in @candidates {
-    rival = if candidate.urge == strongest { runner_up } else { strongest }
-    speed = rise * candidate.eagerness * (1.0 - inhibition * min(rival, 1.0))
-
     is_focus = id == @focus
     if is_focus and candidate.is_looked_at(gaze, settings) {
-      candidate.urge = 0.0
+      candidate.urge.empty()
       @focus_position = candidate.track.predict(0.0, settings)
     } else if @task.asks_for(:at(id)) {
-      candidate.urge += rise * candidate.eagerness
+      candidate.urge.build(rise)
     } else if may_compete(id, @task, @temptation) {
       drive = if is_focus { candidate.priority } else { candidate.pull() - hold }
-      candidate.urge = max(candidate.urge + speed * drive, 0.0)
+      rival = if candidate.urge.level == strongest { runner_up } else { strongest }
+      candidate.urge.build_against(rival, rise, drive)
     }
 
     if is_focus {
@@ -301,7 +281,7 @@ pub fn Attention.compete(edit self, gaze: Point, settings: Settings) {
   }
 
   if edit @errand is some(errand) {
-    if errand.wait > 0 { errand.wait -= 1 } else { errand.urge += rise * errand.eagerness }
+    if errand.wait > 0 { errand.wait -= 1 } else { errand.urge.build(rise) }
   }
 }
 
@@ -311,9 +291,12 @@ pub fn Attention.winner(self) -> Look? {
   claim if result is some(:at(id)) { may_compete(id, @task, @temptation) }
 
   var winner: Look? = none, strongest = 0.0
-  if @errand is some(errand) { (winner, strongest) = (errand.goal.look(), errand.urge) }
+  if @errand is some(errand) {
+    (winner, strongest) = (errand.goal.look(), errand.urge.level)
+  }
+
   for id, candidate in @candidates {
-    if candidate.urge > strongest { (winner, strongest) = (:at(id), candidate.urge) }
+    if candidate.urge.level > strongest { (winner, strongest) = (:at(id), candidate.urge.level) }
   }
 
   if strongest >= 1.0 { winner } else { none }
@@ -336,9 +319,7 @@ fn Attention.attend(edit self, goal: Goal) {
   @focus = if @can_see(goal.target) and not goal.reason.is_unseen() { goal.target } else { none }
   @errand = none
   @temptation.end(goal.target)
-  for _, edit candidate in @candidates {
-    (candidate.urge, candidate.eagerness) = (0.0, draw_eagerness(edit @rng))
-  }
+  for _, edit candidate in @candidates { candidate.urge = Urge(edit @rng) }
 }
 
 // Does the same for a goal that needs no jump.
@@ -356,7 +337,7 @@ pub fn Attention.give_up(edit self, id: Int) {
   proved require @can_see(id)
 
   edit candidate = @candidates.get(id) else panic("only a visible target is outbid")
-  candidate.urge = 0.0
+  candidate.urge.empty()
 }
 
 pub fn Attention.is_outbid(self, goal: Goal) -> Bool {
@@ -367,10 +348,10 @@ pub fn Attention.is_outbid(self, goal: Goal) -> Bool {
   if @task.asks_for(goal.look()) { return false }
 
   priority = @candidate(goal.target).priority
-  if @errand is some(errand) and errand.urge >= 1.0 and priority < 1.0 { return true }
+  if @errand is some(errand) and errand.urge.is_full() and priority < 1.0 { return true }
 
   @candidates.any((id, rival) => {
-    rival.urge >= 1.0 and (if @task.asks_for(:at(id)) { 1.0 } else { rival.priority }) > priority
+    rival.urge.is_full() and (if @task.asks_for(:at(id)) { 1.0 } else { rival.priority }) > priority
   })
 }
 
@@ -458,9 +439,10 @@ fn Attention.candidate(self, id: Int) -> read Candidate {
 }
 
 fn Attention.two_strongest_urges(self) -> (F64, F64) {
-  var first = @errand?.urge else 0.0, second = 0.0
+  var first = @errand?.urge.level else 0.0, second = 0.0
   for _, candidate in @candidates {
-    (first, second) = (max(first, candidate.urge), max(second, min(first, candidate.urge)))
+    level = candidate.urge.level
+    (first, second) = (max(first, level), max(second, min(first, level)))
   }
 
   (first, second)
@@ -483,5 +465,3 @@ spec fn has_chance(id: Int, targets: [Target], before: Attention) -> Bool {
     and not before.has_come(id)
     and any target in targets { target.id == id and target.priority > 0.0 }
 }
-
-fn draw_eagerness(edit rng: Rng) -> F64 { (eagerness_spread * normal(edit rng)).exp() }

@@ -108,7 +108,7 @@ test "the urge to look away slows a tempting target, as any rival's does" {
     var attention = Attention(settings)
     attention.take_in(Showing { scene, lapse_rate: 1.0 }, false, settings)
     for _ in 0..30 { attention.compete(zero, settings) }
-    attention.candidate(1).urge
+    attention.candidate(1).urge.level
   })
 
   expect 0.0 < urges[0] < 0.95 * urges[1]
