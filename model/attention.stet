@@ -2,11 +2,11 @@
 // An instruction limits which of them do, and may add an urge for a place where nothing is seen.
 
 import random { Rng }
+import ./candidate { Candidate }
 import ./geometry { Point, zero }
-import ./jump { Goal, Plan, flight_seconds }
+import ./jump { Goal }
 import ./memory { Memory }
 import ./noise { Source }
-import ./sample { Reason }
 import ./scene { Showing, Target }
 import ./settings { Settings, Share, later }
 import ./task { Look, Task }
@@ -14,25 +14,10 @@ import ./temptation { Temptation }
 import ./track { Track }
 import ./urge { Urge }
 
-// Gaze that's this many degrees from a still target is close enough.
-const close_enough = 0.5
-
-// A moving target may be further off, by as far as it goes in this time.
-const tolerated_lag_seconds = 0.05
-
 // Looking at a target takes up to this share off its pull, which lets its rivals have a turn.
 const most_boredom = 0.7
 const boredom_seconds = 0.2
 const recovery_seconds = 0.8
-
-type Candidate { track: Track, priority: F64, urge: Urge, boredom: F64 = 0.0, seen_at: Size }
-
-fn Candidate.pull(self) -> F64 { @priority * (1.0 - @boredom) }
-
-fn Candidate.is_looked_at(self, gaze: Point, settings: Settings) -> Bool {
-  tolerance = close_enough + @track.velocity.length() * tolerated_lag_seconds
-  @track.predict(0.0, settings).minus(gaze).length() <= tolerance
-}
 
 // The urge for the jump that an instruction asks for, when that goes to an unseen place.
 type Errand {
@@ -50,7 +35,7 @@ pub type Attention {
   // The id of the target that the observer last chose, for as long as it stays visible.
   pub readonly focus: Int? = none,
   // Where the focus was taken to be when the eye was last on it, or last aimed at it.
-  focus_position: Point = zero,
+  pub readonly focus_position: Point = zero,
   pub readonly task: Task = Task(none),
   pub readonly temptation: Temptation,
   memory: Memory = Memory(),
@@ -368,71 +353,15 @@ pub spec fn Attention.has_come(self, id: Int) -> Bool { @can_see(id) or @temptat
 
 // The observer knows where such a jump would go.
 pub fn Attention.can_aim(self, look: Look) -> Bool {
-  (look is :at(id) and @can_see(id)) or (@errand is some(errand) and errand.goal.look() == look)
+  (look is :at(id) and @can_see(id)) or @errand_for(look) is not none
 }
 
-// The observer is no longer told, free or tempted to make this jump.
-pub fn Attention.countermands(self, plan: Plan) -> Bool {
-  look = plan.goal.look()
-  match @task.instruction {
-    // Only an instruction sends the eye to an unseen place.
-    none => plan.goal.reason.is_unseen() and not @can_aim(look)
-    some(asked) if asked == look => false
-    // Any other jump would be a lapse, and what ends every temptation ends that too.
-    some(asked) => plan.instruction != asked or @temptation.lapse_rate == 0.0
-  }
+// Returns the goal of such a jump, if that's to an unseen place.
+pub fn Attention.errand_for(self, look: Look) -> Goal? {
+  if @errand is some(errand) and errand.goal.look() == look { errand.goal } else { none }
 }
 
-// A jump isn't needed if the eye is on its target, or if the two are going to meet anyway.
-pub fn Attention.needs(self, plan: Plan, gaze: Point, settings: Settings) -> Bool {
-  proved require plan.goal.reason.is_unseen() or @can_see(plan.goal.target)
-
-  is_there = if plan.goal.reason.is_unseen() {
-    plan.goal.aim.minus(gaze).length() <= close_enough
-  } else {
-    @candidate(plan.goal.target).is_looked_at(gaze, settings)
-  }
-
-  not is_there and plan.goal.aim.minus(plan.from).length() > close_enough
-}
-
-// Returns the goal for a jump. The aim leads a moving target that's in view, by the time until the
-// jump starts and the time that it takes.
-pub fn Attention.goal(
-  self,
-  look: Look,
-  from: Point,
-  seconds_to_start: F64,
-  settings: Settings,
-) -> Goal {
-  proved require @can_aim(look) and from.is_within(90.0) and 0.0 <= seconds_to_start <= 1e19
-  claim never panics
-  claim result.look() == look and settings.range.has(result.aim)
-
-  if @errand is some(errand) and errand.goal.look() == look {
-    return Goal { ..errand.goal, aim: settings.range.nearest(errand.goal.aim) }
-  }
-
-  :at(id) = look else panic("only an errand looks away")
-  track = @candidate(id).track
-  flight = flight_seconds(from, track.predict(seconds_to_start, settings))
-  aim = track.predict(seconds_to_start + flight, settings)
-  reason: Reason = if @task.forbids(id) {
-    :lapse
-  } else if id != @focus {
-    :new_target
-  } else if track.is_moving() {
-    :catch_up
-  } else if aim != @focus_position {
-    :target_moved
-  } else {
-    :correction
-  }
-
-  Goal { target: id, reason, aim }
-}
-
-fn Attention.candidate(self, id: Int) -> read Candidate {
+pub fn Attention.candidate(self, id: Int) -> read Candidate {
   proved require @can_see(id)
 
   @candidates.get(id) else panic("the focus, a winner and a plan's target are all visible")

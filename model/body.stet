@@ -1,6 +1,7 @@
 // The eye, and the parts of the brain that move it.
 
 import random { Rng }
+import ./aiming
 import ./attention { Attention }
 import ./drift { Drift }
 import ./geometry { Point, zero }
@@ -176,7 +177,7 @@ fn Body.choose(edit self) {
   look = @attention.winner() else return
   plan = @plan(look, later(@now, @settings.ticks(@settings.cancelable_ms)))
   prove if plan.goal.reason == :lapse { @attention.temptation.tempts(plan.goal.target) }
-  if @attention.needs(plan, @gaze, @settings) {
+  if aiming.is_needed(plan, @attention, @gaze, @settings) {
     @activity = :planning(plan)
   } else {
     @attention.attend_in_place(plan.goal, @settings)
@@ -191,11 +192,11 @@ fn Body.reconsider(edit self, plan: Plan) -> Cancellation? {
   claim rules.gives_no_chance(old self, self)
 
   look = plan.goal.look()
-  if @attention.countermands(plan) { return :countermanded }
+  if aiming.is_countermanded(plan, @attention) { return :countermanded }
   if not @attention.can_aim(look) { return :target_gone }
 
   reaimed = @plan(look, plan.commits_at)
-  if not @attention.needs(reaimed, @gaze, @settings) {
+  if not aiming.is_needed(reaimed, @attention, @gaze, @settings) {
     @attention.attend_in_place(reaimed.goal, @settings)
     return :not_needed
   }
@@ -216,7 +217,7 @@ fn Body.plan(self, look: Look, commits_at: Size) -> Plan {
   ticks_to_start = commits_at - @now + @settings.ticks(@settings.committed_ms)
   seconds_to_start = @settings.seconds(ticks_to_start)
   from = @settings.range.nearest(@gaze.plus(@pursuit.velocity.times(seconds_to_start)))
-  goal = @attention.goal(look, from, seconds_to_start, @settings)
+  goal = aiming.goal_for(look, @attention, from, seconds_to_start, @settings)
   Plan { goal, from, commits_at, instruction: @attention.task.instruction }
 }
 
