@@ -85,8 +85,8 @@ fn empty_forbidden_urges(edit candidates: Map<Int, Candidate>, task: Task) {
   }
 }
 
-// Notes that a goal can no longer be canceled.
-pub fn Attention.commit(edit self, goal: Goal) {
+// Notes that a choice is final, because its plan can no longer be canceled or it needs no jump.
+pub fn Attention.settle_on(edit self, goal: Goal) {
   if goal.reason == :lapse { @task.lapse() } else { @task.finish() }
 }
 
@@ -109,7 +109,7 @@ fn Attention.attend(edit self, goal: Goal) {
 pub fn Attention.attend_in_place(edit self, goal: Goal, settings: Settings) {
   proved require goal.reason.is_unseen() or @can_see(goal.target)
 
-  @commit(goal)
+  @settle_on(goal)
   if goal.reason.is_unseen() { return @attend(goal) }
 
   @attend(Goal { ..goal, aim: @candidate(goal.target).track.predict(0.0, settings) })

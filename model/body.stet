@@ -159,8 +159,10 @@ fn Body.decide(edit self) -> Planning {
   }
 
   // The scene that arrives at the commitment point is too late for this jump, and may call for
-  // another. So attention hears of the commitment before it sees that scene.
-  if @activity is :planning(plan) and plan.commits_at == @now + 1 { @attention.commit(plan.goal) }
+  // another. So attention settles on the goal a tick earlier, before it sees that scene.
+  if @activity is :planning(plan) and plan.commits_at == @now + 1 {
+    @attention.settle_on(plan.goal)
+  }
 
   match @activity {
     :planning(_) => :cancelable
