@@ -29,6 +29,11 @@ test "one step or two isn't motion" {
   expect tracks.all(track => not track.is_moving())
 }
 
+test "a target is moving from its third hop, or its second if that's too small to have a speed" {
+  (hop, hops) = each((0.01, 3), (1e-150, 3), (1e-170, 2))
+  expect watch(5, tick => hop * F64(tick)).find_where(track => track.is_moving()) == hops
+}
+
 test "a step in the middle of a ramp leaves the velocity alone" {
   tracks = watch(400, tick => 10.0 * frame_seconds(tick, 60) + if tick < 200 { 0.0 } else { 1.0 })
   expect tracks[100..].all(track => track.velocity.x.is_near(10.0, 0.5))
@@ -39,6 +44,31 @@ test "a target that stops is at rest 50 ms later, at any tick rate" {
   settings = Settings { ..typical, ticks_per_second: rate }
   tracks = watch(800, tick => 10.0 * F64(min(tick, 200)) / F64(rate), settings)
   expect tracks.find_last_where(track => track.is_moving()) == 200 + ticks - 1
+}
+
+test "at every tick rate, standing for 50 ms is a stop, and a hop within 50 ms can be a turn" {
+  for rate in 1..=10_000 {
+    settings = Settings { ..typical, ticks_per_second: rate }
+    (fewest, most) = (rate / 20, rate.ceil_div(20))  // The whole ticks on each side of 50 ms.
+    gliding = watch(4, tick => F64(tick) / F64(rate), settings)[3]
+
+    var stopping = copy gliding
+    for ticks in 1..=most {
+      stopping.see(gliding.position, settings)
+      expect stopping.is_moving() == (ticks < most)
+    }
+
+    // It turns back three times, with this many ticks before each.
+    for ticks in max(fewest, 1)..=fewest + 1 {
+      var turning = copy gliding
+      for x in [-10.0, 10.0, -10.0] {
+        for _ in 1..ticks { turning.see(turning.position, settings) }
+        turning.see(Point { x, y: 0.0 }, settings)
+      }
+
+      expect turning.shake.is_shaking() == (ticks <= fewest)
+    }
+  }
 }
 
 test "a target that's unseen for a while is predicted to carry on, and then keeps its velocity" {
