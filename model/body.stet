@@ -236,9 +236,9 @@ fn Body.move(edit self) -> Motion {
   if edit @activity is :jumping(flight) {
     // Pursuit builds up during a jump too, so the eye lands already moving with its new target. It
     // goes by the straight line, so that a curve that brushes the edge of the range doesn't stop
-    // it. A jump to something still ends any pursuit.
+    // it.
     on_line = flight.straight_position_before(@now, @settings)
-    if not @pursuit.step(target_velocity, on_line, @settings) { @pursuit = Pursuit() }
+    @pursuit.step_in_jump(target_velocity, on_line, @settings)
 
     ticks = flight.lands_at + 1 - @now
     flight.steer(@pursuit.forecast(ticks, target_velocity, flight.jump.landing, @settings), @now)

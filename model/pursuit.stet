@@ -1,7 +1,7 @@
 // Smooth pursuit: the eye's velocity approaches that of the chosen target.
 
 import ./geometry { Point, zero }
-import ./settings { Settings }
+import ./settings { Settings, Share }
 
 const lag_seconds = 0.06
 
@@ -29,21 +29,25 @@ pub fn Pursuit.step(edit self, target_velocity: Point, gaze: Point, settings: Se
   proved require target_velocity.is_within(100.001) and @is_within_gain(settings)
   claim @is_within_gain(settings)
 
-  wanted = unblocked(target_velocity.times(settings.pursuit_gain), gaze, settings)
-  share = settings.approach(lag_seconds)
-  spec limit = 100.001 * settings.pursuit_gain + 0.001
-  prove wanted.is_within(limit - 0.0005)
-  proof approach_stays_within(@velocity.x, wanted.x, share, limit)
-  proof approach_stays_within(@velocity.y, wanted.y, share, limit)
-  @velocity = unblocked(@velocity.toward(wanted, share), gaze, settings)
+  wanted = wanted_velocity(target_velocity, gaze, settings)
+  @velocity = @approach(wanted, settings.approach(lag_seconds), gaze, settings)
 
-  is_driven = wanted.length() >= slowest_pursuit
-  if not is_driven and @velocity.length() < slowest_pursuit { @velocity = zero }
+  is_driven = not is_too_slow(wanted)
+  if not is_driven and is_too_slow(@velocity) { @velocity = zero }
   is_driven
 }
 
-// Returns the velocity that an eye will have as it leaves a jump's landing, this many ticks from
-// now, if its target keeps its own. A jump to something still ends any pursuit.
+// Does the same during a jump. There the eye doesn't coast: if the target isn't driving pursuit,
+// that ends at once.
+pub fn Pursuit.step_in_jump(edit self, target_velocity: Point, gaze: Point, settings: Settings) {
+  proved require target_velocity.is_within(100.001) and @is_within_gain(settings)
+  claim @is_within_gain(settings)
+
+  if not @step(target_velocity, gaze, settings) { @velocity = zero }
+}
+
+// Returns the velocity that `step_in_jump` will have left the eye with at a jump's landing, this
+// many ticks from now, if its target keeps its own.
 pub fn Pursuit.forecast(
   self,
   ticks: Int,
@@ -54,15 +58,31 @@ pub fn Pursuit.forecast(
   proved require target_velocity.is_within(100.001) and @is_within_gain(settings)
   claim result.is_within(250.0)
 
-  wanted = unblocked(target_velocity.times(settings.pursuit_gain), landing, settings)
-  if wanted.length() < slowest_pursuit { return zero }
+  wanted = wanted_velocity(target_velocity, landing, settings)
+  if is_too_slow(wanted) { return zero }
 
   // Several ticks go as far as one would with that much less lag.
-  share = settings.approach(lag_seconds / F64(ticks))
-  proof approach_stays_within(@velocity.x, wanted.x, share, 250.0)
-  proof approach_stays_within(@velocity.y, wanted.y, share, 250.0)
-  unblocked(@velocity.toward(wanted, share), landing, settings)
+  @approach(wanted, settings.approach(lag_seconds / F64(ticks)), landing, settings)
 }
+
+// Returns the velocity that's this share of the way to the wanted one.
+fn Pursuit.approach(self, wanted: Point, share: Share, gaze: Point, settings: Settings) -> Point {
+  spec limit = 100.001 * settings.pursuit_gain + 0.001
+
+  proved require wanted.is_within(limit - 0.0005) and @is_within_gain(settings)
+  claim result.is_within(limit)
+
+  proof approach_stays_within(@velocity.x, wanted.x, share, limit)
+  proof approach_stays_within(@velocity.y, wanted.y, share, limit)
+  unblocked(@velocity.toward(wanted, share), gaze, settings)
+}
+
+// Returns the velocity that a target would give an eye at `gaze` in the end.
+fn wanted_velocity(target_velocity: Point, gaze: Point, settings: Settings) -> Point {
+  unblocked(target_velocity.times(settings.pursuit_gain), gaze, settings)
+}
+
+fn is_too_slow(velocity: Point) -> Bool { velocity.length() < slowest_pursuit }
 
 // Leaves out any part of a velocity that pushes against the edge of the range.
 fn unblocked(velocity: Point, gaze: Point, settings: Settings) -> Point {
