@@ -14,6 +14,7 @@ import ./rules
 import ./sample { Cancellation, Planning, Reason, Sample }
 import ./scene { Showing }
 import ./settings { Settings, later }
+import ./speeds { glide_is_short }
 import ./task { Look }
 
 // The observer does one of these at a time.
@@ -25,7 +26,7 @@ pub fn Activity.closure(self, now: Size) -> F64 {
 }
 
 // Where one tick takes the eye, and why. The two are always chosen together.
-data Motion { to: Point, reason: Reason, target: Int? }
+data Move { to: Point, reason: Reason, target: Int? }
 
 pub type Body {
   pub readonly settings: Settings,
@@ -88,8 +89,8 @@ pub fn Body.step(edit self, seen: Showing) -> Sample {
 
   luminance = @perceive(seen)
   planning = @decide()
-  motion = @move()
-  @gaze = @settings.range.nearest(motion.to)
+  move = @move()
+  @gaze = @settings.range.nearest(move.to)
   pupil_mm = @pupil.step(luminance, @settings)
 
   sample = Sample {
@@ -98,9 +99,9 @@ pub fn Body.step(edit self, seen: Showing) -> Sample {
     tracker: none,
     gaze: @gaze,
     pupil_mm,
-    movement: motion.reason.movement,
-    reason: motion.reason,
-    target: motion.target,
+    movement: move.reason.movement,
+    reason: move.reason,
+    target: move.target,
     planning,
   }
 
@@ -223,79 +224,59 @@ fn Body.plan(self, look: Look, commits_at: Size) -> Plan {
   Plan { goal, from, commits_at, instruction: @attention.task.instruction }
 }
 
-// Chooses this tick's one movement. Drift carries on under pursuit, which makes that a little
-// uneven.
-fn Body.move(edit self) -> Motion {
+// Chooses this tick's one movement.
+fn Body.move(edit self) -> Move {
   claim never panics
   claim result.to.is_within(1e40)  // This is only to rule out NaN.
   claim rules.has_speed_of_label(result.reason.movement, @gaze, result.to, @settings)
   claim if result.reason is :fixating | :following { result.target is not none }
   claim rules.gives_no_chance(old self, self)
 
+  match @activity {
+    :jumping(flight) => @fly(flight)
+    :blinking(_) => @hold_still()
+    :free | :planning(_) | :committed(_) => @glide()
+  }
+}
+
+// Takes a jump on by one tick. Pursuit builds up meanwhile, so the eye lands already moving with
+// its new target.
+fn Body.fly(edit self, take flight: Flight) -> Move {
+  proved require identical(@activity, :jumping(flight))
+
+  // Pursuit goes by the straight line, so that a curve that brushes the edge of the range doesn't
+  // stop it.
   target_velocity = @attention.focus_velocity()
-  if edit @activity is :jumping(flight) {
-    // Pursuit builds up during a jump too, so the eye lands already moving with its new target. It
-    // goes by the straight line, so that a curve that brushes the edge of the range doesn't stop
-    // it.
-    on_line = flight.straight_position_before(@now, @settings)
-    @pursuit.step_in_jump(target_velocity, on_line, @settings)
+  on_line = flight.straight_position_before(@now, @settings)
+  @pursuit.step_in_jump(target_velocity, on_line, @settings)
 
-    ticks = flight.lands_at + 1 - @now
-    flight.steer(@pursuit.forecast(ticks, target_velocity, flight.jump.landing, @settings), @now)
-    goal = flight.jump.goal
-    return Motion { to: flight.position(@now, @settings), reason: goal.reason, target: goal.target }
-  }
+  ticks = flight.lands_at + 1 - @now
+  flight.steer(@pursuit.forecast(ticks, target_velocity, flight.jump.landing, @settings), @now)
+  @activity = :jumping(flight)
 
-  is_driven = @pursuit.step(target_velocity, @gaze, @settings)
-  if @activity is :blinking(_) {
-    return Motion { to: @gaze, reason: :blink_due, target: none }
-  }
+  goal = flight.jump.goal
+  Move { to: flight.position(@now, @settings), reason: goal.reason, target: goal.target }
+}
+
+// Keeps the eye where it is in a blink. Pursuit keeps up its velocity, for when the lids open.
+fn Body.hold_still(edit self) -> Move {
+  _ = @pursuit.step(@attention.focus_velocity(), @gaze, @settings)
+  Move { to: @gaze, reason: :blink_due, target: none }
+}
+
+// Drifts or pursues. Drift carries on under pursuit, which makes that a little uneven.
+fn Body.glide(edit self) -> Move {
+  is_driven = @pursuit.step(@attention.focus_velocity(), @gaze, @settings)
+  drifted = @gaze.plus(@drift.step(@settings))
+  proof glide_is_short(@gaze, @drift.velocity, @pursuit, @settings)
 
   target = @attention.focus
-  drifted = @gaze.plus(@drift.step(@settings))
-  proof drift_is_short(@gaze, @drift.velocity, @settings)
-  if @pursuit.is_active() {
-    // The edge stops drift first. Otherwise drift into it could cancel pursuit away from it, and an
-    // eye that stood still would be labeled as pursuing.
-    from = @settings.range.nearest(drifted)
-    proof speeds_add_up(@gaze.x, from.x, @pursuit.velocity.x, @settings)
-    proof speeds_add_up(@gaze.y, from.y, @pursuit.velocity.y, @settings)
-    to = from.plus(@pursuit.velocity.times(@settings.seconds(1)))
-    prove rules.has_speed_of_label(:pursuit, @gaze, to, @settings)
-    return Motion { to, reason: if is_driven { :following } else { :coasting }, target }
+  if not @pursuit.is_active() {
+    return Move { to: drifted, reason: if target is none { :idle } else { :fixating }, target }
   }
 
-  Motion { to: drifted, reason: if target is none { :idle } else { :fixating }, target }
-}
-
-// A tick of drift goes no further than its top speed allows.
-proof fn drift_is_short(from: Point, drift: Point, settings: Settings) {
-  spec top_drift = 5.0 * settings.drift_speed
-  spec most = top_drift / F64(settings.ticks_per_second) + 1e-10
-  spec to = from.plus(drift.times(settings.seconds(1)))
-
-  require from.is_within(90.0), drift.is_within(top_drift)
-
-  claim from.x - most <= to.x <= from.x + most and from.y - most <= to.y <= from.y + most
-  claim to.is_within(200.0)
-  claim rules.has_speed_of_label(:drift, from, to, settings)
-}
-
-// On one axis, a tick of drift and pursuit goes no further than their top speeds allow.
-proof fn speeds_add_up(from: F64, drifted: F64, pursuit: F64, settings: Settings) {
-  spec top_drift = 5.0 * settings.drift_speed
-  spec top_pursuit = 100.001 * settings.pursuit_gain + 0.001
-  spec rate = F64(settings.ticks_per_second)
-  spec seconds = settings.seconds(1)
-  spec most = (top_drift + top_pursuit) / rate + 1e-9
-
-  require -90.0 <= from <= 90.0
-  require from - (top_drift / rate + 1e-10) <= drifted <= from + (top_drift / rate + 1e-10)
-  require -top_pursuit <= pursuit <= top_pursuit
-
-  claim from - most <= drifted + pursuit * seconds <= from + most
-  claim -500.0 <= drifted + pursuit * seconds <= 500.0
-
-  prove (pursuit * seconds).abs() <= top_pursuit / rate + 1e-12
-  prove top_drift / rate + top_pursuit / rate <= (top_drift + top_pursuit) / rate + 1e-12
+  // The edge stops drift first. Otherwise drift into it could cancel pursuit away from it, and an
+  // eye that stood still would be labeled as pursuing.
+  to = @settings.range.nearest(drifted).plus(@pursuit.velocity.times(@settings.seconds(1)))
+  Move { to, reason: if is_driven { :following } else { :coasting }, target }
 }
