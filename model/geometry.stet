@@ -38,3 +38,20 @@ pub fn Range.nearest(self, point: Point) -> Point {
   if point.x.is_nan() or point.y.is_nan() { panic("the model computed a NaN from finite input") }
   Point { x: point.x.clamp(-@horizontal, @horizontal), y: point.y.clamp(-@vertical, @vertical) }
 }
+
+// On one axis, `toward` stays within a limit. Rounding can carry it a little past its goal, so the
+// goal has to be a little inside.
+pub proof fn toward_stays_within(from: F64, goal: F64, share: F64, limit: F64) {
+  require 0.0 <= limit <= 300.0, 0.0 <= share <= 1.0
+  require -limit <= from <= limit, -(limit - 0.0005) <= goal <= limit - 0.0005
+  claim -limit <= from + (goal - from) * share <= limit
+
+  gap = goal - from
+  if gap >= 0.0 {
+    prove 0.0 <= gap * share <= gap + 1e-9
+    prove from <= from + gap * share <= goal + 1e-8
+  } else {
+    prove gap - 1e-9 <= gap * share <= 0.0
+    prove goal - 1e-8 <= from + gap * share <= from
+  }
+}

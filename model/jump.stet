@@ -1,9 +1,8 @@
 // A rapid jump of the eye, or saccade. It's first a Plan, then a committed Jump, and then a Flight.
 
 import random { Rng }
-import ./geometry { Point }
+import ./geometry { Point, toward_stays_within }
 import ./noise { scatter }
-import ./pursuit { approach_stays_within }
 import ./sample { Reason }
 import ./settings { Settings, later }
 import ./task { Look }
@@ -91,8 +90,8 @@ pub fn Flight.steer(edit self, velocity: Point, now: Size) {
   share = 1.0 / F64(max(@lands_at - now, 1))
 
   // Each axis moves toward a value that's within the limit, so it stays within it.
-  proof approach_stays_within(@landing_velocity.x, velocity.x, share, 300.0)
-  proof approach_stays_within(@landing_velocity.y, velocity.y, share, 300.0)
+  proof toward_stays_within(@landing_velocity.x, velocity.x, share, 300.0)
+  proof toward_stays_within(@landing_velocity.y, velocity.y, share, 300.0)
   @landing_velocity = @landing_velocity.toward(velocity, share)
 }
 

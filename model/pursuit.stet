@@ -1,6 +1,6 @@
 // Smooth pursuit: the eye's velocity approaches that of the chosen target.
 
-import ./geometry { Point, zero }
+import ./geometry { Point, toward_stays_within, zero }
 import ./settings { Settings, Share }
 
 const lag_seconds = 0.06
@@ -72,8 +72,8 @@ fn Pursuit.approach(self, wanted: Point, share: Share, gaze: Point, settings: Se
   proved require wanted.is_within(limit - 0.0005) and @is_within_gain(settings)
   claim result.is_within(limit)
 
-  proof approach_stays_within(@velocity.x, wanted.x, share, limit)
-  proof approach_stays_within(@velocity.y, wanted.y, share, limit)
+  proof toward_stays_within(@velocity.x, wanted.x, share, limit)
+  proof toward_stays_within(@velocity.y, wanted.y, share, limit)
   unblocked(@velocity.toward(wanted, share), gaze, settings)
 }
 
@@ -95,21 +95,4 @@ fn unblocked(velocity: Point, gaze: Point, settings: Settings) -> Point {
 fn unblocked_axis(speed: F64, position: F64, limit: F64) -> F64 {
   room = if speed > 0.0 { limit - position } else { limit + position }
   if room < edge_margin { 0.0 } else { speed }
-}
-
-// Rounding can carry a step a little past its goal, so the goal has to be a little inside the
-// limit.
-pub proof fn approach_stays_within(from: F64, goal: F64, share: F64, limit: F64) {
-  require 0.0 <= limit <= 300.0, 0.0 <= share <= 1.0
-  require -limit <= from <= limit, -(limit - 0.0005) <= goal <= limit - 0.0005
-  claim -limit <= from + (goal - from) * share <= limit
-
-  gap = goal - from
-  if gap >= 0.0 {
-    prove 0.0 <= gap * share <= gap + 1e-9
-    prove from <= from + gap * share <= goal + 1e-8
-  } else {
-    prove gap - 1e-9 <= gap * share <= 0.0
-    prove goal - 1e-8 <= from + gap * share <= from
-  }
 }
