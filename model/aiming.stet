@@ -3,7 +3,7 @@
 
 import ./attention { Attention }
 import ./candidate { close_enough }
-import ./geometry { Point }
+import ./geometry { Point, widest_range }
 import ./jump { Goal, Plan, flight_seconds }
 import ./sample { Reason }
 import ./settings { Settings }
@@ -19,7 +19,7 @@ pub fn goal_for(
   settings: Settings,
 ) -> Goal {
   proved require attention.can_aim(look)
-    and from.is_within(90.0)
+    and from.is_within(widest_range)
     and 0.0 <= seconds_to_start <= 1e19
   claim never panics
   claim result.look() == look and settings.range.has(result.aim)

@@ -8,7 +8,7 @@ part attention/sight, attention/errands, attention/contest
 
 import random { Rng }
 import ./candidate { Candidate }
-import ./geometry { Point, zero }
+import ./geometry { Point, widest_range, zero }
 import ./jump { Goal }
 import ./memory { Memory }
 import ./noise { Source }
@@ -16,7 +16,7 @@ import ./scene { Showing, Target }
 import ./settings { Settings, Share, later }
 import ./task { Look, Task }
 import ./temptation { Temptation }
-import ./track { Track }
+import ./track { Track, fastest_on_axis }
 import ./urge { Urge }
 
 pub type Attention {
@@ -44,7 +44,7 @@ pub type Attention {
   claim if @errand is some(errand) {
     @task.asks_for(errand.goal.look())
       and errand.goal.reason.is_unseen()
-      and errand.goal.aim.is_within(90.0)
+      and errand.goal.aim.is_within(widest_range)
   }
 
 pub fn Attention.new(settings: Settings) -> Attention {
@@ -116,7 +116,7 @@ pub fn Attention.attend_in_place(edit self, goal: Goal, settings: Settings) {
 }
 
 pub fn Attention.focus_velocity(self) -> Point {
-  claim result.is_within(100.001)
+  claim result.is_within(fastest_on_axis)
 
   if @focus is some(id) { @candidate(id).track.velocity } else { zero }
 }

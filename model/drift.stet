@@ -13,14 +13,17 @@ const persistence_seconds = 0.05
 // deviations, so fewer than one sample in a billion reaches it.
 const fastest_drift = 5.0
 
+pub spec fn top_drift(settings: Settings) -> F64 { fastest_drift * settings.drift_speed }
+
 pub type Drift { rng: Rng, pub readonly velocity: Point = zero }
-  claim @velocity.is_within(50.0)
+  // No `drift_speed` is over 10.
+  claim @velocity.is_within(fastest_drift * 10.0)
 
 pub fn Drift.new(settings: Settings) -> Drift { Drift { rng: Source.drift.stream(settings.seed) } }
 
 // Returns how far the eye drifts in one tick.
 pub fn Drift.step(edit self, settings: Settings) -> Point {
-  claim @velocity.is_within(5.0 * settings.drift_speed)
+  claim @velocity.is_within(top_drift(settings))
   claim identical(result, @velocity.times(settings.seconds(1)))
 
   // With this deviation on each axis, the mean speed is the one that was asked for.

@@ -21,6 +21,11 @@ pub spec fn Point.is_within(self, limit: F64) -> Bool {
 // Returns the point that's this share of the way to `goal`.
 pub fn Point.toward(self, goal: Point, share: F64) -> Point { @plus(goal.minus(self).times(share)) }
 
+// No setting lets the eye turn further than this many degrees from straight ahead, on either axis.
+// So it bounds every position in the model, where a proof doesn't have the settings.
+pub const widest_range = 90.0
+
+// This spells out `widest_range`, since C's header shows the condition as it's written.
 pub type RangeLimit = F64 where 0.0 <= it <= 90.0
 
 // How many degrees the eye can turn to each side of straight ahead.
@@ -39,11 +44,14 @@ pub fn Range.nearest(self, point: Point) -> Point {
   Point { x: point.x.clamp(-@horizontal, @horizontal), y: point.y.clamp(-@vertical, @vertical) }
 }
 
-// On one axis, `toward` stays within a limit. Rounding can carry it a little past its goal, so the
-// goal has to be a little inside.
+// Rounding can carry `toward` a little past its goal, so a goal has to be this far inside a limit.
+pub const overshoot = 0.0005
+
+// On one axis, `toward` stays within a limit. It's stated for limits up to 1,000, which is more
+// than any caller needs, and small enough for rounding to be far less than `overshoot`.
 pub proof fn toward_stays_within(from: F64, goal: F64, share: F64, limit: F64) {
-  require 0.0 <= limit <= 300.0, 0.0 <= share <= 1.0
-  require -limit <= from <= limit, -(limit - 0.0005) <= goal <= limit - 0.0005
+  require 0.0 <= limit <= 1000.0, 0.0 <= share <= 1.0
+  require -limit <= from <= limit, -(limit - overshoot) <= goal <= limit - overshoot
   claim -limit <= from + (goal - from) * share <= limit
 
   gap = goal - from

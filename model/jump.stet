@@ -1,14 +1,22 @@
 // A rapid jump of the eye, or saccade. It's first a Plan, then a committed Jump, and then a Flight.
 
 import random { Rng }
-import ./geometry { Point, toward_stays_within }
+import ./geometry { Point, overshoot, toward_stays_within, widest_range }
 import ./noise { scatter }
 import ./sample { Reason }
 import ./settings { Settings, later }
 import ./task { Look }
+import ./track { fastest_motion }
 
 // In degrees. It's the least gain's share of the way to the nearest target that draws a jump.
 const shortest_jump = 0.05
+
+// A flight's velocities are pursuit's, which the highest `pursuit_gain` makes just over twice
+// `fastest_motion`. This bound only rules out NaN, so it's simply the next multiple.
+const velocity_bound = 3.0 * fastest_motion
+
+// A jump takes less than a second, which is this many ticks at the highest rate.
+const most_ticks = 10_000
 
 // What a jump is for. `aim` is where the target is expected to be when the jump lands, unless the
 // jump goes to an unseen place.
@@ -35,14 +43,14 @@ pub data Flight {
 
 // The "main sequence": a longer jump takes longer, by Carpenter's rule (1988).
 pub fn flight_seconds(from: Point, to: Point) -> F64 {
-  claim if from.is_within(90.0) and to.is_within(90.0) { 0.02 <= result <= 0.6 }
+  claim if from.is_within(widest_range) and to.is_within(widest_range) { 0.02 <= result <= 0.6 }
 
   0.021 + 0.0022 * to.minus(from).length()
 }
 
 // Fixes where the jump will land, which is usually a little short and a little off.
 pub fn Plan.commit(self, edit rng: Rng, settings: Settings) -> Jump {
-  proved require @from.is_within(90.0) and @goal.aim.is_within(90.0)
+  proved require @from.is_within(widest_range) and @goal.aim.is_within(widest_range)
   claim never panics except [later]
 
   offset = @goal.aim.minus(@from)
@@ -61,37 +69,37 @@ pub fn Plan.commit(self, edit rng: Rng, settings: Settings) -> Jump {
 }
 
 pub fn Jump.launch(self, from: Point, velocity: Point, settings: Settings) -> Flight {
-  proved require from.is_within(90.0) and @landing.is_within(90.0)
+  proved require from.is_within(widest_range) and @landing.is_within(widest_range)
   claim never panics except [later]
 
-  ticks = (flight_seconds(from, @landing) / settings.seconds(1)).ceil().to_int(1, 10_000)
+  ticks = (flight_seconds(from, @landing) / settings.seconds(1)).ceil().to_int(1, most_ticks)
     else panic("a jump across the whole range takes less than a second")
   lands_at = later(@starts_at, ticks - 1)
   Flight { jump: self, from, lands_at, leaving_velocity: velocity, landing_velocity: velocity }
 }
 
-// The flight has started, and is no longer than `launch` can make one. Its velocities are only
-// limited to rule out NaN.
+// The flight has started, and is no longer than `launch` can make one.
 pub spec fn Flight.is_under_way(self, now: Int) -> Bool {
-  @from.is_within(90.0)
-    and @jump.landing.is_within(90.0)
-    and @leaving_velocity.is_within(300.0)
-    and @landing_velocity.is_within(300.0)
+  @from.is_within(widest_range)
+    and @jump.landing.is_within(widest_range)
+    and @leaving_velocity.is_within(velocity_bound)
+    and @landing_velocity.is_within(velocity_bound)
     and @jump.starts_at <= now
-    and @lands_at < @jump.starts_at + 10_000
+    and @lands_at < @jump.starts_at + most_ticks
 }
 
 // Takes the velocity that the eye is now expected to go on with. A change is spread over the
 // ticks that are left, since all at once it would throw the eye onto another path.
 pub fn Flight.steer(edit self, velocity: Point, now: Size) {
-  proved require velocity.is_within(250.0) and @landing_velocity.is_within(300.0)
-  claim @landing_velocity.is_within(300.0)
+  proved require velocity.is_within(velocity_bound - overshoot)
+    and @landing_velocity.is_within(velocity_bound)
+  claim @landing_velocity.is_within(velocity_bound)
 
   share = 1.0 / F64(max(@lands_at - now, 1))
 
   // Each axis moves toward a value that's within the limit, so it stays within it.
-  proof toward_stays_within(@landing_velocity.x, velocity.x, share, 300.0)
-  proof toward_stays_within(@landing_velocity.y, velocity.y, share, 300.0)
+  proof toward_stays_within(@landing_velocity.x, velocity.x, share, velocity_bound)
+  proof toward_stays_within(@landing_velocity.y, velocity.y, share, velocity_bound)
   @landing_velocity = @landing_velocity.toward(velocity, share)
 }
 
@@ -116,7 +124,9 @@ pub fn Flight.straight_position_before(self, now: Size, settings: Settings) -> P
 
 // Returns the share of the way that's done after this many ticks, with the least possible jerk.
 fn Flight.progress(self, ticks: Int, settings: Settings) -> F64 {
-  claim if @from.is_within(90.0) and @jump.landing.is_within(90.0) and 0 <= ticks <= 10_000 {
+  claim if @from.is_within(widest_range)
+      and @jump.landing.is_within(widest_range)
+      and 0 <= ticks <= most_ticks {
     -1e32 <= result <= 1e32
   }
 

@@ -1,13 +1,13 @@
 // Where the observer last saw each target that has gone.
 
-import ./geometry { Point }
+import ./geometry { Point, widest_range }
 import ./settings { Settings }
 
 // This many is enough to keep the forgotten sightings to fewer than those that are remembered.
 const tidied_at_once = 4
 
 type Sighting { place: Point, tick: Size }
-  claim @place.is_within(90.0)
+  claim @place.is_within(widest_range)
 
 fn Sighting.is_remembered(self, now: Size, settings: Settings) -> Bool {
   now - @tick <= settings.ticks(settings.memory_ms)
@@ -22,13 +22,13 @@ pub type Memory {
 pub fn Memory.new() -> Memory { Memory {} }
 
 pub fn Memory.keep(edit self, id: Int, place: Point, seen_at: Size) {
-  proved require place.is_within(90.0)
+  proved require place.is_within(widest_range)
 
   @sightings[id] = Sighting { place, tick: seen_at }
 }
 
 pub fn Memory.place(self, id: Int, now: Size, settings: Settings) -> Point? {
-  claim if result is some(place) { place.is_within(90.0) }
+  claim if result is some(place) { place.is_within(widest_range) }
 
   sighting = try @sightings.get(id)
   if sighting.is_remembered(now, settings) { sighting.place } else { none }

@@ -1,7 +1,8 @@
 // Smooth pursuit: the eye's velocity approaches that of the chosen target.
 
-import ./geometry { Point, toward_stays_within, zero }
+import ./geometry { Point, overshoot, toward_stays_within, zero }
 import ./settings { Settings, Share }
+import ./track { fastest_on_axis }
 
 const lag_seconds = 0.06
 
@@ -19,14 +20,19 @@ pub fn Pursuit.new() -> Pursuit { Pursuit {} }
 
 pub fn Pursuit.is_active(self) -> Bool { @velocity != zero }
 
-// No target that's followed goes much over 100 degrees a second. The rest is room for rounding.
+// On each axis, pursuit is never faster than its gain's share of the fastest target. The rest is
+// room for rounding.
+pub spec fn top_pursuit(settings: Settings) -> F64 {
+  fastest_on_axis * settings.pursuit_gain + 2.0 * overshoot
+}
+
 pub spec fn Pursuit.is_within_gain(self, settings: Settings) -> Bool {
-  @velocity.is_within(100.001 * settings.pursuit_gain + 0.001)
+  @velocity.is_within(top_pursuit(settings))
 }
 
 // Updates the velocity for one tick, and returns whether the target is driving it.
 pub fn Pursuit.step(edit self, target_velocity: Point, gaze: Point, settings: Settings) -> Bool {
-  proved require target_velocity.is_within(100.001) and @is_within_gain(settings)
+  proved require target_velocity.is_within(fastest_on_axis) and @is_within_gain(settings)
   claim @is_within_gain(settings)
 
   wanted = wanted_velocity(target_velocity, gaze, settings)
@@ -40,7 +46,7 @@ pub fn Pursuit.step(edit self, target_velocity: Point, gaze: Point, settings: Se
 // Does the same during a jump. There the eye doesn't coast: if the target isn't driving pursuit,
 // that ends at once.
 pub fn Pursuit.step_in_jump(edit self, target_velocity: Point, gaze: Point, settings: Settings) {
-  proved require target_velocity.is_within(100.001) and @is_within_gain(settings)
+  proved require target_velocity.is_within(fastest_on_axis) and @is_within_gain(settings)
   claim @is_within_gain(settings)
 
   if not @step(target_velocity, gaze, settings) { @velocity = zero }
@@ -55,8 +61,8 @@ pub fn Pursuit.forecast(
   landing: Point,
   settings: Settings,
 ) -> Point {
-  proved require target_velocity.is_within(100.001) and @is_within_gain(settings)
-  claim result.is_within(250.0)
+  proved require target_velocity.is_within(fastest_on_axis) and @is_within_gain(settings)
+  claim result.is_within(top_pursuit(settings))
 
   wanted = wanted_velocity(target_velocity, landing, settings)
   if is_too_slow(wanted) { return zero }
@@ -67,9 +73,9 @@ pub fn Pursuit.forecast(
 
 // Returns the velocity that's this share of the way to the wanted one.
 fn Pursuit.approach(self, wanted: Point, share: Share, gaze: Point, settings: Settings) -> Point {
-  spec limit = 100.001 * settings.pursuit_gain + 0.001
+  spec limit = top_pursuit(settings)
 
-  proved require wanted.is_within(limit - 0.0005) and @is_within_gain(settings)
+  proved require wanted.is_within(limit - overshoot) and @is_within_gain(settings)
   claim result.is_within(limit)
 
   proof toward_stays_within(@velocity.x, wanted.x, share, limit)

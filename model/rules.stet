@@ -53,7 +53,8 @@ pub spec fn has_target_of_reason(sample: Sample) -> Bool {
 // No fast movement hides under the label of a slow one, which would spoil a detector's score. This
 // uses nothing of the model's but the gaze of two samples in a row. On each axis, drift is at most
 // five times its mean speed, and pursuit adds at most its gain times 100 degrees a second. The odd
-// digits are room for rounding.
+// digits are room for rounding. The figures are written out, and not taken from `top_drift` and
+// `top_pursuit`, so that a slip in the model can't change the rule too.
 pub spec fn has_speed_of_label(
   movement: Movement,
   from: Point,

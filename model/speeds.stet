@@ -1,10 +1,16 @@
 // Why a tick of drift or pursuit goes no further than its label allows. These are lemmas for the
 // body's claims, and none of this is built.
 
-import ./geometry { Point }
-import ./pursuit { Pursuit }
+import ./drift { top_drift }
+import ./geometry { Point, widest_range }
+import ./pursuit { Pursuit, top_pursuit }
 import ./rules
 import ./settings { Settings }
+
+// These only rule out NaN. At one tick a second, drift can go 50 degrees past the widest range, and
+// pursuit just over 200 more.
+const furthest_drifted = 200.0
+const furthest_pursued = 500.0
 
 // That holds of drift alone, and of pursuit on top of it.
 pub proof fn glide_is_short(from: Point, drift: Point, pursuit: Pursuit, settings: Settings) {
@@ -12,11 +18,13 @@ pub proof fn glide_is_short(from: Point, drift: Point, pursuit: Pursuit, setting
   spec stopped = settings.range.nearest(drifted)
   spec pursued = stopped.plus(pursuit.velocity.times(settings.seconds(1)))
 
-  require settings.range.has(from), drift.is_within(5.0 * settings.drift_speed)
+  require settings.range.has(from), drift.is_within(top_drift(settings))
   require pursuit.is_within_gain(settings)
 
-  claim drifted.is_within(200.0) and rules.has_speed_of_label(:drift, from, drifted, settings)
-  claim pursued.is_within(500.0) and rules.has_speed_of_label(:pursuit, from, pursued, settings)
+  claim drifted.is_within(furthest_drifted)
+    and rules.has_speed_of_label(:drift, from, drifted, settings)
+  claim pursued.is_within(furthest_pursued)
+    and rules.has_speed_of_label(:pursuit, from, pursued, settings)
 
   drift_is_short(from, drift, settings)
   speeds_add_up(from.x, stopped.x, pursuit.velocity.x, settings)
@@ -25,32 +33,31 @@ pub proof fn glide_is_short(from: Point, drift: Point, pursuit: Pursuit, setting
 
 // A tick of drift goes no further than its top speed allows.
 proof fn drift_is_short(from: Point, drift: Point, settings: Settings) {
-  spec top_drift = 5.0 * settings.drift_speed
-  spec most = top_drift / F64(settings.ticks_per_second) + 1e-10
+  spec most = top_drift(settings) / F64(settings.ticks_per_second) + 1e-10
   spec to = from.plus(drift.times(settings.seconds(1)))
 
-  require from.is_within(90.0), drift.is_within(top_drift)
+  require from.is_within(widest_range), drift.is_within(top_drift(settings))
 
   claim from.x - most <= to.x <= from.x + most and from.y - most <= to.y <= from.y + most
-  claim to.is_within(200.0)
+  claim to.is_within(furthest_drifted)
   claim rules.has_speed_of_label(:drift, from, to, settings)
 }
 
 // On one axis, a tick of drift and pursuit goes no further than their top speeds allow.
 proof fn speeds_add_up(from: F64, drifted: F64, pursuit: F64, settings: Settings) {
-  spec top_drift = 5.0 * settings.drift_speed
-  spec top_pursuit = 100.001 * settings.pursuit_gain + 0.001
+  spec drift_limit = top_drift(settings)
+  spec pursuit_limit = top_pursuit(settings)
   spec rate = F64(settings.ticks_per_second)
   spec seconds = settings.seconds(1)
-  spec most = (top_drift + top_pursuit) / rate + 1e-9
+  spec most = (drift_limit + pursuit_limit) / rate + 1e-9
 
-  require -90.0 <= from <= 90.0
-  require from - (top_drift / rate + 1e-10) <= drifted <= from + (top_drift / rate + 1e-10)
-  require -top_pursuit <= pursuit <= top_pursuit
+  require -widest_range <= from <= widest_range
+  require from - (drift_limit / rate + 1e-10) <= drifted <= from + (drift_limit / rate + 1e-10)
+  require -pursuit_limit <= pursuit <= pursuit_limit
 
   claim from - most <= drifted + pursuit * seconds <= from + most
-  claim -500.0 <= drifted + pursuit * seconds <= 500.0
+  claim -furthest_pursued <= drifted + pursuit * seconds <= furthest_pursued
 
-  prove (pursuit * seconds).abs() <= top_pursuit / rate + 1e-12
-  prove top_drift / rate + top_pursuit / rate <= (top_drift + top_pursuit) / rate + 1e-12
+  prove (pursuit * seconds).abs() <= pursuit_limit / rate + 1e-12
+  prove drift_limit / rate + pursuit_limit / rate <= (drift_limit + pursuit_limit) / rate + 1e-12
 }

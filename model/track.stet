@@ -1,6 +1,6 @@
 // What the observer has seen of one target's position and motion.
 
-import ./geometry { Point, zero }
+import ./geometry { Point, widest_range, zero }
 import ./hops { Hops }
 import ./settings { Settings, later }
 import ./shake { Shake }
@@ -9,7 +9,10 @@ import ./shake { Shake }
 const longest_frame_seconds = 0.05
 
 // Anything faster than this, in degrees per second, looks like a series of steps.
-const fastest_motion = 100.0
+pub const fastest_motion = 100.0
+
+// That limits a velocity's length, which is rounded. So proofs allow a little more on each axis.
+pub const fastest_on_axis = fastest_motion + 0.001
 
 pub type Track {
   // Where the target was last seen.
@@ -20,17 +23,17 @@ pub type Track {
   shake: Shake = Shake(),
   pub readonly velocity: Point = zero,
 }
-  claim @position.is_within(90.0) and @velocity.is_within(100.001)
+  claim @position.is_within(widest_range) and @velocity.is_within(fastest_on_axis)
 
 pub fn Track.new(position: Point) -> Track {
-  proved require position.is_within(90.0)
+  proved require position.is_within(widest_range)
 
   Track { position }
 }
 
 // Notes where the target is seen on this tick.
 pub fn Track.see(edit self, position: Point, settings: Settings) {
-  proved require position.is_within(90.0)
+  proved require position.is_within(widest_range)
 
   @age = later(@age, 1)
   @shake.see(settings)

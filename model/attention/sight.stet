@@ -42,7 +42,7 @@ fn Attention.see(edit self, targets: [Target], settings: Settings) {
 
 // Takes in a target that has come into view.
 fn Attention.admit(edit self, id: Int, position: Point, priority: F64) {
-  proved require position.is_within(90.0)
+  proved require position.is_within(widest_range)
 
   is_named = @task.asks_for(:at(id))
   urge = if is_named and @errand is some(errand) { errand.urge } else { Urge(edit @rng) }
