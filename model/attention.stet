@@ -75,10 +75,6 @@ fn Attention.set_terms(edit self, instruction: Look?, lapse_rate: Share) {
   if is_new_task or is_new_zero { empty_forbidden_urges(edit @candidates, @task) }
 }
 
-fn may_compete(id: Int, task: Task, temptation: Temptation) -> Bool {
-  not task.forbids(id) or temptation.tempts(id)
-}
-
 fn empty_forbidden_urges(edit candidates: Map<Int, Candidate>, task: Task) {
   for id, edit candidate in candidates {
     if task.forbids(id) { candidate.urge.empty() }
@@ -135,4 +131,9 @@ pub fn Attention.candidate(self, id: Int) -> read Candidate {
   proved require @can_see(id)
 
   @candidates.get(id) else panic("the focus, a winner and a plan's target are all visible")
+}
+
+// An instruction allows this target's urge to build, or it's tempting.
+spec fn may_compete(id: Int, task: Task, temptation: Temptation) -> Bool {
+  not task.forbids(id) or temptation.tempts(id)
 }

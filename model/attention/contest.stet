@@ -29,7 +29,7 @@ pub fn Attention.compete(edit self, gaze: Point, settings: Settings) {
       @focus_position = candidate.track.predict(0.0, settings)
     } else if @task.asks_for(:at(id)) {
       candidate.urge.build(rise)
-    } else if may_compete(id, @task, @temptation) {
+    } else if not @task.forbids(id) or @temptation.tempts(id) {
       drive = if is_focus { candidate.priority } else { candidate.pull() - hold }
       rival = if candidate.urge.level == strongest { runner_up } else { strongest }
       candidate.urge.build_against(rival, rise, drive)

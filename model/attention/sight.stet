@@ -51,8 +51,9 @@ fn Attention.admit(edit self, id: Int, position: Point, priority: F64) {
   if @task.forbids(id) { @temptation.give_chance(id) }
 }
 
-// Moves the targets that weren't seen on this tick to memory.
-fn Attention.drop_unseen(edit self, settings: Settings) {
+// Moves the targets that weren't seen on this tick to memory. It's inlined because it runs on
+// every tick, and usually has nothing to do.
+inline fn Attention.drop_unseen(edit self, settings: Settings) {
   claim every id: Int {
     if @temptation.tempts(id) { (old @temptation).tempts(id) }
   }
