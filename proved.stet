@@ -125,6 +125,9 @@ pub fn run_twice(settings: Settings, showings: [Showing]) -> List<(Sample, Sampl
     invariant every done in showings[..tick] { done.scene.is_valid() }
 
     samples.push((show(edit one, showing), show(edit other, showing)))
+
+    // This keeps the proof of the last invariant short.
+    prove showing.scene.is_valid()
   }
 
   samples

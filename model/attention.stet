@@ -104,6 +104,10 @@ fn Attention.attend(edit self, goal: Goal) {
 // Does the same for a goal that needs no jump.
 pub fn Attention.attend_in_place(edit self, goal: Goal, settings: Settings) {
   proved require goal.reason.is_unseen() or @can_see(goal.target)
+  claim every id: Int {
+    (if (old @temptation).resists(id) { @temptation.resists(id) })
+      and @has_come(id) == (old self).has_come(id)
+  }
 
   @settle_on(goal)
   if goal.reason.is_unseen() { return @attend(goal) }

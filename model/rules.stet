@@ -32,7 +32,7 @@ pub spec fn is_truly_labeled(sample: Sample, before: Body, after: Body) -> Bool 
   }
 }
 
-spec fn limit(range: Range, point: Point) -> Point {
+pub spec fn limit(range: Range, point: Point) -> Point {
   Point {
     x: point.x.clamp(-range.horizontal, range.horizontal),
     y: point.y.clamp(-range.vertical, range.vertical),

@@ -15,7 +15,7 @@ const furthest_pursued = 500.0
 // That holds of drift alone, and of pursuit on top of it.
 pub proof fn glide_is_short(from: Point, drift: Point, pursuit: Pursuit, settings: Settings) {
   spec drifted = from.plus(drift.times(settings.seconds(1)))
-  spec stopped = settings.range.nearest(drifted)
+  spec stopped = rules.limit(settings.range, drifted)
   spec pursued = stopped.plus(pursuit.velocity.times(settings.seconds(1)))
 
   require settings.range.has(from), drift.is_within(top_drift(settings))

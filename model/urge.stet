@@ -16,6 +16,8 @@ pub type Urge {
 }
 
 pub fn Urge.new(edit rng: Rng) -> Urge {
+  claim result.level == 0.0
+
   Urge { eagerness: (eagerness_spread * normal(edit rng)).exp() }
 }
 

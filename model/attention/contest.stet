@@ -11,6 +11,7 @@ const recovery_seconds = 0.8
 pub fn Attention.compete(edit self, gaze: Point, settings: Settings) {
   claim every id: Int { @can_see(id) == (old self).can_see(id) }
   claim every look: Look { @can_aim(look) == (old self).can_aim(look) }
+  claim identical(@temptation, old @temptation)
 
   // A rival only gains while it pulls harder than the focus does. So the eye leaves sooner if what
   // it was looking at has gone.
