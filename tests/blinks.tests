@@ -1,7 +1,7 @@
 import /model/sample { Sample }
 import /model/scene { Scene }
 import /model/settings { Settings }
-import ./lab { dot, exact, gray, jumps, mean, run, run_blank, run_scenes }
+import ./helpers/lab { dot, exact, gray, jumps, mean, run, run_blank, run_scenes }
 
 const blinker = Settings { ..exact(3), blinks_per_minute: 30.0 }
 

@@ -1,7 +1,7 @@
 import /model/sample { Sample }
 import /model/scene { Target }
 import /model/settings { Settings }
-import ./lab { cancellations, dot, exact, jumps, only_jump, run }
+import ./helpers/lab { cancellations, dot, exact, jumps, only_jump, run }
 
 const delay = 80
 

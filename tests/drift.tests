@@ -1,6 +1,6 @@
 import /model/geometry { Range }
 import /model/settings { Settings }
-import ./lab { mean, run_blank, speeds }
+import ./helpers/lab { mean, run_blank, speeds }
 
 test "samples are numbered and timed from zero" {
   samples = run_blank(Settings { seed: 1, ticks_per_second: 250 }, 251)

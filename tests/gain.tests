@@ -1,7 +1,7 @@
 // The figures that README.md gives for pursuit's gain.
 
 import /model/settings { Settings }
-import ./lab { dot, gain, run, steady }
+import ./helpers/lab { dot, gain, run, steady }
 
 // A dot goes right from straight ahead for 10 seconds, or as far as 40 degrees. Returns the mean
 // gain after the first second.

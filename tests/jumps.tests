@@ -1,7 +1,7 @@
 import /model/geometry { Point, Range, zero }
 import /model/sample { Sample }
 import /model/settings { JumpGain, Settings, Share }
-import ./lab { distance, dot, exact, jumps, mean, only_jump, run, speeds, steady }
+import ./helpers/lab { distance, dot, exact, jumps, mean, only_jump, run, speeds, steady }
 
 // Shows a dot straight ahead, and at tick 500 another at `x` in its place.
 fn step_trial(settings: Settings, x: F64, ticks: Size = 1300) -> List<Sample> {

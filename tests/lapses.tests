@@ -3,8 +3,8 @@
 import /model/sample { Reason, Sample }
 import /model/scene { Scene, Target }
 import /model/settings { Settings }
-import ./lab { cancellations, dot, exact, jumps, look_at, look_away, only_jump, run_scenes }
-import ./lab { look_away_trial, seeds, steady }
+import ./helpers/lab { cancellations, dot, exact, jumps, look_at, look_away, only_jump, run_scenes }
+import ./helpers/lab { look_away_trial, seeds, steady }
 
 fn reasons(samples: [Sample]) -> List<Reason> { jumps(samples).map(jump => jump.reason) }
 

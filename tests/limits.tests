@@ -4,8 +4,10 @@ import math { tau }
 import /model/geometry { Point, zero }
 import /model/sample { Reason, Sample }
 import /model/settings { Settings }
-import ./lab { distance, dot, exact, jumps, look_at, look_away, only_jump, run, run_scenes, seeds }
-import ./lab { steady }
+import ./helpers/lab {
+  distance, dot, exact, jumps, look_at, look_away, only_jump, run, run_scenes, seeds,
+}
+import ./helpers/lab { steady }
 
 // Each of `expected` is a jump's reason, and the x and y where it lands.
 fn expect_landings(samples: [Sample], expected: [(Reason, F64, F64)]) {

@@ -3,8 +3,8 @@
 import /model/geometry { Point }
 import /model/sample { Sample }
 import /model/settings { Settings }
-import ./lab { cancellations, distance, dot, exact, jumps, look_at, median, only_jump, run }
-import ./lab { run_scenes, seeds, steady }
+import ./helpers/lab { cancellations, distance, dot, exact, jumps, look_at, median, only_jump, run }
+import ./helpers/lab { run_scenes, seeds, steady }
 
 // A faint dot appears beside the cross, and the cue to look at it lasts from tick 2000 to `stop`.
 fn delayed_trial(seed: u64, ticks: Size, stop: Int = 10_000) -> List<Sample> {

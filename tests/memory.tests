@@ -3,8 +3,10 @@
 import /model/geometry { Point }
 import /model/sample { Sample }
 import /model/settings { Settings }
-import ./lab { cancellations, deviation, distance, dot, exact, jumps, look_at, mean, median }
-import ./lab { only_jump, run_scenes, seeds, steady }
+import ./helpers/lab {
+  cancellations, deviation, distance, dot, exact, jumps, look_at, mean, median,
+}
+import ./helpers/lab { only_jump, run_scenes, seeds, steady }
 
 const flash = dot(2, 8.0, 6.0)
 

@@ -5,7 +5,7 @@ import /model/geometry { Point, zero }
 import /model/sample { Reason, Sample }
 import /model/scene { Scene }
 import /model/settings { Settings }
-import ./lab { SeenJump, distance, dot, gray, jumps, look_at, look_away, run_at_rates }
+import ./helpers/lab { SeenJump, distance, dot, gray, jumps, look_at, look_away, run_at_rates }
 import ./sessions { checksum, expect_sane, expect_true_labels, watch }
 
 // Three dots come, go, step and glide, and the instruction changes. Each event takes the given

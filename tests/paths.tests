@@ -4,7 +4,7 @@ import /model/geometry { Point, Range, zero }
 import /model/sample { Sample }
 import /model/scene { Target }
 import /model/settings { Settings }
-import ./lab { SeenJump, distance, dot, expect_straight_path, jumps, run, steady }
+import ./helpers/lab { SeenJump, distance, dot, expect_straight_path, jumps, run, steady }
 
 // Returns the change in true gaze since the sample before, in degrees per second at 1,000 Hz.
 fn velocity_at(samples: [Sample], tick: Int) -> Point {

@@ -6,7 +6,7 @@ import math { tau }
 import /model/geometry { Point }
 import /model/scene { Target }
 import /model/settings { Settings }
-import ./lab { run }
+import ./helpers/lab { run }
 import ./sessions { checksum }
 
 // Returns the checksum of three seconds with no blinks, at each of several rates of ticks and

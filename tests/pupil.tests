@@ -1,7 +1,7 @@
 import /model/sample { Sample }
 import /model/scene { Scene }
 import /model/settings { Settings }
-import ./lab { dot, gray, run_scenes }
+import ./helpers/lab { dot, gray, run_scenes }
 
 // Returns the pupil's diameter at each tick, when the luminance changes at tick 10.
 fn diameters(settings: Settings, ticks: Size, luminance: F64) -> List<F64> {

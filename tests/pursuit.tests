@@ -2,7 +2,7 @@ import math { tau }
 import /model/geometry { Point, Range }
 import /model/sample { Movement, Sample }
 import /model/settings { Settings }
-import ./lab { distance, dot, exact, jumps, mean, run, speeds }
+import ./helpers/lab { distance, dot, exact, jumps, mean, run, speeds }
 
 // Shows a dot straight ahead until tick 500, and from then on at `x_at(seconds)`, at 60 frames a
 // second.

@@ -4,7 +4,9 @@ import /eye { Observer }
 import /model/sample { Reason, Sample }
 import /model/scene { Scene }
 import /model/settings { Settings }
-import ./lab { dot, jumps, look_at, look_away, run_at_rates, run_blank, run_scenes, seeds, steady }
+import ./helpers/lab {
+  dot, jumps, look_at, look_away, run_at_rates, run_blank, run_scenes, seeds, steady,
+}
 
 const trial_ticks = 3000
 

@@ -3,7 +3,7 @@
 import /model/geometry { Point, zero }
 import /model/sample { Sample }
 import /model/settings { Settings }
-import ./lab { distance, dot, exact, jumps, run }
+import ./helpers/lab { distance, dot, exact, jumps, run }
 
 test "drifting off a target that glided into place long ago leads to a correction" {
   settings = Settings { ..exact(1), drift_speed: 0.5 }

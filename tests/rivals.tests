@@ -4,7 +4,7 @@ import /eye { Observer }
 import /model/sample { Sample }
 import /model/scene { Target }
 import /model/settings { Settings }
-import ./lab { dot, jumps, look_at, run, run_scenes, seeds }
+import ./helpers/lab { dot, jumps, look_at, run, run_scenes, seeds }
 
 // Target 0 is straight ahead, and twenty weak ones are in a ring around it.
 const display = [dot(0, 0.0)] + List.filled_by(20, i => {

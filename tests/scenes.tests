@@ -2,7 +2,7 @@ import /eye { Observer }
 import /model/geometry { Point }
 import /model/scene { BadScene, Scene, Target }
 import /model/settings { Settings }
-import ./lab { gray, run_blank }
+import ./helpers/lab { gray, run_blank }
 
 const good = Target { id: 1, position: Point { x: 1.0, y: 2.0 } }
 

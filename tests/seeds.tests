@@ -1,7 +1,7 @@
 // Each source of chance is tried alone, since any other would make two seeds' samples differ.
 
 import /model/settings { Settings }
-import ./lab { exact, run_blank }
+import ./helpers/lab { exact, run_blank }
 
 const still = Settings { ..exact(1), ticks_per_second: 100, gaze_noise: 0.0, pupil_noise: 0.0 }
 

@@ -4,7 +4,7 @@ import /model/geometry { Point, Range, zero }
 import /model/sample { Movement, Sample }
 import /model/scene { Scene, Target }
 import /model/settings { Settings }
-import ./lab { distance, dot, expect_straight_path, jumps, run_scenes, straight_path }
+import ./helpers/lab { distance, dot, expect_straight_path, jumps, run_scenes, straight_path }
 
 // There are only three ids, so that events often concern the same target.
 type Id = Int where 1 <= it <= 3

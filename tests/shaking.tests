@@ -4,7 +4,7 @@ import random
 import /model/geometry { Point, zero }
 import /model/sample { Sample }
 import /model/settings { Settings }
-import ./lab { distance, dot, gain, run, steady }
+import ./helpers/lab { distance, dot, gain, run, steady }
 
 // Goes through -0.1, 0 and 0.1 degrees, and round again.
 fn cycle(frame: Int) -> F64 { 0.1 * F64(frame % 3 - 1) }

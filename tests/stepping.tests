@@ -2,7 +2,7 @@
 
 import /model/sample { Sample }
 import /model/settings { Settings }
-import ./lab { dot, run }
+import ./helpers/lab { dot, run }
 
 fn is_by_jumps_alone(samples: [Sample]) -> Bool {
   samples.all(sample => sample.movement != :pursuit and sample.reason != :catch_up)

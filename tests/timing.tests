@@ -3,7 +3,7 @@
 
 import /model/scene { Scene }
 import /model/settings { Settings }
-import ./lab { dot, exact, jumps, mean, run, run_blank, run_scenes, speeds }
+import ./helpers/lab { dot, exact, jumps, mean, run, run_blank, run_scenes, speeds }
 
 test "the typical settings are those that README.md gives" {
   typical = Settings.typical(7)

@@ -1,6 +1,6 @@
 import /model/sample { Reading, Sample }
 import /model/settings { Settings }
-import ./lab { dot, mean, run, run_blank }
+import ./helpers/lab { dot, mean, run, run_blank }
 
 fn reading(sample: Sample) -> Reading { sample.tracker else panic("the tracker lost the eye") }
 

@@ -3,8 +3,8 @@
 import /model/sample { Sample }
 import /model/scene { Scene }
 import /model/settings { Settings }
-import ./lab { dot, jumps, look_at, look_away, only_jump, run_at_rates }
-import ./lab { seeds, steady }
+import ./helpers/lab { dot, jumps, look_at, look_away, only_jump, run_at_rates }
+import ./helpers/lab { seeds, steady }
 
 // Each change is a rate, and the tick that it's set just before.
 fn run_changes(
