@@ -4,10 +4,8 @@ import math { tau }
 import /model/geometry { Point, zero }
 import /model/sample { Reason, Sample }
 import /model/settings { Settings }
-import ./helpers/lab {
-  distance, dot, exact, jumps, look_at, look_away, only_jump, run, run_scenes, seeds,
-}
-import ./helpers/lab { steady }
+import ./helpers/lab { distance, dot, exact, jumps, look_at, look_away, only_jump, run, run_scenes }
+import ./helpers/lab { seeds, steady }
 
 // Each of `expected` is a jump's reason, and the x and y where it lands.
 fn expect_landings(samples: [Sample], expected: [(Reason, F64, F64)]) {

@@ -4,10 +4,8 @@ import /model/geometry { Point }
 import /model/sample { Sample }
 import /model/scene { Target }
 import /model/settings { Settings }
-import ./helpers/lab {
-  cancellations, deviation, distance, dot, exact, jumps, look_at, look_away, median,
-}
-import ./helpers/lab { look_away_trial, only_jump, run_scenes, seeds, steady }
+import ./helpers/lab { cancellations, deviation, distance, dot, exact, jumps, look_at, look_away }
+import ./helpers/lab { look_away_trial, median, only_jump, run_scenes, seeds, steady }
 
 test "looking away takes one jump, which comes later and has more scatter, and then the eye rests" {
   set_time_limit(120s)

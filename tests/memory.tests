@@ -3,10 +3,8 @@
 import /model/geometry { Point }
 import /model/sample { Sample }
 import /model/settings { Settings }
-import ./helpers/lab {
-  cancellations, deviation, distance, dot, exact, jumps, look_at, mean, median,
-}
-import ./helpers/lab { only_jump, run_scenes, seeds, steady }
+import ./helpers/lab { cancellations, deviation, distance, dot, exact, jumps, look_at, mean }
+import ./helpers/lab { median, only_jump, run_scenes, seeds, steady }
 
 const flash = dot(2, 8.0, 6.0)
 

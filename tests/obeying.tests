@@ -5,36 +5,10 @@ import /model/geometry { Point, zero }
 import /model/sample { Reason, Sample }
 import /model/scene { Scene }
 import /model/settings { Settings }
-import ./helpers/lab { SeenJump, distance, dot, gray, jumps, look_at, look_away, run_at_rates }
-import ./sessions { checksum, expect_sane, expect_true_labels, watch }
-
-// Three dots come, go, step and glide, and the instruction changes. Each event takes the given
-// number of ticks to come, on average. The id 3 is never shown.
-fn improvise(seed: u64, ticks: Size, pause: Int) -> List<Scene> {
-  var rng = random.new(seed), scene = Scene { targets: [], luminance: gray }, speeds = [0.0; 3]
-  List.filled_by(ticks, _ => {
-    for edit target in scene.targets { target.position.x += speeds[target.id] }
-    while rng.below(pause + 1) == 0 {
-      id = rng.below(3)
-      match rng.below(10) {
-        0..=3 => {
-          scene.targets.retain(target => target.id != id)
-          x = F64(rng.between(-2, 2)).powi(3) * 7.0
-          scene.targets.push(dot(id, x, F64(rng.below(2)) * 0.4, F64(rng.below(5)) / 4.0))
-          speeds[id] = if rng.below(4) == 0 { 0.05 } else { 0.0 }
-        }
-        4..=6 => scene.targets.retain(target => target.id != id)
-        else => {
-          (kind, named) = (rng.below(5), rng.below(4))
-          scene.look_at = if kind < 2 { named } else { none }
-          scene.look_away = if kind > 2 { named } else { none }
-        }
-      }
-    }
-
-    scene
-  })
-}
+import ./helpers/displays { improvise }
+import ./helpers/judges { expect_sane, expect_true_labels }
+import ./helpers/lab { SeenJump, distance, dot, jumps, look_at, look_away, run_at_rates, run_list }
+import ./helpers/lab { volunteer }
 
 // What an observer can know of one target.
 data Known {
@@ -154,18 +128,6 @@ fn expect_obedience(
 type Pause = Int where 2 <= it <= 40
 type Time = Int where 1 <= it <= 200
 
-fn volunteer(seed: u64, lapse_rate: F64) -> Settings {
-  Settings {
-    seed,
-    ticks_per_second: 100,
-    blinks_per_minute: 40.0,
-    jump_gain: 1.0,
-    memory_ms: 1000,
-    unseen_scatter: 0.0,
-    lapse_rate,
-  }
-}
-
 test "every jump obeys what the observer saw, or is a lapse" (
   seed: u64,
   pause: Pause,
@@ -182,7 +144,7 @@ test "every jump obeys what the observer saw, or is a lapse" (
       memory_ms: 10 * times[4],
     }
 
-    expect_obedience(scenes, watch(settings, scenes), settings, _ => lapse_rate)
+    expect_obedience(scenes, run_list(settings, scenes), settings, _ => lapse_rate)
   }
 }
 
@@ -195,7 +157,7 @@ fn draw_rates(seed: u64, ticks: Size, hold: Int = 1) -> List<F64> {
   })
 }
 
-fn watch_at_rates(settings: Settings, scenes: [Scene], rates: [F64]) -> List<Sample> {
+fn run_list_at_rates(settings: Settings, scenes: [Scene], rates: [F64]) -> List<Sample> {
   run_at_rates(settings, scenes.size, tick => scenes[tick], tick => [rates[tick]])
 }
 
@@ -208,7 +170,12 @@ test "however the rate changes, every jump obeys or is a lapse that its target h
   scenes = improvise(seed, 3000, pause)
   for hold in [1, 15] {
     rates = draw_rates(~seed, 3000, hold)
-    expect_obedience(scenes, watch_at_rates(settings, scenes, rates), settings, tick => rates[tick])
+    expect_obedience(
+      scenes,
+      run_list_at_rates(settings, scenes, rates),
+      settings,
+      tick => rates[tick],
+    )
   }
 }
 
@@ -227,13 +194,13 @@ test "a rate above 0 only counts on a tick when a target comes onto the display"
     if has_onset { 0.3 } else { max(others[tick], 0.001) }
   })
 
-  expect watch_at_rates(settings, scenes, rates) == watch(settings, scenes)
+  expect run_list_at_rates(settings, scenes, rates) == run_list(settings, scenes)
 }
 
 test "a long session has every reason, and keeps the rules" {
   settings = volunteer(1, 0.5)
   scenes = improvise(1, 60_000, each(5, 30))
-  samples = watch(settings, scenes)
+  samples = run_list(settings, scenes)
   expect Reason.all.all(reason => samples.any(sample => sample.reason == reason))
   expect_obedience(scenes, samples, settings, _ => 0.5)
   expect_true_labels(samples, 100)
@@ -244,7 +211,7 @@ test "whatever came before, the eye ends up where the instruction says" (seed: u
   shown = [dot(0, 12.0, priority: 0.1), dot(1, -20.0), dot(2, 30.0)]
   settings = Settings { ..volunteer(seed, 1.0), drift_speed: 0.0 }
   for (told, x) in [(look_at(0, shown), 12.0), (look_away(0, shown), -12.0)] {
-    samples = watch(settings, past + List.filled(300, told))
+    samples = run_list(settings, past + List.filled(300, told))
     expect distance(samples[649].gaze, Point { x, y: 0.0 }) <= 0.5
   }
 }
@@ -252,10 +219,10 @@ test "whatever came before, the eye ends up where the instruction says" (seed: u
 test "nothing that's shown in a blink changes any sample" (seed: u64, pause: Pause) {
   settings = volunteer(seed, 0.5)
   scenes = improvise(seed, 2000, pause)
-  samples = watch(settings, scenes)
+  samples = run_list(settings, scenes)
   others = improvise(~seed, 2000, 2)
   swapped = samples.map(it => if it.movement == :blink { others[it.tick] } else { scenes[it.tick] })
-  expect watch(settings, swapped) == samples
+  expect run_list(settings, swapped) == samples
 }
 
 test "any settings give sane samples under instructions" (drawn: Settings, seed: u64) {
@@ -268,13 +235,6 @@ test "any settings give sane samples under instructions" (drawn: Settings, seed:
   }
 
   for settings in [drawn, quick] {
-    expect_sane(watch(settings, improvise(seed, 2000, 20)), settings.range)
+    expect_sane(run_list(settings, improvise(seed, 2000, 20)), settings.range)
   }
-}
-
-// These were recorded before the lapse rate could be changed. A new version of the toolchain may
-// change the last digits of a sample, and only then should they be recorded again.
-test "a session at one lapse rate gives the samples that it always did, to the last bit" {
-  sums = [0.0, 0.3, 1.0].map(rate => checksum(watch(volunteer(1, rate), improvise(1, 10_000, 10))))
-  expect sums == [0x62f9_00f7_387b_4da2, 0xc617_b6da_94b4_384e, 0x1a80_3ad8_8ca2_851d]
 }

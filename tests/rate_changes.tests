@@ -4,9 +4,8 @@ import /eye { Observer }
 import /model/sample { Reason, Sample }
 import /model/scene { Scene }
 import /model/settings { Settings }
-import ./helpers/lab {
-  dot, jumps, look_at, look_away, run_at_rates, run_blank, run_scenes, seeds, steady,
-}
+import ./helpers/lab { dot, jumps, look_at, look_away, run_at_rates, run_blank, run_scenes, seeds }
+import ./helpers/lab { steady }
 
 const trial_ticks = 3000
 

@@ -19,6 +19,24 @@ pub fn steady(seed: u64) -> Settings {
   Settings { seed, drift_speed: 0.0, blinks_per_minute: 0.0, lapse_rate: 0.0 }
 }
 
+// A typical observer at any tick rate, who blinks often.
+pub fn restless(seed: u64, rate: Int) -> Settings {
+  Settings { seed, ticks_per_second: rate, blinks_per_minute: 60.0 }
+}
+
+// A slow tracker's observer, who blinks often, forgets soon and jumps straight to unseen places.
+pub fn volunteer(seed: u64, lapse_rate: F64) -> Settings {
+  Settings {
+    seed,
+    ticks_per_second: 100,
+    blinks_per_minute: 40.0,
+    jump_gain: 1.0,
+    memory_ms: 1000,
+    unseen_scatter: 0.0,
+    lapse_rate,
+  }
+}
+
 // The seeds that each kind of trial with an instruction is run for.
 pub const seeds = List.filled_by(500, seed => u64(seed))
 
@@ -28,7 +46,13 @@ pub fn run_scenes(settings: Settings, ticks: Size, scene_at: fn(Int) -> Scene) -
   List.filled_by(ticks, tick => observer.tick(scene_at(tick)))
 }
 
-// Does the same, and before each tick sets the lapse rates that `rates_at` gives for it, in order.
+// Does the same for a list that has each tick's scene.
+pub fn run_list(settings: Settings, scenes: [Scene]) -> List<Sample> {
+  run_scenes(settings, scenes.size, tick => scenes[tick])
+}
+
+// Does the same as `run_scenes`, and before each tick sets the lapse rates that `rates_at` gives
+// for it, in order.
 pub fn run_at_rates(
   settings: Settings,
   ticks: Size,
