@@ -1,11 +1,11 @@
 // Telling the observer to look away from a target.
 
 import /model/geometry { Point }
-import /model/sample { Sample }
 import /model/scene { Target }
 import /model/settings { Settings }
-import ./helpers/lab { cancellations, deviation, distance, dot, exact, jumps, look_at, look_away }
+import ./helpers/lab { cancellations, deviation, distance, dot, jumps, look_at, look_away }
 import ./helpers/lab { look_away_trial, median, only_jump, run_scenes, seeds, steady }
+import ./helpers/trials { away_commitment, named_dot, short }
 
 test "looking away takes one jump, which comes later and has more scatter, and then the eye rests" {
   set_time_limit(120s)
@@ -35,18 +35,6 @@ test "the jump goes opposite the target, even if that has gone or is out of rang
   }
 }
 
-// Its jumps fall a fifth short, so one that wasn't corrected shows.
-const short = Settings { ..exact(1), jump_gain: 0.8, unseen_scatter: 0.0 }
-
-// The instruction names a faint dot throughout. `x_at` says where that's seen to be at a tick.
-fn watch(x_at: fn(Int) -> F64?, settings: Settings = short) -> List<Sample> {
-  run_scenes(settings, 1500, tick => {
-    look_away(1, if x_at(tick + 80) is some(x) { [dot(1, x, priority: 0.1)] } else { [] })
-  })
-}
-
-const commitment = only_jump(watch(_ => 10.0)).start - 30
-
 test "the urge starts the time that was asked for later than one to look at the same place" {
   (rate, look_away_ms, wait) = each((1000, 1, 1), (1000, 300, 300), (250, 101, 26))
   settings = Settings { ..short, ticks_per_second: rate, look_away_ms, urge_rise_ms: 1 }
@@ -67,24 +55,30 @@ test "the urge starts the time that was asked for later than one to look at the 
 
 test "the urge and the plan to look away carry on as the target flickers" {
   period = each(2, 7, 60)
-  samples = watch(tick => if tick < commitment and (tick - 80) % period > 0 { none } else { 10.0 })
-  expect jumps(samples)[0] == only_jump(watch(_ => 10.0))
+  samples = named_dot(:away, tick => if tick < away_commitment and (tick - 80) % period > 0 {
+    none
+  } else {
+    10.0
+  })
+
+  expect jumps(samples)[0] == only_jump(named_dot(:away, _ => 10.0))
 }
 
 test "a plan to look away is re-aimed until its commitment point, and is never corrected" {
-  (moved_at, landing) = each((commitment - 1, 4.0), (commitment, -8.0))
-  expect only_jump(watch(tick => if tick < moved_at { 10.0 } else { -5.0 })).to.x == landing
+  (moved_at, landing) = each((away_commitment - 1, 4.0), (away_commitment, -8.0))
+  expect only_jump(named_dot(:away, tick => if tick < moved_at { 10.0 } else { -5.0 })).to.x
+    == landing
 }
 
 test "the eye looks away from where a moving target was seen, and doesn't pursue it" {
-  samples = watch(tick => F64(tick) / 50.0)
-  expect only_jump(samples).to.x.is_near(-0.8 * F64(commitment - 1) / 50.0, 1e-9)
+  samples = named_dot(:away, tick => F64(tick) / 50.0)
+  expect only_jump(samples).to.x.is_near(-0.8 * F64(away_commitment - 1) / 50.0, 1e-9)
   expect samples.all(sample => sample.movement != :pursuit)
 }
 
 test "a target that comes into view anew is looked away from again" {
-  back_at = commitment + each(0, 1, 30, 40, 500)
-  made = jumps(watch(tick => if tick < back_at - 1 {
+  back_at = away_commitment + each(0, 1, 30, 40, 500)
+  made = jumps(named_dot(:away, tick => if tick < back_at - 1 {
     10.0
   } else if tick < back_at {
     none
@@ -96,8 +90,9 @@ test "a target that comes into view anew is looked away from again" {
 }
 
 test "a target that's forgotten isn't looked away from" {
-  (memory_ms, expected) = each((50, 0), (commitment - 100, 1))
-  samples = watch(tick => if tick == 80 { 10.0 } else { none }, Settings { ..short, memory_ms })
+  (memory_ms, expected) = each((50, 0), (away_commitment - 100, 1))
+  samples =
+    named_dot(:away, tick => if tick == 80 { 10.0 } else { none }, Settings { ..short, memory_ms })
   expect jumps(samples).is_empty() and cancellations(samples) == List.filled(expected, :target_gone)
 }
 

@@ -5,6 +5,7 @@ import /model/sample { Sample }
 import /model/settings { Settings }
 import ./helpers/lab { cancellations, deviation, distance, dot, exact, jumps, look_at, mean }
 import ./helpers/lab { median, only_jump, run_scenes, seeds, steady }
+import ./helpers/trials { at_commitment, named_dot, short }
 
 const flash = dot(2, 8.0, 6.0)
 
@@ -61,46 +62,42 @@ test "a flickering target is reached as soon as a steady one" {
   expect 190 <= median(latencies) <= 210
 }
 
-// Its jumps fall a fifth short, so one that wasn't corrected shows.
-const short = Settings { ..exact(1), jump_gain: 0.8, unseen_scatter: 0.0 }
-
-// The instruction names a dot throughout. `x_at` says where that's seen to be at a tick.
-fn watch(x_at: fn(Int) -> F64?, settings: Settings = short) -> List<Sample> {
-  run_scenes(settings, 1500, tick => {
-    look_at(1, if x_at(tick + 80) is some(x) { [dot(1, x)] } else { [] })
-  })
-}
-
-const commitment = jumps(watch(_ => 10.0))[0].start - 30
-
 test "however briefly the named target is seen, it draws one jump at the usual time" {
-  gone_at = each(81, commitment - 20, commitment - 1, commitment, commitment + 40)
-  jump = only_jump(watch(tick => if tick < gone_at { 10.0 } else { none }))
-  expect jump.start == commitment + 30 and jump.to.x == 8.0
-  expect jump.reason == if gone_at < commitment { :remembered } else { :new_target }
+  gone_at = each(81, at_commitment - 20, at_commitment - 1, at_commitment, at_commitment + 40)
+  jump = only_jump(named_dot(:at, tick => if tick < gone_at { 10.0 } else { none }))
+  expect jump.start == at_commitment + 30 and jump.to.x == 8.0
+  expect jump.reason == if gone_at < at_commitment { :remembered } else { :new_target }
 }
 
 test "an urge and a plan carry on through a gap of any length" {
-  from = each(81, commitment - 45, commitment - 30)
-  to = each(from + 1, commitment - 1)
-  expect watch(tick => if from <= tick < to { none } else { 10.0 }) == watch(_ => 10.0)
+  from = each(81, at_commitment - 45, at_commitment - 30)
+  to = each(from + 1, at_commitment - 1)
+  expect named_dot(:at, tick => if from <= tick < to { none } else { 10.0 })
+    == named_dot(:at, _ => 10.0)
 }
 
 test "a target that comes back from the commitment point on draws another jump" {
-  back_at = commitment + each(0, 1, 30, 40, 500)
-  made = jumps(watch(tick => if tick == 80 { 10.0 } else if tick == back_at { -2.0 } else { none }))
+  back_at = at_commitment + each(0, 1, 30, 40, 500)
+  made = jumps(named_dot(:at, tick => if tick == 80 {
+    10.0
+  } else if tick == back_at {
+    -2.0
+  } else {
+    none
+  }))
+
   expect made.map(jump => (jump.reason, jump.to.x)) == [(:remembered, 8.0), (:remembered, 0.0)]
 }
 
 test "a moving target is remembered where it was last seen" {
-  jump = only_jump(watch(tick => if tick <= 100 { F64(tick) / 20.0 } else { none }))
+  jump = only_jump(named_dot(:at, tick => if tick <= 100 { F64(tick) / 20.0 } else { none }))
   expect jump.reason == :remembered and jump.to.x == 4.0
 }
 
 test "a plan is canceled on the tick when its target is forgotten, at any rate" {
   (rate, ticks) = each((1000, 150), (250, 38))
   settings = Settings { ..short, ticks_per_second: rate, memory_ms: 150, cancelable_ms: 400 }
-  samples = watch(tick => if tick == 80 { 10.0 } else { none }, settings)
+  samples = named_dot(:at, tick => if tick == 80 { 10.0 } else { none }, settings)
   expect samples[settings.ticks(80) + ticks + 1].planning == :canceled(:target_gone)
   expect cancellations(samples).size == 1 and jumps(samples).is_empty()
 }
@@ -117,13 +114,13 @@ test "no jump is made to a remembered place within half a degree, and no target 
 
 test "an eye that rests at a remembered place doesn't correct its drift" {
   settings = Settings { ..short, drift_speed: 10.0, urge_rise_ms: 1 }
-  samples = watch(tick => if tick == 80 { 0.0 } else { none }, settings)
+  samples = named_dot(:at, tick => if tick == 80 { 0.0 } else { none }, settings)
   expect jumps(samples).is_empty() and samples.any(sample => sample.gaze.length() > 1.0)
 }
 
 test "a plan for the chosen target is canceled if that goes" {
-  gone_at = jumps(watch(_ => 10.0))[1].start - 31
-  samples = watch(tick => if tick < gone_at { 10.0 } else { none })
+  gone_at = jumps(named_dot(:at, _ => 10.0))[1].start - 31
+  samples = named_dot(:at, tick => if tick < gone_at { 10.0 } else { none })
   expect samples[gone_at].planning == :canceled(:target_gone) and jumps(samples).size == 1
 }
 
@@ -139,7 +136,7 @@ test "a new instruction sends the eye back to a place that it has been to, or ab
 
 test "a plan for a remembered place is countermanded when there's no instruction" {
   samples = run_scenes(short, 1500, tick => {
-    named: Int? = if tick + 80 < commitment - 1 { 1 } else { none }
+    named: Int? = if tick + 80 < at_commitment - 1 { 1 } else { none }
     look_at(named, if tick == 0 { [dot(1, 10.0)] } else { [] })
   })
 

@@ -1,0 +1,25 @@
+// Trials that the tests of more than one subject run.
+
+import /model/sample { Sample }
+import /model/settings { Settings }
+import ./lab { dot, exact, jumps, look_at, look_away, only_jump, run_scenes }
+
+// Its jumps fall a fifth short, so one that wasn't corrected shows.
+pub const short = Settings { ..exact(1), jump_gain: 0.8, unseen_scatter: 0.0 }
+
+pub type Told = at | away
+
+// One instruction names a dot throughout. `x_at` says where that's seen to be at a tick, which is
+// 80 after it's shown. A dot to look away from is faint.
+pub fn named_dot(told: Told, x_at: fn(Int) -> F64?, settings: Settings = short) -> List<Sample> {
+  run_scenes(settings, 1500, tick => match (told, x_at(tick + 80)) {
+    (:at, some(x)) => look_at(1, [dot(1, x)])
+    (:at, none) => look_at(1, [])
+    (:away, some(x)) => look_away(1, [dot(1, x, priority: 0.1)])
+    (:away, none) => look_away(1, [])
+  })
+}
+
+// The commitment point of that trial's first jump, if the dot stays at 10 degrees.
+pub const at_commitment = jumps(named_dot(:at, _ => 10.0))[0].start - 30
+pub const away_commitment = only_jump(named_dot(:away, _ => 10.0)).start - 30
