@@ -4,14 +4,15 @@ import /model/sample { Reason, Sample }
 import /model/scene { Scene, Target }
 import /model/settings { Settings }
 import ./helpers/lab { cancellations, dot, exact, jumps, look_at, look_away, only_jump, run_scenes }
-import ./helpers/lab { look_away_trial, seeds, steady }
+import ./helpers/lab { seeds, steady }
+import ./helpers/trials { look_away_trials }
 
 fn reasons(samples: [Sample]) -> List<Reason> { jumps(samples).map(jump => jump.reason) }
 
 test "an observer who is always tempted looks at the target first, and then away" {
   set_time_limit(120s)
   lapses = seeds.count(seed => {
-    made = jumps(look_away_trial(Settings { ..steady(seed), lapse_rate: 1.0 }))
+    made = jumps(look_away_trials(Settings { ..steady(seed), lapse_rate: 1.0 }))
     last = made[made.size - 1]
     expect last.reason == :away and last.target == 2 and last.to.x < 0.0
     if made.size == 1 { return false }
@@ -26,7 +27,7 @@ test "an observer who is always tempted looks at the target first, and then away
 test "the share of trials with a lapse is the rate that was asked for" {
   set_time_limit(120s)
   lapses = seeds.count(seed => {
-    reasons(look_away_trial(Settings { ..steady(seed), lapse_rate: 0.2 })).has(:lapse)
+    reasons(look_away_trials(Settings { ..steady(seed), lapse_rate: 0.2 })).has(:lapse)
   })
 
   expect 65 <= lapses <= 135

@@ -3,14 +3,14 @@
 import /model/geometry { Point }
 import /model/scene { Target }
 import /model/settings { Settings }
-import ./helpers/lab { cancellations, deviation, distance, dot, jumps, look_at, look_away }
-import ./helpers/lab { look_away_trial, median, only_jump, run_scenes, seeds, steady }
-import ./helpers/trials { away_commitment, named_dot, short }
+import ./helpers/lab { cancellations, deviation, distance, dot, jumps, look_at, look_away, median }
+import ./helpers/lab { only_jump, run_scenes, seeds, steady }
+import ./helpers/trials { away_commitment, look_away_scene, look_away_trials, named_dot, short }
 
 test "looking away takes one jump, which comes later and has more scatter, and then the eye rests" {
   set_time_limit(120s)
   made = seeds.map(seed => {
-    samples = look_away_trial(steady(seed))
+    samples = look_away_trials(steady(seed))
     jump = only_jump(samples)
     expect jump.reason == :away and jump.target == 2 and jump.start >= 1250
     expect samples[jump.start + jump.ticks..].all(sample => sample.reason == :idle)
@@ -23,14 +23,15 @@ test "looking away takes one jump, which comes later and has more scatter, and t
 
 test "the jump goes opposite the target, even if that has gone or is out of range" {
   set_time_limit(120s)
-  (target, shown_for, landing) = each(
-    (dot(2, 10.0), 10_000, Point { x: -9.5, y: 0.0 }),
-    (dot(2, 10.0), 50, Point { x: -9.5, y: 0.0 }),
-    (dot(2, 60.0, -20.0), 10_000, Point { x: -42.75, y: 19.0 }),
+  (place, shown_for, landing) = each(
+    (Point { x: 10.0, y: 0.0 }, 10_000, Point { x: -9.5, y: 0.0 }),
+    (Point { x: 10.0, y: 0.0 }, 50, Point { x: -9.5, y: 0.0 }),
+    (Point { x: 60.0, y: -20.0 }, 10_000, Point { x: -42.75, y: 19.0 }),
   )
 
   for seed in seeds {
-    samples = look_away_trial(Settings { ..steady(seed), unseen_scatter: 0.0 }, target, shown_for)
+    settings = Settings { ..steady(seed), unseen_scatter: 0.0 }
+    samples = run_scenes(settings, 3001, tick => look_away_scene(tick, place, shown_for))
     expect distance(only_jump(samples).to, landing) < 1e-9
   }
 }

@@ -1,38 +1,24 @@
-// The caller changes `lapse_rate` while a session runs.
+// The caller changes `lapse_rate` while a session runs. A target keeps the rate that it came onto
+// the display at, but a rate of 0 ends every temptation when it arrives.
 
 import /eye { Observer }
 import /model/sample { Reason, Sample }
 import /model/scene { Scene }
 import /model/settings { Settings }
-import ./helpers/lab { dot, jumps, look_at, look_away, run_at_rates, run_blank, run_scenes, seeds }
-import ./helpers/lab { steady }
-
-const trial_ticks = 3000
-
-// In each trial a cross is shown for 1,000 ticks, and then a dot to look away from.
-fn trial_scene(tick: Int) -> Scene {
-  cross = 2 * (tick / trial_ticks)
-  if tick % trial_ticks < 1000 { return look_at(cross, [dot(cross, 0.0)]) }
-  look_away(cross + 1, [dot(cross + 1, 10.0)])
-}
+import ./helpers/lab { dot, jumps, look_at, look_away, only_jump, run_at_rates, run_blank }
+import ./helpers/lab { run_list, run_with_changes, seeds, steady }
+import ./helpers/trials { look_away_scene, look_away_trials, trial_ticks }
 
 fn made_with(lapse_rate: F64, seed: u64) -> Settings { Settings { ..steady(seed), lapse_rate } }
-
-// Each change is a rate, and the tick that it's set just before.
-fn run_trials(settings: Settings, trials: Size, changes: [(Int, F64)] = []) -> List<Sample> {
-  run_at_rates(settings, trials * trial_ticks, trial_scene, tick => {
-    changes.filter(change => change.0 == tick).map(change => change.1)
-  })
-}
 
 fn has_lapse(samples: [Sample]) -> Bool { samples.any(sample => sample.reason == :lapse) }
 
 test "a mistake is brought about on one chosen trial" {
   set_time_limit(120s)
   mistakes = seeds.count(seed => {
-    samples = run_trials(made_with(0.0, seed), 5, [(6000, 1.0), (9000, 0.0)])
+    samples = look_away_trials(made_with(0.0, seed), 5, [(6000, 1.0), (9000, 0.0)])
     expect not has_lapse(samples[..6000]) and not has_lapse(samples[9000..])
-    expect samples[..6000] == run_trials(made_with(0.0, seed), 2)
+    expect samples[..=6000] == look_away_trials(made_with(0.0, seed), 2)
     answers = jumps(samples).filter(jump => 7000 <= jump.start < 9000)
     answers.map(jump => jump.reason) == [Reason.lapse, Reason.away]
   })
@@ -43,7 +29,7 @@ test "a mistake is brought about on one chosen trial" {
 test "a rate that's set at the last moment counts" {
   set_time_limit(120s)
   lapses = seeds.count(seed => {
-    samples = run_trials(made_with(0.0, seed), 2, [(4000, 0.5)])
+    samples = look_away_trials(made_with(0.0, seed), 2, [(4000, 0.5)])
     expect not has_lapse(samples[..3000])
     has_lapse(samples[3000..])
   })
@@ -54,28 +40,26 @@ test "a rate that's set at the last moment counts" {
 test "the last rate that's set before the first tick is as good as a setting" {
   set_time_limit(120s)
   for seed in seeds {
-    changed = run_trials(made_with(1.0, seed), 5, [(0, 0.7), (0, 0.2)])
-    expect changed == run_trials(made_with(0.2, seed), 5)
+    changed = look_away_trials(made_with(1.0, seed), 5, [(0, 0.7), (0, 0.2)])
+    expect changed == look_away_trials(made_with(0.2, seed), 5)
   }
 }
 
 test "setting the same rate before every tick changes nothing" {
   set_time_limit(120s)
   for seed in seeds {
-    repeated = run_at_rates(made_with(0.2, seed), 5 * trial_ticks, trial_scene, _ => [0.2])
-    expect repeated == run_trials(made_with(0.2, seed), 5)
+    settings = made_with(0.2, seed)
+    usual = look_away_trials(settings, 5)
+    expect run_at_rates(settings, usual.size, tick => look_away_scene(tick), _ => [0.2]) == usual
   }
 }
 
 test "raising the rate gives no second chance to a target that's in view" {
   set_time_limit(120s)
   for seed in seeds {
-    samples = run_at_rates(
-      made_with(0.0, seed),
-      3001,
-      tick => look_at(1, if tick < 500 { [dot(1, 0.0)] } else { [dot(1, 0.0), dot(2, 10.0)] }),
-      tick => if tick == 1000 { [1.0] } else { [] },
-    )
+    samples = run_with_changes(made_with(0.0, seed), 3001, [(1000, 1.0)], tick => {
+      look_at(1, if tick < 500 { [dot(1, 0.0)] } else { [dot(1, 0.0), dot(2, 10.0)] })
+    })
 
     expect jumps(samples).is_empty()
   }
@@ -83,7 +67,7 @@ test "raising the rate gives no second chance to a target that's in view" {
 
 test "the rate does nothing in a session with no instruction" {
   set_time_limit(120s)
-  scenes = List.filled_by(5 * trial_ticks, tick => look_at(none, trial_scene(tick).targets))
+  scenes = List.filled_by(5 * trial_ticks, tick => look_at(none, look_away_scene(tick).targets))
   for seed in seeds {
     settings = made_with(0.1, seed)
     changed = run_at_rates(
@@ -95,16 +79,16 @@ test "the rate does nothing in a session with no instruction" {
       },
     )
 
-    expect changed == run_scenes(settings, scenes.size, tick => scenes[tick])
+    expect changed == run_list(settings, scenes)
   }
 }
 
 test "a target keeps the rate that it was shown at, though the eye only sees it later" {
   (before, after) = each((0.0, 1.0), (1.0, 0.001))
   changed_at = each(999, 1000, 1001, 1079, 1080, 1081, 1150, 1200)
-  samples = run_trials(made_with(before, 1), 1, [(changed_at, after)])
+  samples = look_away_trials(made_with(before, 1), 1, [(changed_at, after)])
   rate = if changed_at <= 1000 { after } else { before }
-  expect samples == run_trials(made_with(rate, 1), 1) and has_lapse(samples) == (rate == 1.0)
+  expect samples == look_away_trials(made_with(rate, 1), 1) and has_lapse(samples) == (rate == 1.0)
 }
 
 test "a rate that isn't from 0 to 1 is refused, and the last one that was accepted counts" {
@@ -112,10 +96,65 @@ test "a rate that isn't from 0 to 1 is refused, and the last one that was accept
   accepted = each(0.0, -0.0, 1.0)
   var observer = Observer(made_with(0.5, 1))
   observer.set_lapse_rate(accepted)
-  for expected in run_trials(made_with(accepted, 1), 1) {
+  for expected in look_away_trials(made_with(accepted, 1), 1) {
     expect observer.set_lapse_rate(bad) fails :not_from_0_to_1
-    expect observer.tick(trial_scene(expected.tick)) == expected
+    expect observer.tick(look_away_scene(expected.tick)) == expected
   }
+}
+
+// Runs a look-away trial for an observer who starts out always tempted.
+fn tempted_trial(seed: u64, changes: [(Int, F64)] = []) -> List<Sample> {
+  look_away_trials(made_with(1.0, seed), 1, changes)
+}
+
+test "a rate of 0 ends a temptation for good, and does nothing before it arrives" {
+  set_time_limit(120s)
+  changes: List<(Int, F64)> = each([(1020, 0.0)], [(1020, 0.0), (1021, 1.0)])
+  for seed in seeds {
+    samples = tempted_trial(seed, changes)
+    expect only_jump(samples).reason == :away
+    expect samples[..1100] == tempted_trial(seed)[..1100]
+  }
+}
+
+test "lowering the rate to anything above 0 ends nothing" {
+  set_time_limit(120s)
+  for seed in seeds {
+    expect tempted_trial(seed, [(1020, 0.01)]) == tempted_trial(seed)
+  }
+}
+
+test "a rate of 0 cancels a lapse up to its commitment point, and no later" {
+  set_time_limit(120s)
+  expect jumps(tempted_trial(1))[0].start == 1168
+  for seed in seeds {
+    unchanged = tempted_trial(seed)
+    lapse = jumps(unchanged)[0]
+    if lapse.reason != :lapse { continue }
+
+    in_time = tempted_trial(seed, [(lapse.start - 111, 0.0)])
+    expect in_time[lapse.start - 31].planning == :canceled(:countermanded)
+    expect in_time[..lapse.start - 31] == unchanged[..lapse.start - 31]
+    expect only_jump(in_time).reason == :away
+    expect tempted_trial(seed, [(lapse.start - 110, 0.0)]) == unchanged
+  }
+}
+
+// Seed 1's lapse is planned, and a rate of 0 arrives on its last cancelable tick, along with
+// `later`.
+fn zero_arrives_with(later: Scene) -> List<Sample> {
+  run_with_changes(made_with(1.0, 1), trial_ticks, [(1057, 0.0)], tick => {
+    if tick < 1057 { look_away_scene(tick) } else { later }
+  })
+}
+
+test "a lapse is countermanded even if its target goes on the same tick" {
+  expect zero_arrives_with(look_away(2, []))[1137].planning == :canceled(:countermanded)
+}
+
+test "a jump goes ahead if an instruction that allows it arrives with the 0" {
+  jump = jumps(zero_arrives_with(look_at(each(2, none), [dot(2, 10.0)])))[0]
+  expect jump.start == 1168 and jump.reason == :new_target
 }
 
 fn blinker(lapse_rate: F64) -> Settings {
@@ -129,12 +168,9 @@ const blink =
 // The observer is to look at nothing, and the rate is changed halfway through the blink.
 // `priority_at` gives a dot's priority, by the ticks since the blink began.
 fn lapses_after_blink(before: F64, after: F64, priority_at: fn(Int) -> F64) -> Bool {
-  samples = run_at_rates(
-    blinker(before),
-    blink + 1000,
-    tick => look_at(9, [dot(1, 10.0, priority: priority_at(tick - blink))]),
-    tick => if tick == blink + 50 { [after] } else { [] },
-  )
+  samples = run_with_changes(blinker(before), blink + 1000, [(blink + 50, after)], tick => {
+    look_at(9, [dot(1, 10.0, priority: priority_at(tick - blink))])
+  })
 
   expect samples[blink..blink + 100].all(sample => sample.movement == :blink)
   has_lapse(samples)
@@ -161,4 +197,32 @@ test "a target that appears in a blink, goes and comes back is new only if the e
 
 test "a target that was seen before a blink gets no second chance from a flicker in it" {
   expect not lapses_after_blink(0.0, 1.0, tick => if tick == 60 { 0.0 } else { 1.0 })
+}
+
+// The observer is to stay on a cross, and blinks on ticks 1775 to 1943. `is_shown` says when a dot
+// is beside it. Returns the ticks on which lapses start.
+fn lapses_around_blink(
+  lapse_rate: F64,
+  changes: [(Int, F64)],
+  is_shown: fn(Int) -> Bool,
+) -> List<Int> {
+  samples = run_with_changes(blinker(lapse_rate), 3000, changes, tick => {
+    look_at(1, if is_shown(tick) { [dot(1, 0.0), dot(2, 10.0)] } else { [dot(1, 0.0)] })
+  })
+
+  expect samples.find_where(sample => sample.movement == :blink) == 1775
+  expect samples[1943].movement == :blink and samples[1944].movement != :blink
+  jumps(samples).filter(jump => jump.reason == :lapse).map(jump => jump.start)
+}
+
+test "no blink hides a rate of 0, and a target that's back before one ends hasn't appeared" {
+  (before, after) = each((1.0, 0.0), (0.0, 1.0))
+  lapses = lapses_around_blink(before, [(1850, after)], tick => 1760 <= tick < 1800 or tick >= 1900)
+  expect lapses.is_empty()
+}
+
+test "a target that appears in a blink keeps that rate, unless a 0 has arrived since" {
+  expect lapses_around_blink(0.0, [(1850, 1.0)], tick => tick >= 1800).is_empty()
+  expect lapses_around_blink(1.0, [(1850, 0.0), (1851, 1.0)], tick => tick >= 1800).is_empty()
+  expect lapses_around_blink(1.0, [(1850, 0.01)], tick => tick >= 1800) == [2119]
 }

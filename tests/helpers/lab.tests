@@ -66,6 +66,18 @@ pub fn run_at_rates(
   })
 }
 
+// The same again, where each change is a tick and the rate that's set just before it.
+pub fn run_with_changes(
+  settings: Settings,
+  ticks: Size,
+  changes: [(Int, F64)],
+  scene_at: fn(Int) -> Scene,
+) -> List<Sample> {
+  run_at_rates(settings, ticks, scene_at, tick => {
+    changes.filter(change => change.0 == tick).map(change => change.1)
+  })
+}
+
 pub fn run(settings: Settings, ticks: Size, targets_at: fn(Int) -> List<Target>) -> List<Sample> {
   run_scenes(settings, ticks, tick => Scene { targets: targets_at(tick), luminance: gray })
 }
@@ -84,18 +96,6 @@ pub fn look_away(id: Int, take targets: List<Target>) -> Scene {
 
 pub fn dot(id: Int, x: F64, y: F64 = 0.0, priority: F64 = 1.0) -> Target {
   Target { id, position: Point { x, y }, priority }
-}
-
-// At tick 1000 the cross goes, a dot appears, and the observer is told to look away from that.
-pub fn look_away_trial(
-  settings: Settings,
-  target: Target = dot(2, 10.0),
-  shown_for: Int = 10_000,
-) -> List<Sample> {
-  run_scenes(settings, 3001, tick => {
-    if tick < 1000 { return look_at(1, [dot(1, 0.0)]) }
-    look_away(2, if tick < 1000 + shown_for { [target] } else { [] })
-  })
 }
 
 // A run of samples that are labeled as a jump.

@@ -1,8 +1,35 @@
 // Trials that the tests of more than one subject run.
 
+import /model/geometry { Point }
 import /model/sample { Sample }
+import /model/scene { Scene, Target }
 import /model/settings { Settings }
-import ./lab { dot, exact, jumps, look_at, look_away, only_jump, run_scenes }
+import ./lab { dot, exact, jumps, look_at, look_away, only_jump, run_scenes, run_with_changes }
+
+pub const trial_ticks = 3000
+
+// In each look-away trial a cross is shown for 1,000 ticks. Then a dot takes its place, and the
+// observer is told to look away from that. Their ids are 1 and 2, then 3 and 4, and so on.
+pub fn look_away_scene(
+  tick: Int,
+  place: Point = Point { x: 10.0, y: 0.0 },
+  shown_for: Int = trial_ticks,
+) -> Scene {
+  (cross, elapsed) = (2 * (tick / trial_ticks) + 1, tick % trial_ticks)
+  if elapsed < 1000 { return look_at(cross, [dot(cross, 0.0)]) }
+
+  target = Target { id: cross + 1, position: place }
+  look_away(target.id, if elapsed < 1000 + shown_for { [target] } else { [] })
+}
+
+// Runs such trials, up to and including the tick on which the next would start.
+pub fn look_away_trials(
+  settings: Settings,
+  trials: Size = 1,
+  changes: [(Int, F64)] = [],
+) -> List<Sample> {
+  run_with_changes(settings, trials * trial_ticks + 1, changes, tick => look_away_scene(tick))
+}
 
 // Its jumps fall a fifth short, so one that wasn't corrected shows.
 pub const short = Settings { ..exact(1), jump_gain: 0.8, unseen_scatter: 0.0 }
