@@ -1,19 +1,9 @@
-import /model/sample { Sample }
 import /model/scene { Scene }
 import /model/settings { Settings }
-import ./helpers/lab { dot, exact, gray, jumps, mean, run, run_blank, run_scenes }
+import ./helpers/lab { SeenBlink, blinks, dot, exact, gray, jumps, mean, run, run_blank }
+import ./helpers/lab { run_scenes }
 
 const blinker = Settings { ..exact(3), blinks_per_minute: 30.0 }
-
-// A run of samples that are labeled as a blink. `end` is the first tick after it.
-data SeenBlink { start: Int, end: Int }
-
-fn blinks(samples: [Sample]) -> List<SeenBlink> {
-  samples.chunks_by(sample => sample.movement).filter_map(run => {
-    if run[0].movement != :blink { return none }
-    SeenBlink { start: run[0].tick, end: run[0].tick + run.size }
-  })
-}
 
 fn first_blink(settings: Settings = blinker) -> SeenBlink {
   blinks(run_blank(settings, 6 * settings.ticks_per_second))[0]

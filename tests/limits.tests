@@ -4,8 +4,8 @@ import math { tau }
 import /model/geometry { Point, zero }
 import /model/sample { Reason, Sample }
 import /model/settings { Settings }
-import ./helpers/lab { distance, dot, exact, jumps, look_at, look_away, only_jump, run, run_scenes }
-import ./helpers/lab { seeds, steady }
+import ./helpers/lab { SeenBlink, blinks, distance, dot, exact, jumps, look_at, look_away }
+import ./helpers/lab { only_jump, run, run_scenes, seeds, steady }
 
 // Each of `expected` is a jump's reason, and the x and y where it lands.
 fn expect_landings(samples: [Sample], expected: [(Reason, F64, F64)]) {
@@ -77,10 +77,7 @@ fn flash_at(start: Int) -> List<Sample> {
 
 test "a flash that's in view as a blink starts is taken to stay through it" {
   samples = flash_at(6954)
-  for tick in 6963..=7070 {
-    expect (samples[tick].movement == :blink) == (6964 <= tick <= 7069)
-  }
-
+  expect blinks(samples).has(SeenBlink { start: 6964, end: 7070 })
   expect only_jump(samples).reason == :new_target and only_jump(samples).start == 7168
   expect jumps(flash_at(6953)).is_empty()
 }

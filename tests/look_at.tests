@@ -5,6 +5,7 @@ import /model/sample { Sample }
 import /model/settings { Settings }
 import ./helpers/lab { cancellations, distance, dot, exact, jumps, look_at, median, only_jump, run }
 import ./helpers/lab { run_scenes, seeds, steady }
+import ./helpers/trials { expect_known_blink, known_blink, known_blinker }
 
 // A faint dot appears beside the cross, and the cue to look at it lasts from tick 2000 to `stop`.
 fn delayed_trial(seed: u64, ticks: Size, stop: Int = 10_000) -> List<Sample> {
@@ -42,11 +43,12 @@ test "a stop signal cancels a jump only if it arrives before the commitment poin
 }
 
 test "an instruction that a blink hid does nothing, and the last one seen stands" {
-  samples = run_scenes(Settings { ..steady(1), blinks_per_minute: 12.0 }, 5001, tick => {
-    look_at(if 1800 <= tick < 1900 { 2 } else { 1 }, [dot(1, 0.0), dot(2, 8.0, 6.0)])
+  samples = run_scenes(known_blinker(), 5001, tick => {
+    named = if 25 <= tick - known_blink.start < 125 { 2 } else { 1 }
+    look_at(named, [dot(1, 0.0), dot(2, 8.0, 6.0)])
   })
 
-  expect samples[1775..=1943].all(sample => sample.movement == :blink)
+  expect_known_blink(samples)
   expect jumps(samples).is_empty() and cancellations(samples).is_empty()
 }
 

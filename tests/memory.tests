@@ -5,7 +5,7 @@ import /model/sample { Sample }
 import /model/settings { Settings }
 import ./helpers/lab { cancellations, deviation, distance, dot, exact, jumps, look_at, mean }
 import ./helpers/lab { median, only_jump, run_scenes, seeds, steady }
-import ./helpers/trials { at_commitment, named_dot, short }
+import ./helpers/trials { at_commitment, known_blink, known_blinker, named_dot, short }
 
 const flash = dot(2, 8.0, 6.0)
 
@@ -42,9 +42,9 @@ test "an id that's forgotten, or was never shown, draws no jump" {
 }
 
 test "a flash is remembered only if some of it was outside a blink" {
-  blinker = Settings { ..steady(1), blinks_per_minute: 12.0 }
-  expect jumps(memory_trial(blinker, 1800, 2500)).is_empty()
-  expect only_jump(memory_trial(blinker, 1750, 2500)).reason == :remembered
+  expect jumps(memory_trial(known_blinker(), known_blink.start + 25, 2500)).is_empty()
+  expect only_jump(memory_trial(known_blinker(), known_blink.start - 25, 2500)).reason
+    == :remembered
 }
 
 test "a flickering target is reached as soon as a steady one" {

@@ -2,6 +2,7 @@ import /model/sample { Sample }
 import /model/scene { Scene }
 import /model/settings { Settings }
 import ./helpers/lab { dot, gray, run_scenes }
+import ./helpers/trials { expect_known_blink, known_blink }
 
 // Returns the pupil's diameter at each tick, when the luminance changes at tick 10.
 fn diameters(settings: Settings, ticks: Size, luminance: F64) -> List<F64> {
@@ -40,42 +41,46 @@ test "the pupil holds still if the first scene is as bright as what it's adapted
   expect samples.all(sample => sample.pupil_mm == samples[0].pupil_mm)
 }
 
-// Returns the pupil's diameter at each tick, when the luminance differs from tick `first` to tick
-// `last`. This observer's first blink is ticks 1775 to 1943.
-fn diameters_around_blink(luminance: F64, first: Int, last: Int) -> List<F64> {
+// The pupil holds still from the last tick on which light from before the blink reaches it, until
+// light from after the blink does.
+const held_from = known_blink.start - 1 + 250
+const held_until = known_blink.end + 250
+
+// Returns the pupil's diameter at each tick, when the luminance differs for a while. `from` and
+// `until` are counted from the start of the blink.
+fn diameters_around_blink(luminance: F64, from: Int, until: Int) -> List<F64> {
   samples = run_scenes(Settings { seed: 1 }, 5000, tick => {
     Scene {
       targets: [dot(1, 0.0)],
-      luminance: if first <= tick <= last { luminance } else { gray },
+      luminance: if from <= tick - known_blink.start < until { luminance } else { gray },
     }
   })
 
-  expect samples[..1945].filter(it => it.movement == :blink).map(it => it.tick)
-    == List.filled_by(169, i => 1775 + i)
+  expect_known_blink(samples)
   expect samples[0].pupil_mm.is_near(3.1262, 0.0001)
   samples.map(sample => sample.pupil_mm)
 }
 
 test "a flash or a dark frame that's on as the lids close doesn't last through the blink" {
   (luminance, furthest) = each((300.0, 3.1003), (0.0, 3.1769))
-  sizes = diameters_around_blink(luminance, 1759, 1774)
-  expect sizes.find_max_by(size => (size - sizes[0]).abs()) == 2024
-  expect sizes[2024].is_near(furthest, 0.0001)
-  expect sizes[2024..=2193].all(size => size == sizes[2024])
+  sizes = diameters_around_blink(luminance, -16, 0)
+  expect sizes.find_max_by(size => (size - sizes[0]).abs()) == held_from
+  expect sizes[held_from].is_near(furthest, 0.0001)
+  expect sizes[held_from..held_until].all(size => size == sizes[held_from])
 }
 
 test "only the part of a flash that comes before a blink moves the pupil" {
-  half_hidden = diameters_around_blink(300.0, 1767, 1782)
+  half_hidden = diameters_around_blink(300.0, -8, 8)
   expect half_hidden.min() is some(smallest) and smallest.is_near(3.1131, 0.0001)
 
-  hidden = diameters_around_blink(300.0, 1775, 1943)
+  hidden = diameters_around_blink(300.0, 0, known_blink.end - known_blink.start)
   expect hidden.all(size => size == hidden[0])
 }
 
 test "a pupil that's closing waits out a blink, and carries on from there" {
-  sizes = diameters_around_blink(300.0, 1675, 4999)
-  expect sizes[2024..=2193].all(size => size.is_near(2.9847, 0.0001))
-  expect sizes[2194].is_near(2.9835, 0.0001) and sizes[4999].is_near(2.6269, 0.0001)
+  sizes = diameters_around_blink(300.0, -100, 5000)
+  expect sizes[held_from..held_until].all(size => size.is_near(2.9847, 0.0001))
+  expect sizes[held_until].is_near(2.9835, 0.0001) and sizes[4999].is_near(2.6269, 0.0001)
 }
 
 // A plain model of the pupil. It knows the light that was shown on each tick, and takes nothing

@@ -5,9 +5,10 @@ import /eye { Observer }
 import /model/sample { Reason, Sample }
 import /model/scene { Scene }
 import /model/settings { Settings }
-import ./helpers/lab { dot, jumps, look_at, look_away, only_jump, run_at_rates, run_blank }
-import ./helpers/lab { run_list, run_with_changes, seeds, steady }
-import ./helpers/trials { look_away_scene, look_away_trials, trial_ticks }
+import ./helpers/lab { dot, jumps, look_at, look_away, only_jump, run_at_rates, run_list }
+import ./helpers/lab { run_with_changes, seeds, steady }
+import ./helpers/trials { expect_known_blink, known_blink, known_blinker, look_away_scene }
+import ./helpers/trials { look_away_trials, trial_ticks }
 
 fn made_with(lapse_rate: F64, seed: u64) -> Settings { Settings { ..steady(seed), lapse_rate } }
 
@@ -157,22 +158,15 @@ test "a jump goes ahead if an instruction that allows it arrives with the 0" {
   expect jump.start == 1168 and jump.reason == :new_target
 }
 
-fn blinker(lapse_rate: F64) -> Settings {
-  Settings { ..made_with(lapse_rate, 1), blinks_per_minute: 12.0 }
-}
-
-// The first tick of that observer's first blink, which lasts for over 100.
-const blink =
-  run_blank(blinker(0.0), 20_000).find_where(it => it.movement == :blink) else panic("no blink")
-
-// The observer is to look at nothing, and the rate is changed halfway through the blink.
+// The observer is to look at nothing, and the rate is changed 50 ticks into a blink.
 // `priority_at` gives a dot's priority, by the ticks since the blink began.
 fn lapses_after_blink(before: F64, after: F64, priority_at: fn(Int) -> F64) -> Bool {
-  samples = run_with_changes(blinker(before), blink + 1000, [(blink + 50, after)], tick => {
-    look_at(9, [dot(1, 10.0, priority: priority_at(tick - blink))])
+  start = known_blink.start
+  samples = run_with_changes(known_blinker(before), start + 1000, [(start + 50, after)], tick => {
+    look_at(9, [dot(1, 10.0, priority: priority_at(tick - start))])
   })
 
-  expect samples[blink..blink + 100].all(sample => sample.movement == :blink)
+  expect_known_blink(samples)
   has_lapse(samples)
 }
 
@@ -199,30 +193,31 @@ test "a target that was seen before a blink gets no second chance from a flicker
   expect not lapses_after_blink(0.0, 1.0, tick => if tick == 60 { 0.0 } else { 1.0 })
 }
 
-// The observer is to stay on a cross, and blinks on ticks 1775 to 1943. `is_shown` says when a dot
-// is beside it. Returns the ticks on which lapses start.
+// The observer is to stay on a cross. `is_shown` says when a dot is beside it. Returns the ticks on
+// which lapses start. Every tick here is counted from the start of a blink, which lasts for 169.
 fn lapses_around_blink(
   lapse_rate: F64,
   changes: [(Int, F64)],
   is_shown: fn(Int) -> Bool,
 ) -> List<Int> {
-  samples = run_with_changes(blinker(lapse_rate), 3000, changes, tick => {
-    look_at(1, if is_shown(tick) { [dot(1, 0.0), dot(2, 10.0)] } else { [dot(1, 0.0)] })
+  start = known_blink.start
+  timed = changes.map(((tick, rate)) => (start + tick, rate))
+  samples = run_with_changes(known_blinker(lapse_rate), 3000, timed, tick => {
+    look_at(1, if is_shown(tick - start) { [dot(1, 0.0), dot(2, 10.0)] } else { [dot(1, 0.0)] })
   })
 
-  expect samples.find_where(sample => sample.movement == :blink) == 1775
-  expect samples[1943].movement == :blink and samples[1944].movement != :blink
-  jumps(samples).filter(jump => jump.reason == :lapse).map(jump => jump.start)
+  expect_known_blink(samples)
+  jumps(samples).filter(jump => jump.reason == :lapse).map(jump => jump.start - start)
 }
 
 test "no blink hides a rate of 0, and a target that's back before one ends hasn't appeared" {
   (before, after) = each((1.0, 0.0), (0.0, 1.0))
-  lapses = lapses_around_blink(before, [(1850, after)], tick => 1760 <= tick < 1800 or tick >= 1900)
+  lapses = lapses_around_blink(before, [(75, after)], tick => -15 <= tick < 25 or tick >= 125)
   expect lapses.is_empty()
 }
 
 test "a target that appears in a blink keeps that rate, unless a 0 has arrived since" {
-  expect lapses_around_blink(0.0, [(1850, 1.0)], tick => tick >= 1800).is_empty()
-  expect lapses_around_blink(1.0, [(1850, 0.0), (1851, 1.0)], tick => tick >= 1800).is_empty()
-  expect lapses_around_blink(1.0, [(1850, 0.01)], tick => tick >= 1800) == [2119]
+  expect lapses_around_blink(0.0, [(75, 1.0)], tick => tick >= 25).is_empty()
+  expect lapses_around_blink(1.0, [(75, 0.0), (76, 1.0)], tick => tick >= 25).is_empty()
+  expect lapses_around_blink(1.0, [(75, 0.01)], tick => tick >= 25) == [344]
 }

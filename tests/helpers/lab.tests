@@ -126,6 +126,16 @@ pub fn only_jump(samples: [Sample]) -> SeenJump {
   jump
 }
 
+// A run of samples that are labeled as a blink. `end` is the first tick after it.
+pub data SeenBlink { start: Int, end: Int }
+
+pub fn blinks(samples: [Sample]) -> List<SeenBlink> {
+  samples.chunks_by(sample => sample.movement).filter_map(run => {
+    if run[0].movement != :blink { return none }
+    SeenBlink { start: run[0].tick, end: run[0].tick + run.size }
+  })
+}
+
 pub fn cancellations(samples: [Sample]) -> List<Cancellation> {
   samples.filter_map(sample => if sample.planning is :canceled(why) { why } else { none })
 }

@@ -4,7 +4,8 @@ import /model/geometry { Point }
 import /model/sample { Sample }
 import /model/scene { Scene, Target }
 import /model/settings { Settings }
-import ./lab { dot, exact, jumps, look_at, look_away, only_jump, run_scenes, run_with_changes }
+import ./lab { SeenBlink, blinks, dot, exact, jumps, look_at, look_away, only_jump, run_scenes }
+import ./lab { run_with_changes }
 
 pub const trial_ticks = 3000
 
@@ -50,3 +51,13 @@ pub fn named_dot(told: Told, x_at: fn(Int) -> F64?, settings: Settings = short) 
 // The commitment point of that trial's first jump, if the dot stays at 10 degrees.
 pub const at_commitment = jumps(named_dot(:at, _ => 10.0))[0].start - 30
 pub const away_commitment = only_jump(named_dot(:away, _ => 10.0)).start - 30
+
+// Seed 1's first blink, at the typical rates of ticks and blinks, if no jump holds it up.
+pub const known_blink = SeenBlink { start: 1775, end: 1944 }
+
+// An observer who makes that blink, and has no drift.
+pub fn known_blinker(lapse_rate: F64 = 0.0) -> Settings {
+  Settings { seed: 1, drift_speed: 0.0, lapse_rate }
+}
+
+pub fn expect_known_blink(samples: [Sample]) { expect blinks(samples).first() == known_blink }
