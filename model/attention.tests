@@ -1,8 +1,5 @@
+import /tests/helpers/lab { dot }
 import ./scene { Scene }
-
-fn dot(id: Int, x: F64, priority: F64 = 1.0) -> Target {
-  Target { id, position: Point { x, y: 0.0 }, priority }
-}
 
 const straight_ahead = Goal { target: 1, reason: :new_target, aim: zero }
 
@@ -37,22 +34,24 @@ fn mean_ticks(wins: [Win]) -> F64 { F64(wins.sum(win => win.tick)) / F64(wins.si
 
 test "a lone target wins in about the rise time, and later at a lower priority" {
   expect mean_ticks(contests([dot(1, 10.0)])).is_near(52.0, 5.0)
-  expect mean_ticks(contests([dot(1, 10.0, 0.5)])).is_near(105.0, 10.0)
+  expect mean_ticks(contests([dot(1, 10.0, priority: 0.5)])).is_near(105.0, 10.0)
 }
 
 test "equal targets win equally often, and a stronger one usually wins" {
   expect 80 <= contests([dot(1, -10.0), dot(2, 10.0)]).count(win => win.id == 2) <= 120
-  expect 170 <= contests([dot(1, -10.0, 0.5), dot(2, 10.0)]).count(win => win.id == 2) < 200
+  expect 170
+    <= contests([dot(1, -10.0, priority: 0.5), dot(2, 10.0)]).count(win => win.id == 2)
+    < 200
 }
 
 test "a rival slows the winner down" {
   alone = mean_ticks(contests([dot(1, 10.0)]))
-  expect mean_ticks(contests([dot(1, 10.0), dot(2, -10.0, 0.3)])) > alone + 2.0
+  expect mean_ticks(contests([dot(1, 10.0), dot(2, -10.0, priority: 0.3)])) > alone + 2.0
 }
 
 test "a target with no priority never wins" {
   var attention = Attention(Settings { seed: 1 })
-  expect attention.contest([dot(1, 10.0, 0.0)]) is none
+  expect attention.contest([dot(1, 10.0, priority: 0.0)]) is none
 }
 
 test "the focus holds the eye against a weak rival, until it goes" {
@@ -60,10 +59,10 @@ test "the focus holds the eye against a weak rival, until it goes" {
   expect attention.contest([dot(1, 0.0)])?.id == 1
   attention.attend(straight_ahead)
   for _ in 0..5 {
-    expect attention.contest([dot(1, 0.0), dot(2, 10.0, 0.25)]) is none
+    expect attention.contest([dot(1, 0.0), dot(2, 10.0, priority: 0.25)]) is none
   }
 
-  expect attention.contest([dot(2, 10.0, 0.25)])?.id == 2
+  expect attention.contest([dot(2, 10.0, priority: 0.25)])?.id == 2
   expect attention.focus is none
 }
 
@@ -79,9 +78,9 @@ test "the focus builds its urge at its priority, and loses it on coming back int
   typical = Settings { seed: 1 }
   ticks = [1.0, 0.5].map(priority => {
     var attention = Attention(typical)
-    attention.show([dot(1, 10.0, priority)], typical)
+    attention.show([dot(1, 10.0, priority: priority)], typical)
     attention.attend(straight_ahead)
-    win = attention.contest([dot(1, 10.0, priority)]) else panic("nothing won")
+    win = attention.contest([dot(1, 10.0, priority: priority)]) else panic("nothing won")
     attention.compete(Point { x: 10.0, y: 0.0 }, typical)
     expect attention.winner() is none
     win.tick
@@ -92,7 +91,7 @@ test "the focus builds its urge at its priority, and loses it on coming back int
 
 test "of two full urges, the stronger wins, whichever was seen first" {
   typical = Settings { seed: 1 }
-  targets = [dot(1, 10.0), dot(2, -10.0, 0.1)]
+  targets = [dot(1, 10.0), dot(2, -10.0, priority: 0.1)]
   var attention = Attention(typical)
   attention.show(each(copy targets[..], targets.reversed()), typical)
   for _ in 0..5000 { attention.compete(zero, typical) }

@@ -1,7 +1,7 @@
 // The figures that README.md gives for pursuit's gain.
 
 import /model/settings { Settings }
-import ./helpers/lab { dot, gain, run, steady }
+import ./helpers/lab { dot, gain, in_pixels, run, steady }
 
 // A dot goes right from straight ahead for 10 seconds, or as far as 40 degrees. Returns the mean
 // gain after the first second.
@@ -9,7 +9,7 @@ fn measure(speed: F64, frame_rate: Int, rate: Int, is_in_pixels: Bool) -> F64 {
   ticks = (min(10.0, 40.0 / speed) * F64(rate)).to_int(0, 100_000) else panic("it's too long")
   samples = run(Settings { ..steady(1), ticks_per_second: rate }, ticks, tick => {
     x = speed * F64(tick * frame_rate / rate) / F64(frame_rate)
-    [dot(1, if is_in_pixels { (35.0 * x).round() / 35.0 } else { x })]
+    [dot(1, if is_in_pixels { in_pixels(x) } else { x })]
   })
 
   gain(samples, rate, speed)

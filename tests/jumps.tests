@@ -1,7 +1,8 @@
 import /model/geometry { Point, Range, zero }
 import /model/sample { Sample }
 import /model/settings { JumpGain, Settings, Share }
-import ./helpers/lab { distance, dot, exact, jumps, mean, only_jump, run, speeds, steady }
+import ./helpers/lab { deviation, distance, dot, exact, jumps, mean, only_jump, run, speeds }
+import ./helpers/lab { steady }
 
 // Shows a dot straight ahead, and at tick 500 another at `x` in its place.
 fn step_trial(settings: Settings, x: F64, ticks: Size = 1300) -> List<Sample> {
@@ -199,9 +200,8 @@ fn first_landings(jump_gain: JumpGain, jump_scatter: Share, x: F64) -> List<Poin
 test "a jump of less than half a degree still scatters" {
   landings = first_landings(0.5, 0.03, 0.8)
   (values, expected) = each((landings.map(it => it.x), 0.4), (landings.map(it => it.y), 0.0))
-  center = mean(values)
-  expect center.is_near(expected, 0.005)
-  expect 0.02 <= mean(values.map(value => (value - center).powi(2))).sqrt() <= 0.03
+  expect mean(values).is_near(expected, 0.005)
+  expect 0.02 <= deviation(values) <= 0.03
 }
 
 test "scatter is left out only if it would leave a jump of under 0.05 degrees" {

@@ -103,28 +103,29 @@ test "a tempting target that's chosen without a jump tempts no more" {
   expect samples[499].target == 2 and jumps(samples).is_empty()
 }
 
-const commitment = only_jump(run_scenes(weak, 500, _ => look_at(9, [lure]))).start - 30
+const lapse_commitment = only_jump(run_scenes(weak, 500, _ => look_at(9, [lure]))).start - 30
 
 // A lapse is planned, and `later` is seen from a tick on.
-fn change_seen_at(change: Int, later: Scene) -> List<Sample> {
+fn interrupt_lapse(change: Int, later: Scene) -> List<Sample> {
   run_scenes(weak, 1000, tick => if tick + 80 < change { look_at(9, [lure]) } else { later })
 }
 
 test "a new instruction that allows a lapse's jump changes its reason, until it's committed" {
   later = each(look_at(2, [lure]), look_at(none, [lure]))
-  (change, reason) = each((commitment - 1, Reason.new_target), (commitment, Reason.lapse))
-  jump = only_jump(change_seen_at(change, later))
-  expect jump.start == commitment + 30 and jump.reason == reason
+  (change, reason) =
+    each((lapse_commitment - 1, Reason.new_target), (lapse_commitment, Reason.lapse))
+  jump = only_jump(interrupt_lapse(change, later))
+  expect jump.start == lapse_commitment + 30 and jump.reason == reason
 }
 
 test "any other new instruction countermands a lapse, and ends the temptation" {
-  samples = change_seen_at(commitment - 1, look_at(8, [lure]))
+  samples = interrupt_lapse(lapse_commitment - 1, look_at(8, [lure]))
   expect cancellations(samples) == [:countermanded] and jumps(samples).is_empty()
 }
 
 test "a lapse is canceled if its target goes, even if that's the one to look away from" {
   samples = run_scenes(weak, 1000, tick => {
-    look_away(2, if tick + 80 < commitment - 1 { [lure] } else { [] })
+    look_away(2, if tick + 80 < lapse_commitment - 1 { [lure] } else { [] })
   })
 
   expect cancellations(samples) == [:target_gone] and reasons(samples) == [:away]

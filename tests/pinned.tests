@@ -8,7 +8,7 @@ import /model/sample { Sample }
 import /model/scene { Target }
 import /model/settings { Settings }
 import ./helpers/displays { improvise, swirl }
-import ./helpers/lab { restless, run, run_list, volunteer }
+import ./helpers/lab { in_pixels, restless, run, run_list, volunteer }
 
 // Depends on every bit of every sample, since a float is printed with all the digits that it needs.
 fn checksum(samples: [Sample]) -> u64 {
@@ -30,8 +30,6 @@ fn pin(position_at: fn(F64) -> Point) -> u64 {
     })
   }))
 }
-
-fn in_pixels(degrees: F64) -> F64 { (35.0 * degrees).round() / 35.0 }
 
 test "a target that stands still or steps slowly gives the samples that it always did" {
   expect pin(_ => Point { x: 8.0, y: -3.0 }) == 0x3d71_77d1_8520_9d55

@@ -46,7 +46,8 @@ fn path(history: History) -> List<Point> {
   places
 }
 
-fn watch(settings: Settings, places: [Point]) -> List<Sample> {
+// Shows one dot at each of these places in turn, for a tick.
+fn run_places(settings: Settings, places: [Point]) -> List<Sample> {
   run(Settings { ..settings, ticks_per_second: rate }, places.size, tick => {
     [dot(1, places[tick].x, places[tick].y)]
   })
@@ -59,7 +60,7 @@ test "whatever a target did before, once it's still and fixated each jump is a c
   past = path(history)
   place = past[past.size - 1]
   settings = Settings { seed, drift_speed: 1.5, blinks_per_minute: 0.0 }
-  samples = watch(settings, past + List.filled(25 * rate, place))
+  samples = run_places(settings, past + List.filled(25 * rate, place))
 
   // It takes the observer 130 ms to see that the target has stopped.
   fixated = samples[past.size + rate / 5..].first_where(sample => {
@@ -83,7 +84,7 @@ test "whatever a target did before, a step of any size that draws a jump is give
   after = before.plus(in_degrees(step))
   stepped_at = past.size + 3 * rate
   places = past + List.filled(3 * rate, before) + List.filled(rate, after)
-  samples = watch(Settings { ..exact(seed), jump_gain: 0.8 }, places)
+  samples = run_places(Settings { ..exact(seed), jump_gain: 0.8 }, places)
   if jumps(samples[stepped_at..]).first() is some(jump) {
     expect jump.reason == :target_moved
   } else {

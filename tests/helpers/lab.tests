@@ -98,6 +98,9 @@ pub fn dot(id: Int, x: F64, y: F64 = 0.0, priority: F64 = 1.0) -> Target {
   Target { id, position: Point { x, y }, priority }
 }
 
+// Rounds a position as a display with 35 pixels a degree would.
+pub fn in_pixels(degrees: F64) -> F64 { (35.0 * degrees).round() / 35.0 }
+
 // A run of samples that are labeled as a jump.
 pub data SeenJump { start: Int, ticks: Int, to: Point, reason: Reason, target: Int? }
 
