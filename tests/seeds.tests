@@ -1,8 +1,14 @@
-// Each source of chance is tried alone, since any other would make two seeds' samples differ.
+// What a seed decides.
 
 import /model/settings { Settings }
 import ./helpers/lab { exact, run_blank }
 
+test "a seed repeats its samples, and another seed doesn't" {
+  expect run_blank(Settings { seed: 1 }, 100) == run_blank(Settings { seed: 1 }, 100)
+  expect run_blank(Settings { seed: 1 }, 100) != run_blank(Settings { seed: 2 }, 100)
+}
+
+// Each source of chance is tried alone, since any other would make two seeds' samples differ.
 const still = Settings { ..exact(1), ticks_per_second: 100, gaze_noise: 0.0, pupil_noise: 0.0 }
 
 test "drift, blinks and the tracker's noise each depend on the seed" {

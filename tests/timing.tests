@@ -15,6 +15,12 @@ test "the typical settings are those that README.md gives" {
   expect typical.lapse_rate == 0.1
 }
 
+test "samples are numbered and timed from zero" {
+  samples = run_blank(Settings { seed: 1, ticks_per_second: 250 }, 251)
+  expect samples[0].tick == 0 and samples[0].seconds == 0.0
+  expect samples[250].tick == 250 and samples[250].seconds == 1.0
+}
+
 test "the median urge takes the rise time that was asked for" {
   (rate, rise) = each((500, 20), (200, 300), (2000, 100))
   waits = List.filled_by(61, seed => {
