@@ -36,7 +36,7 @@ pub fn Pursuit.step(edit self, target_velocity: Point, gaze: Point, settings: Se
   claim @is_within_gain(settings)
 
   wanted = wanted_velocity(target_velocity, gaze, settings)
-  @velocity = @approach(wanted, settings.approach(lag_seconds), gaze, settings)
+  @velocity = @toward(wanted, settings.approach(lag_seconds), gaze, settings)
 
   is_driven = not is_too_slow(wanted)
   if not is_driven and is_too_slow(@velocity) { @velocity = zero }
@@ -68,11 +68,11 @@ pub fn Pursuit.forecast(
   if is_too_slow(wanted) { return zero }
 
   // Several ticks go as far as one would with that much less lag.
-  @approach(wanted, settings.approach(lag_seconds / F64(ticks)), landing, settings)
+  @toward(wanted, settings.approach(lag_seconds / F64(ticks)), landing, settings)
 }
 
 // Returns the velocity that's this share of the way to the wanted one.
-fn Pursuit.approach(self, wanted: Point, share: Share, gaze: Point, settings: Settings) -> Point {
+fn Pursuit.toward(self, wanted: Point, share: Share, gaze: Point, settings: Settings) -> Point {
   spec limit = top_pursuit(settings)
 
   proved require wanted.is_within(limit - overshoot) and @is_within_gain(settings)
