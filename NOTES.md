@@ -50,7 +50,6 @@ None.
   Both limits are rough at low tick rates, since the 50 ms and each hop are timed in whole ticks.
 - A blink starts that count of three again, unless the target already counts as moving. Being somewhere
   else when the eye opens is the first change.
-- A target at 100° a second, or from about 98 to 102 on a 60 Hz display, may seem to stop and start.
 - A target's first hop after standing still for over 50 ms is never a turn of a shake. A blink doesn't
   end a shake, and the 100 ms without a turn are counted from when the target is seen again.
 
