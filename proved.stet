@@ -122,11 +122,10 @@ pub fn run_twice(settings: Settings, showings: [Showing]) -> List<(Sample, Sampl
   var one = Observer(settings), other = Observer(settings), samples = List<(Sample, Sample)>()
   for tick, showing in showings {
     invariant samples.size == tick and identical(one, other)
-    invariant every done in showings[..tick] { done.scene.is_valid() }
 
     samples.push((show(edit one, showing), show(edit other, showing)))
 
-    // This keeps the proof of the last invariant short.
+    // A tick that returns had a valid scene. Saying so keeps the search short.
     prove showing.scene.is_valid()
   }
 

@@ -179,6 +179,8 @@ fn Body.choose(edit self) {
   @attention.compete(@gaze, @settings)
   look = @attention.winner() else return
   plan = @plan(look, later(@now, @settings.ticks(@settings.cancelable_ms)))
+
+  // A forbidden target has no urge unless it's tempting, so only a tempting one can have won.
   prove if plan.goal.reason == :lapse { @attention.temptation.tempts(plan.goal.target) }
   if aiming.is_needed(plan, @attention, @gaze, @settings) {
     @activity = :planning(plan)
