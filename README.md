@@ -152,14 +152,15 @@ settings, a lapse can start up to 110 ms after the first tick at 0, and none lat
 | Unseen places | A `remembered` or `away` jump has a scatter of 10% of its size, in place of 3%. The eye then rests as `idle`, and makes no correction until the instruction changes, the named target comes into view anew, or it lapses. |
 | Lapses | Each time that a forbidden target comes into view, it has a 10% chance to tempt the observer. It then competes as usual, until it's chosen, any jump starts, the instruction changes or a rate of 0 arrives. After a lapse the eye obeys again. |
 | Pursuit | The eye follows the chosen target at 95% of its speed, and jumps to catch up. Pursuit carries on through a jump, whose path may curve: the eye leaves at the velocity that it had, and lands at the one that it goes on with. A jump from rest to a still target is straight. |
-| Drift | A smooth random walk at 0.5° a second. |
-| Blinks | About 12 a minute, of 150 ms. The tracker shows a false downward swing, drops out, and swings back. |
+| Drift | The eye wanders in a smooth random walk, at 0.5° a second. |
+| Blinks | There are about 12 a minute, and each lasts about 150 ms. The tracker shows a false downward swing, drops out, and swings back. |
 | Pupil | It starts to respond after 250 ms, closes quickly and opens slowly. Light that a blink hid does nothing: on the tick when it would have arrived, the pupil keeps its size, and then it carries on from there. |
 
 ## Limits
 The observer's figures are from textbooks, and haven't been fitted to recordings. There's one eye and no
 head. It doesn't anticipate a repeating motion, make microsaccades of its own accord or wobble after a
-jump. The numbers below are **measured at the typical settings, and not guaranteed.**
+jump. The numbers below are **measured, and not guaranteed.** Those for time and memory are at the
+typical settings.
 
 ### Instructions and mistakes
 - **"Opposite" is through straight ahead, and not through the cross.** With the cross at (10, 0) and the
@@ -201,9 +202,9 @@ jump. The numbers below are **measured at the typical settings, and not guarante
   turns back within 100 ms, until it's seen for 100 ms without doing so. To turn back is to hop at over
   90° from the way that it last turned or set off. Gaze stayed within 1° of a target that cycled through
   ±0.1°, or had noise of 0.02°, at 60 to 1,000 frames a second.
-  - **A slower wobble is taken for motion,** and so is a shake before its third turn, as when
-    it starts or comes in bursts. The eye may then glide or jump off the target. At ±0.1°, a slow
-    sawtooth took gaze 1.2° away, and the start of a fast shake drew a rare jump of up to 3°.
+  - **A slower wobble is taken for motion,** and so is a shake before its third turn, as when it starts
+    or comes in bursts. The eye may then glide or jump off the target. At ±0.1°, a slow sawtooth
+    took gaze 1.2° away, and the start of a fast shake drew a rare jump of up to 3°.
   - **A target that shakes as it travels** is followed by jumps alone for as long as it keeps turning
     back, and the eye lags behind it. If it travels further on each frame than it shakes, it's pursued.
 - **The eye's velocity can change abruptly at the end of a jump, in a few cases.** At 1,000 Hz, with no
